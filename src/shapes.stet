@@ -1,0 +1,131 @@
+// Groups similar lines into templates with blanks.
+//
+// A template that's widened may come to cover lines that another template has been counting. If
+// those lines moved, one template would seem to stop and the other to flood. So each form that a
+// template has had is kept, in order of age, and a line belongs to the oldest form that it fits.
+import bytes { Bytes }
+import ./words
+
+// A line's words, with none for each blank.
+type Pattern = List<Text?>
+
+// Templates are numbered from 0, in the order that they appeared.
+pub type TemplateId = Size
+
+data Form { pattern: Pattern, template: TemplateId }
+
+pub type Shapes {
+  // The widest form of each template.
+  patterns: List<Pattern> = [],
+  // The forms for each outline, oldest first.
+  forms: Map<Text, List<Form>> = Map(),
+}
+  claim every _, forms in @forms {
+    every form in forms { form.template < @patterns.size }
+  }
+
+pub Shapes is Bytes
+
+pub fn Shapes.new() -> Shapes { Shapes {} }
+
+pub fn Shapes.size(self) -> Size { @patterns.size }
+
+pub fn Shapes.template_of(self, line: [Text]) -> TemplateId? {
+  oldest_fit(try @forms.get(outline(line)), line)
+}
+
+// Returns the line's template, after widening one or adding one if the line fits none.
+pub fn Shapes.place(edit self, line: [Text]) -> TemplateId {
+  claim @template_of(line) == result and result < @size()
+
+  // No line that had a template loses it or moves to another.
+  claim every other: List<Text> {
+    if (old self).template_of(other) is some(before) { @template_of(other) == before }
+  }
+
+  // A template is only added for this line, and only if it had none.
+  claim @size() == (old self).size()
+    or (@size() == (old self).size() + 1 and result == (old self).size())
+  claim if (old self).template_of(line) is some(known) {
+    result == known and @size() == (old self).size()
+  }
+
+  edit forms = @forms.get_or_insert(outline(line), [])
+  if oldest_fit(forms, line) is some(known) { return known }
+
+  if closest(forms, @patterns, line) is some(template) {
+    @patterns[template] = widened(@patterns[template], line)
+    forms.push(Form { pattern: @patterns[template], template })
+    return template
+  }
+
+  template = @patterns.size
+  @patterns.push(line.map(word => some(copy word)))
+  forms.push(Form { pattern: @patterns[template], template })
+  template
+}
+
+pub fn Shapes.text(self, template: TemplateId) -> Text {
+  var text = ""
+  for slot in @patterns[template] {
+    if not text.is_empty() and not text.ends_with("=") { text.push(' ') }
+    text.add(slot else "<*>")
+  }
+
+  text
+}
+
+// What all of a template's lines share: their number of words, and their alarm words. So a blank
+// never hides a word such as "failed".
+fn outline(line: [Text]) -> Text {
+  var key = "{line.size}"
+  for at, word in line {
+    if words.is_alarm(word) { key.add(" {at} {word}") }
+  }
+
+  key
+}
+
+fn fits(pattern: Pattern, line: [Text]) -> Bool {
+  pattern.size == line.size and every at in 0..line.size { accepts(pattern[at], line[at]) }
+}
+
+fn accepts(slot: Text?, word: Str) -> Bool { slot is none or slot == word }
+
+fn oldest_fit(forms: [Form], line: [Text]) -> TemplateId? {
+  forms.first_where(form => fits(form.pattern, line))?.template
+}
+
+fn widened(pattern: Pattern, line: [Text]) -> Pattern {
+  require pattern.size == line.size
+
+  List.filled_by(line.size, at => if accepts(pattern[at], line[at]) { pattern[at] } else { none })
+}
+
+// Returns the template that would have the fewest blanks with this line, if any is similar enough.
+fn closest(forms: [Form], patterns: [Pattern], line: [Text]) -> TemplateId? {
+  var best: TemplateId? = none, fewest = line.size
+  for form in forms {
+    if blanks_to_join(patterns[form.template], line) is some(blanks) and blanks < fewest {
+      (best, fewest) = (form.template, blanks)
+    }
+  }
+
+  best
+}
+
+// A line may join a template if more than two words are left for each blank. Two blanks in a row
+// are more likely a different phrase than two values, so they aren't allowed.
+fn blanks_to_join(pattern: Pattern, line: [Text]) -> Int? {
+  if pattern.size != line.size { return none }
+
+  var blanks = 0, kept = 0, follows_blank = false
+  for at, word in line {
+    is_blank = pattern[at] != word
+    if is_blank and follows_blank { return none }
+    if is_blank { blanks += 1 } else if words.has_meaning(word) { kept += 1 }
+    follows_blank = is_blank
+  }
+
+  if kept > 2 * blanks { blanks } else { none }
+}

@@ -1,0 +1,50 @@
+// The templates that these lines make, which have a ; between them.
+fn templates(lines: Str) -> Text {
+  var shapes = Shapes.new()
+  for line in lines.split(';') { _ = shapes.place(words.split(line)) }
+  List.filled_by(shapes.size(), template => shapes.text(template)).join(";")
+}
+
+test templates {
+  "took 1ms;took 25ms"                   => "took <#>"
+  "user ann logged in;user bo logged in" => "user <*> logged in"
+  "sent mail to=ann;sent mail to=bo"     => "sent mail to=<*>"
+  "the cache filled;the cache emptied"   => "the cache filled;the cache emptied"
+  "1 2 3 - started;1 2 3 - stopped"      => "<#> <#> <#> - started;<#> <#> <#> - stopped"
+  "a b c d;a b c d e"                    => "a b c d;a b c d e"
+  "a b c d e f g h;a b c d e f x y"      => "a b c d e f g h;a b c d e f x y"
+  ";;"                                   => ""
+}
+
+test "a blank doesn't hide a failure" {
+  expect templates("the job was done;the job was skipped;the job was killed")
+    == "the job was <*>;the job was killed"
+}
+
+test "a line stays with its template when an older one grows to cover it" {
+  var shapes = Shapes.new()
+  expect shapes.place(words.split("a b c d e f g h i j")) == 0
+  expect shapes.place(words.split("a b c d e f L h i j")) == 0
+  expect shapes.place(words.split("X Y c d e f g h i j")) == 1
+
+  line = words.split("a Y c d e f g h i j")
+  expect shapes.place(line) == 1
+  expect shapes.place(words.split("a Z c d e f M h i j")) == 0
+  expect fits(shapes.patterns[0], line)
+  expect shapes.place(line) == 1
+}
+
+type Word = red | green | error
+type Line = [Word; 4]
+
+test "every line keeps the template that it was first given" (lines: List<Line>) {
+  texts = lines.map(line => words.split(line.map(word => word.name).join(" and so ")))
+  var shapes = Shapes.new(), given = List<TemplateId>()
+  for line in texts {
+    given.push(shapes.place(line))
+    for at, template in given {
+      expect shapes.template_of(texts[at]) == template
+      expect fits(shapes.patterns[template], texts[at])
+    }
+  }
+}
