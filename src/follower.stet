@@ -1,0 +1,42 @@
+// Moves lines from the log to the tally, and saves the result.
+import zone { Zone }
+import ./lines
+import ./log_files { LogFiles }
+import ./store { State }
+
+// After a crash, the lines since the last save are read again.
+const save_interval = 5s
+
+pub type Follower {
+  folder: Path,
+  local_zone: Zone,
+  log: LogFiles,
+  state: State,
+  saved_at: MonotonicTime,
+}
+
+// The caller has to hold the folder's lock.
+pub fn Follower.open(log_path: Path, take folder: Path, take local_zone: Zone) -> Follower {
+  state = store.load(folder) else State {}
+  log = LogFiles.open(log_path, state.bookmarks)
+  Follower { folder, local_zone, log, state, saved_at: Clock.monotonic() }
+}
+
+pub fn Follower.run_once(edit self) {
+  @catch_up()
+  @save()
+}
+
+fn Follower.catch_up(edit self) {
+  while @log.read() is some(batch) {
+    now = Clock.now()
+    for raw in batch { @state.tally.count(lines.parse(raw, @local_zone, now, none)) }
+    if Clock.monotonic() - @saved_at >= save_interval { @save() }
+  }
+}
+
+fn Follower.save(edit self) {
+  @state.bookmarks = @log.bookmarks()
+  store.save(@folder, @state)
+  @saved_at = Clock.monotonic()
+}

@@ -1,0 +1,37 @@
+// The state folder. The counts and the reading position are one file, which is replaced whole, so
+// no crash can leave one ahead of the other.
+import bytes { Bytes }
+import crc
+import error
+import io
+import ./log_files { Bookmark }
+import ./tally { Tally }
+
+pub data State { tally: Tally = Tally.new(), bookmarks: List<Bookmark> = [] }
+
+pub State is Bytes { is_saved = true }
+
+// Creates the folder if it's missing, and keeps other followers out until the lock is dropped.
+pub fn lock(folder: Path) -> io.Lock {
+  io.make_private_folders(folder)
+  io.lock("{folder}/", 0s) catch io.Error { reason: :busy, .. } {
+    fail error.other("another follower is using {folder.display()}")
+  }
+}
+
+// Returns none if nothing has been saved yet.
+pub fn load(folder: Path) -> State? {
+  saved = io.read("{folder}/state") catch io.Error { reason: :missing, .. } { return none }
+  decode(saved) else fail error.other("the state in {folder.display()} is damaged")
+}
+
+pub fn save(folder: Path, state: State) {
+  body = bytes.encode(state)
+  io.save("{folder}/state", concat([crc.crc32(0, body).le_bytes(), body]))
+}
+
+fn decode(saved: [u8]) -> State? {
+  checksum = try saved.le32(0)
+  if checksum != crc.crc32(0, saved[4..]) { return none }
+  bytes.try_decode<State>(saved[4..])
+}
