@@ -1,4 +1,5 @@
 // Moves lines from the log to the tally, and saves the result.
+import io
 import zone { Zone }
 import ./lines
 import ./log_files { LogFiles }
@@ -27,7 +28,16 @@ pub fn Follower.run_once(edit self) {
   @save()
 }
 
+// Counts every line that's in the log now.
 fn Follower.catch_up(edit self) {
+  loop {
+    @count_new_lines() catch io.Error { reason: :changed, .. } { continue }
+    return
+  }
+}
+
+fn Follower.count_new_lines(edit self) {
+  @log.survey()
   while @log.read() is some(batch) {
     now = Clock.now()
     for raw in batch { @state.tally.count(lines.parse(raw, @local_zone, now, none)) }
@@ -36,6 +46,7 @@ fn Follower.catch_up(edit self) {
 }
 
 fn Follower.save(edit self) {
+  @log.sync()
   @state.bookmarks = @log.bookmarks()
   store.save(@folder, @state)
   @saved_at = Clock.monotonic()

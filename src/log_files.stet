@@ -1,38 +1,305 @@
-// Reads the log from where the last run stopped.
+// Reads a log and its rotated files, so that each byte is read once whatever it's called by then.
+//
+// A renamed file is known by its inode. But inodes are reused, and logrotate's copytruncate moves
+// the lines to another one, so a position only ever applies to a file that has the bytes it read.
 import bytes { Bytes }
 import file_details
 import io
+import system
 import ./position { Position }
 
 const chunk_bytes = 256 * 1024
 
-pub data Bookmark { position: Position }
+// A writer may go on using a file that was removed or moved away, so it stays open this long.
+const linger = 5m
+
+// How many positions to keep for files that have gone, in case one comes back under another name.
+const max_strays = 32
+
+pub data Bookmark {
+  position: Position,
+  // This is none for a stray, which is a position that has lost its file.
+  inode: Int?,
+  // Whether this was the position in the log itself at the last survey.
+  was_current: Bool,
+}
 
 pub Bookmark is Bytes
 
-pub type LogFiles { file: io.File, position: Position, end: Size }
-
-pub fn LogFiles.open(path: Path, bookmarks: [Bookmark]) -> LogFiles {
-  file = file_details.open_regular_file(path)
-  var position = Position.start()
-  if bookmarks.first() is some(saved) and holds(file, saved.position) { position = saved.position }
-  LogFiles { end: file.size(), file, position }
+type Source {
+  file: io.File,
+  // As of the last survey.
+  stat: io.Stat,
+  position: Position = Position.start(),
+  // Whether it has the log's name, as opposed to having been rotated.
+  is_current: Bool = false,
+  // Whether the last survey found it under the log's name or a rotated one.
+  is_listed: Bool = false,
+  // Whether another source has all of its bytes, as while logrotate is copying the log.
+  is_copy: Bool = false,
+  needs_sync: Bool = true,
+  // When it was last listed or read.
+  active_at: MonotonicTime,
 }
 
-// Returns the next lines, or none once all has been read. Count them before saving the bookmarks.
+pub type LogFiles {
+  path: Path,
+  folder: Path,
+  name: Text,
+  // In the order to read them.
+  sources: List<Source> = [],
+  strays: List<Bookmark> = [],
+  // The rotated files that there's been a warning about.
+  unreadable: Set<Text> = Set(),
+}
+
+pub fn LogFiles.open(take path: Path, bookmarks: [Bookmark]) -> LogFiles {
+  name = system.decode_file_name((path.name() else fail io.error(path, :is_folder)).bytes)
+  folder = path.parent() else "."
+  var log = LogFiles { path, folder, name }
+
+  // Whatever a file has been renamed to, it's still ours if it has the same inode and bytes.
+  var candidates = io.list(log.folder).map(entry => (log.sibling(entry.name), entry.stat))
+  if io.stat(log.path) is some(stat) {
+    candidates.push((log.path, stat))
+  } else if bookmarks.is_empty() {
+    // A log that has been read before may be between two files, but this is more likely a typo.
+    fail io.error(log.path, :missing)
+  }
+
+  for bookmark in bookmarks {
+    if candidates.first_where(((_, stat)) => stat.inode == bookmark.inode) is some((found, _))
+        and log.open_rotated(found) is some(file)
+        and holds(file, bookmark.position) {
+      at = log.add(file)
+      log.sources[at].position = bookmark.position
+      log.sources[at].is_current = bookmark.was_current
+    } else {
+      log.strays.push(Bookmark { ..bookmark, inode: none })
+    }
+  }
+
+  log
+}
+
+// Looks at what has been written and rotated, so that `read` can return everything up to now. Both
+// fail with :changed if a file is truncated under them, and then it takes another survey.
+pub fn LogFiles.survey(edit self) {
+  _ = @release_truncated()
+  @open_listed()
+  for edit source in @sources { source.stat = source.file.stat() }
+  @sources.sort_by(source => (source.is_current, source.stat.modified))
+  for at in 0..@sources.size { @sources[at].is_copy = is_copy(@sources, at) }
+
+  // A copy would look like a file of its own if the log had been truncated since the first check.
+  if @release_truncated() { fail io.error(@path, :changed) }
+
+  @adopt_strays()
+  @close_idle()
+}
+
+// Returns the next lines, or none once it has read all that the survey found. Count them before
+// saving the bookmarks.
 pub fn LogFiles.read(edit self) -> List<List<u8>>? {
-  if @position.offset >= @end { return none }
-  size = min(@end - @position.offset, chunk_bytes)
-  chunk = @file.read_exact(@position.offset, size) else fail @file.error(:changed)
-  @position.advance(chunk)
+  edit source = try @sources.first_where(each => each.has_more())
+  size = min(source.stat.size - source.position.offset, chunk_bytes)
+
+  // Reading the last bytes again in the same call shows that the new ones follow them.
+  known = source.position.tail.size
+  chunk = source.file.read_exact(source.position.offset - known, known + size)
+    else fail source.file.error(:changed)
+  if chunk[..known] != source.position.tail { fail source.file.error(:changed) }
+
+  source.needs_sync = true
+  source.active_at = Clock.monotonic()
+  source.position.advance(chunk[known..])
 }
 
-pub fn LogFiles.bookmarks(self) -> List<Bookmark> { [Bookmark { position: @position }] }
+// Makes what has been read durable. If a power cut took it from the log but left it in the state,
+// the log would seem to have been truncated, and all of it would be counted again.
+pub fn LogFiles.sync(edit self) {
+  for edit source in @sources {
+    if not source.needs_sync { continue }
+    source.file.sync() catch e {
+      if e.reason is :canceled { fail e }
+      if e.reason is not :unsupported | :read_only { Log.line("unseen: can't sync {e}") }
+    }
+
+    source.needs_sync = false
+  }
+}
+
+pub fn LogFiles.bookmarks(self) -> List<Bookmark> {
+  var all = copy @strays
+  for source in @sources {
+    if source.position.offset > 0 { all.push(source.bookmark(source.stat.inode)) }
+  }
+
+  all
+}
+
+fn Source.has_more(self) -> Bool { not @is_copy and @position.offset < @stat.size }
+
+fn Source.bookmark(self, inode: Int?) -> Bookmark {
+  Bookmark { position: @position, inode, was_current: @is_current }
+}
+
+// Starts again in each file that no longer has what was read from it, and says if there was one.
+fn LogFiles.release_truncated(edit self) -> Bool {
+  var was_truncated = false
+  for edit source in @sources {
+    if holds(source.file, source.position) { continue }
+    @strays.push(source.bookmark(none))
+    (source.position, source.needs_sync, was_truncated) = (Position.start(), true, true)
+  }
+
+  was_truncated
+}
+
+fn LogFiles.open_listed(edit self) {
+  current = some(file_details.open_regular_file(@path)) catch io.Error { reason: :missing, .. } {
+    none
+  }
+
+  rotated = io.list_names(@folder).filter(name => is_rotated_name(name, @name))
+  for edit source in @sources { source.is_listed = false }
+  for name in rotated {
+    if @open_rotated(@sibling(name)) is some(file) { @sources[@add(file)].is_listed = true }
+  }
+
+  at = @add(take current else return)
+  for index, edit source in @sources { source.is_current = index == at }
+  @sources[at].is_listed = true
+  @take_over_replaced(at)
+}
+
+// An editor or rsync replaces the log with a new file that starts with the same bytes.
+fn LogFiles.take_over_replaced(edit self, current: Size) {
+  if @sources[current].position.offset > 0 { return }
+  for at in 0..@sources.size {
+    replaced = @sources[at].position
+    if not @sources[at].is_listed
+        and replaced.offset > 0
+        and holds(@sources[current].file, replaced) {
+      @sources[current].position = replaced
+      _ = @sources.remove(at)
+      return
+    }
+  }
+}
+
+// Gives each unread file the position of a lost one that it's a copy of.
+fn LogFiles.adopt_strays(edit self) {
+  for edit source in @sources {
+    if source.position.offset > 0 or source.is_copy { continue }
+    for at, stray in reverse copy @strays {
+      source.position = source.position_from(stray) else continue
+      _ = @strays.remove(at)
+      break
+    }
+  }
+
+  for edit stray in @strays {
+    if stray.was_current {
+      Log.line(
+        "unseen: {@name} was truncated, compressed or removed, and no copy was found. Lines after byte {stray.position.offset} may have been missed"
+      )
+    }
+
+    stray.was_current = false
+  }
+
+  @strays.remove_range(0, max(@strays.size - max_strays, 0))
+}
+
+fn Source.position_from(self, stray: Bookmark) -> Position? {
+  // A new log may well begin as some old one did.
+  if @is_current and not stray.was_current { return none }
+  if holds(@file, stray.position) { return stray.position }
+
+  // We may have read further between the copying and the truncation, so the copy has nothing new.
+  if @is_current or not stray.was_current or @stat.size >= stray.position.offset { return none }
+  end = @end()
+  if stray.position.head.starts_with(end.head) { end } else { none }
+}
+
+fn LogFiles.close_idle(edit self) {
+  now = Clock.monotonic()
+  for edit source in @sources {
+    if source.is_listed or source.has_more() { source.active_at = now }
+    if now - source.active_at > linger and source.position.offset > 0 {
+      @strays.push(Bookmark { position: source.position, inode: none, was_current: false })
+    }
+  }
+
+  @sources.retain(source => now - source.active_at <= linger)
+}
+
+// Returns the index of the file's source, which is added unless the file is already open.
+fn LogFiles.add(edit self, take file: io.File) -> Size {
+  stat = file.stat()
+  if @sources.find_where(source => source.stat.is_same_file(stat)) is some(at) { return at }
+  @sources.push(Source { file, stat, active_at: Clock.monotonic() })
+  @sources.size - 1
+}
+
+// Returns none if the file has just been renamed, or isn't ours to read.
+fn LogFiles.open_rotated(edit self, path: Path) -> io.File? {
+  some(file_details.open_regular_file(path)) catch e {
+    if e.reason is not :missing | :denied | :is_folder | :not_file { fail e }
+    if e.reason is :denied and not @unreadable.has(e.path) {
+      @unreadable.add(e.path)
+      Log.line("unseen: skipping {e}")
+    }
+
+    none
+  }
+}
+
+fn LogFiles.sibling(self, name: Str) -> Path { "{@folder}/{name}" }
+
+const date_bytes = ascii_set("0123456789.-_T")
+
+// Matches app.log.1, app.log-20270106 and app.log.old, but not app.log.2.gz.
+fn is_rotated_name(name: Str, log_name: Str) -> Bool {
+  suffix = name.strip_prefix(log_name) else return false
+  if suffix == ".old" { return true }
+  suffix.bytes is ['.' | '-' | '_', '0'..='9', ..]
+    and suffix.bytes.skip(0, date_bytes) == suffix.size
+}
+
+// Whether an unread rotated file is only the start of another. Of two equal ones, the first is
+// read.
+fn is_copy(sources: [Source], at: Size) -> Bool {
+  source = sources[at]
+  if source.is_current or source.position.offset > 0 { return false }
+  if source.stat.size == 0 { return true }
+
+  end = source.end()
+  for index, other in sources {
+    comes_first = other.is_current or other.position.offset > 0 or index < at
+    if index != at
+        and (comes_first or other.stat.size > source.stat.size)
+        and holds(other.file, end) {
+      return true
+    }
+  }
+
+  false
+}
+
+// The position that reading all of it would lead to.
+fn Source.end(self) -> Position {
+  size = min(@stat.size, position.sample_bytes)
+  head = @file.read_exact(0, size) else fail @file.error(:changed)
+  tail = @file.read_exact(@stat.size - size, size) else fail @file.error(:changed)
+  Position.after(@stat.size, head, tail)
+}
 
 // Whether the file has the bytes that were read up to this position, going by both their ends.
-fn holds(file: io.File, position: Position) -> Bool {
-  has_bytes(file, 0, position.head)
-    and has_bytes(file, position.offset - position.tail.size, position.tail)
+fn holds(file: io.File, reached: Position) -> Bool {
+  has_bytes(file, 0, reached.head)
+    and has_bytes(file, reached.offset - reached.tail.size, reached.tail)
 }
 
 fn has_bytes(file: io.File, at: Size, expected: [u8]) -> Bool {

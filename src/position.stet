@@ -5,7 +5,7 @@ import bytes { Bytes }
 pub const max_line_bytes = 16_384
 
 // How much of each end of the bytes that were read is kept, to recognize them.
-const sample_bytes = 1024
+pub const sample_bytes = 1024
 
 pub type Position {
   pub readonly offset: Size = 0,
@@ -20,6 +20,12 @@ pub type Position {
 pub Position is Bytes
 
 pub fn Position.start() -> Position { Position {} }
+
+pub fn Position.after(offset: Size, take head: List<u8>, take tail: List<u8>) -> Position {
+  require tail.size <= offset
+
+  Position { offset, head, tail }
+}
 
 // Moves past the file's next bytes, and returns the lines that they complete.
 pub fn Position.advance(edit self, chunk: [u8]) -> List<List<u8>> {

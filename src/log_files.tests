@@ -1,0 +1,173 @@
+import system { FakeDisk, FakeLog }
+import tasks
+
+with Fs, Disk, FileInfo, FileControl = FakeDisk.new(), Log = FakeLog.new()
+
+fn write(name: Str, text: Str) {
+  _ = tasks.sleep(1s)
+  Fs.time += 1_000_000_000
+  io.make_folders("logs")
+  io.open_to_write("logs/{name}").add(text)
+}
+
+fn rename(from: Str, to: Str) { io.rename("logs/{from}", "logs/{to}") }
+fn copy_log(to: Str) { write(to, io.read_text("logs/app")) }
+fn truncate() { io.open_to_write("logs/app").resize(0) }
+
+fn start(text: Str) -> LogFiles {
+  write("app", text)
+  LogFiles.open("logs/app", [])
+}
+
+fn LogFiles.new_lines(edit self) -> Text {
+  @survey()
+  var found = List<Text>()
+  while @read() is some(batch) { found.append(batch.map(line => line.utf8_lossy())) }
+  found.join(" ")
+}
+
+// Each test that calls this runs twice: with a follower that stays up, and one that's restarted.
+fn LogFiles.maybe_restart(edit self) {
+  if each(false, true) { self = LogFiles.open("logs/app", @bookmarks()) }
+}
+
+test is_rotated_name {
+  "app.1", "app"          => true
+  "app-2027-01-06", "app" => true
+  "app.2.gz", "app"       => false
+  "app2", "app"           => false
+  "app", "app"            => false
+}
+
+test "a renamed file is finished first, and its writer may go on using it" {
+  var log = start("a\n")
+  expect log.new_lines() == "a"
+  write("app", "b\n")
+  rename("app", "yesterday")
+  write("app", "c\n")
+  log.maybe_restart()
+  expect log.new_lines() == "b c"
+  write("yesterday", "d\n")
+  expect log.new_lines() == "d" and Log.lines.is_empty()
+}
+
+test "files that were rotated between two looks are read in order" {
+  var log = start("a\n")
+  expect log.new_lines() == "a"
+  rename("app", "app.3")
+  write("app.2", "b\n")
+  write("app.1", "c\n")
+  write("app", "d\n")
+  log.maybe_restart()
+  expect log.new_lines() == "b c d"
+}
+
+test "after copytruncate, the rest is read from the copy, even if the log has grown again" {
+  var log = start("a\nb")
+  expect log.new_lines() == "a"
+  write("app", "b\n")
+  copy_log("app.1")
+  truncate()
+  write("app", "long enough\n")
+  log.maybe_restart()
+  expect log.new_lines() == "bb long enough" and Log.lines.is_empty()
+}
+
+test "a copy isn't read again, even if more was read before the truncation" {
+  var log = start("a\n")
+  copy_log("app.1")
+  write("app", "b\n")
+  expect log.new_lines() == "a b"
+  truncate()
+  write("app", "c\n")
+  log.maybe_restart()
+  expect log.new_lines() == "c" and log.new_lines() == ""
+}
+
+test "a truncation between the survey and the read is noticed" {
+  var log = start("a\n")
+  expect log.new_lines() == "a"
+  write("app", "b\n")
+  log.survey()
+  truncate()
+  write("app", "x\ny\n")
+  expect log.read() fails io.Error { reason: :changed, .. }
+  expect log.new_lines() == "x y"
+  expect Log.lines is [warning] and warning.ends_with("Lines after byte 2 may have been missed")
+}
+
+test "a log that's replaced by a longer version goes on where it was" {
+  var log = start("a\n")
+  expect log.new_lines() == "a"
+  io.save("logs/app", "a\nb\n")
+  log.maybe_restart()
+  expect log.new_lines() == "b" and Log.lines.is_empty()
+}
+
+test "a new log is read even if it says the same as the last" {
+  var log = start("a\n")
+  expect log.new_lines() == "a"
+  rename("app", "app.1")
+  write("app", "a\n")
+  log.maybe_restart()
+  expect log.new_lines() == "a"
+}
+
+test "a removed file is read to its end, and then closed" {
+  var log = start("a\n")
+  expect log.new_lines() == "a"
+  write("app", "b\n")
+  io.remove("logs/app")
+  expect log.new_lines() == "b"
+  _ = tasks.sleep(6m)
+  expect log.new_lines() == "" and Fs.open_count() == 0
+}
+
+test "a rotated file that can't be opened is skipped, with one warning" {
+  write("app.1", "a\n")
+  var log = start("b\n")
+  Fs.denied = ["logs/app.1"]
+  expect log.new_lines() == "b" and log.new_lines() == "" and Log.lines.size == 1
+  Fs.denied = []
+  expect log.new_lines() == "a"
+}
+
+type Step = add | add_half | look | restart | rotate | begin_copy | finish_copy
+
+test "every line is read once, through any mix of rotations and restarts" (steps: List<Step>) {
+  var log = start(""), written = 0, rotations = 0, is_copying = false, has_half = false
+  var found = List<Int>()
+  for step in steps + [:add, :look] {
+    if has_half and step is not :look | :restart {
+      write("app", "\n")
+      has_half = false
+    }
+
+    match step {
+      :add | :add_half => {
+        written += 1
+        has_half = step is :add_half
+        write("app", if has_half { "{written}:" } else { "{written}:\n" })
+      }
+      :look =>
+        found.append(log.new_lines().words().filter_map(word => word.trim_suffix(":").to_int()))
+      :restart => log = LogFiles.open("logs/app", log.bookmarks())
+      :rotate => if not is_copying {
+        rotations += 1
+        rename("app", "app.{rotations}")
+        write("app", "")
+      }
+      :begin_copy => if not is_copying {
+        (rotations, is_copying) = (rotations + 1, true)
+        copy_log("app.{rotations}")
+      }
+      :finish_copy => if is_copying {
+        is_copying = false
+        write("app.{rotations}", io.read_text("logs/app")[io.read("logs/app.{rotations}").size..])
+        truncate()
+      }
+    }
+  }
+
+  expect found == List.filled_by(written, at => at + 1)
+}
