@@ -1,6 +1,7 @@
 // Moves lines from the log to the tally, and saves the result.
 import io
 import zone { Zone }
+import ./findings { Rules }
 import ./lines
 import ./log_files { LogFiles }
 import ./store { State }
@@ -11,16 +12,22 @@ const save_interval = 5s
 pub type Follower {
   folder: Path,
   local_zone: Zone,
+  rules: Rules,
   log: LogFiles,
   state: State,
   saved_at: MonotonicTime,
 }
 
 // The caller has to hold the folder's lock.
-pub fn Follower.open(log_path: Path, take folder: Path, take local_zone: Zone) -> Follower {
+pub fn Follower.open(
+  log_path: Path,
+  take folder: Path,
+  take local_zone: Zone,
+  rules: Rules,
+) -> Follower {
   state = store.load(folder) else State {}
   log = LogFiles.open(log_path, state.bookmarks)
-  Follower { folder, local_zone, log, state, saved_at: Clock.monotonic() }
+  Follower { folder, local_zone, rules, log, state, saved_at: Clock.monotonic() }
 }
 
 pub fn Follower.run_once(edit self) {
@@ -37,11 +44,19 @@ fn Follower.catch_up(edit self) {
 }
 
 fn Follower.count_new_lines(edit self) {
+  surveyed_at = Clock.now()
   @log.survey()
   while @log.read() is some(batch) {
     now = Clock.now()
-    for raw in batch { @state.tally.count(lines.parse(raw, @local_zone, now, none)) }
+    for raw in batch {
+      @state.tally.count(lines.parse(raw, @local_zone, now, @state.tally.clock.now), @rules)
+    }
+
     if Clock.monotonic() - @saved_at >= save_interval { @save() }
+  }
+
+  if @state.tally.lines > 0 {
+    @state.tally.catch_up(surveyed_at, @log.written_at() else surveyed_at)
   }
 }
 

@@ -115,6 +115,17 @@ pub fn LogFiles.read(edit self) -> List<List<u8>>? {
   source.position.advance(chunk[known..])
 }
 
+// When the newest file that has been read from was last written, as of the survey.
+pub fn LogFiles.written_at(self) -> Moment? {
+  @sources
+    .filter_map(source => if source.position.offset > 0 {
+      some(source.stat.modified.moment())
+    } else {
+      none
+    })
+    .max()
+}
+
 // Makes what has been read durable. If a power cut took it from the log but left it in the state,
 // the log would seem to have been truncated, and all of it would be counted again.
 pub fn LogFiles.sync(edit self) {
@@ -201,9 +212,8 @@ fn LogFiles.adopt_strays(edit self) {
 
   for edit stray in @strays {
     if stray.was_current {
-      Log.line(
-        "unseen: {@name} was truncated, compressed or removed, and no copy was found. Lines after byte {stray.position.offset} may have been missed"
-      )
+      end = stray.position.offset
+      Log.line("unseen: the old {@name} is gone. Lines after byte {end} may have been missed")
     }
 
     stray.was_current = false

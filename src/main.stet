@@ -5,6 +5,7 @@ import error
 import io
 import system
 import zone
+import ./findings { Rules }
 import ./follower { Follower }
 import ./store
 
@@ -14,21 +15,30 @@ type Command =
   | templates(Templates)           // list every template, with its count and its last line
 
 data Follow {
-  state: cli.File,  // where to keep the counts, the reading position and the digests
+  state: cli.File,      // where to keep the counts, the reading position and the digests
+  learn: Period = 24h,  // report nothing for this long after the first line
 }
 
 data Templates {
   state: cli.File,  // the follower's folder
 }
 
+type Period = Duration where it >= 0s, "can't be negative"
+
 Command is cli.Cli
-Follow is cli.Cli { state as "--state FOLDER" }
+
+Follow is cli.Cli {
+  state as "--state FOLDER"
+  learn as "--learn DURATION"
+}
+
 Templates is cli.Cli { state as "--state FOLDER" }
 
-fn follow(log: Path, folder: Path) {
+fn follow(log: Path, folder: Path, options: Follow) {
+  rules = Rules { learning_period: options.learn }
   local_zone = zone.local(system.time_zone())
   _lock = store.lock(folder)
-  var running = Follower.open(log, folder, local_zone)
+  var running = Follower.open(log, folder, local_zone, rules)
   running.run_once()
 }
 
@@ -41,7 +51,7 @@ fn main() -> u8 {
   command = cli.read<Command>("unseen") catch e { return cli.report(e) }
   {
     match command {
-      :follow(log, options) => follow(log.path(), options.state.path())
+      :follow(log, options) => follow(log.path(), options.state.path(), options)
       :templates(options) => print_templates(options.state.path())
     }
   } catch e {

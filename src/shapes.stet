@@ -75,6 +75,10 @@ pub fn Shapes.text(self, template: TemplateId) -> Text {
   text
 }
 
+pub fn Shapes.is_alarming(self, template: TemplateId) -> Bool {
+  @patterns[template].any(slot => slot is some(word) and words.is_alarm(word))
+}
+
 // What all of a template's lines share: their number of words, and their alarm words. So a blank
 // never hides a word such as "failed".
 fn outline(line: [Text]) -> Text {

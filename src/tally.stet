@@ -1,16 +1,23 @@
 // What the follower knows about each template.
 import bytes { Bytes }
+import ./findings { Event, Finding, Rules }
 import ./lines { Line }
+import ./log_clock { LogClock }
 import ./shapes { Shapes }
 
 data Record {
   count: Size = 0,
   // The last line that was counted.
   example: Text = "",
+  // The first line of a new template, until it's reported.
+  novelty: Sighting? = none,
 }
+
+data Sighting { at: Moment?, example: Text }
 
 pub type Tally {
   pub readonly lines: Size = 0,
+  pub readonly clock: LogClock = LogClock.new(),
   shapes: Shapes = Shapes.new(),
   // There's one for each template, in the same order.
   records: List<Record> = [],
@@ -24,7 +31,13 @@ pub fn Tally.new() -> Tally { Tally {} }
 
 spec fn Tally.count_of(self, template: Size) -> Int { @records.get(template)?.count else 0 }
 
-pub fn Tally.count(edit self, line: Line) {
+spec fn Tally.is_new(self, template: Size) -> Bool {
+  template < @records.size and @records[template].novelty is not none
+}
+
+fn Tally.is_learning(self, rules: Rules) -> Bool { @clock.elapsed() < rules.learning_period }
+
+pub fn Tally.count(edit self, line: Line, rules: Rules) {
   // The line counts once, toward its own template and no other.
   claim @lines == old @lines + 1
   claim every template: Size {
@@ -32,11 +45,65 @@ pub fn Tally.count(edit self, line: Line) {
       == (old self).count_of(template) + Int(@shapes.template_of(line.words) == template)
   }
 
+  // A line that has been seen before makes nothing new, and no line makes anything less so.
+  claim every template: Size {
+    if template < old @records.size { @is_new(template) == (old self).is_new(template) }
+  }
+
+  claim if (old self).shapes.template_of(line.words) is not none {
+    @records.size == old @records.size
+  }
+
+  // A template is new exactly if it's made after the learning period.
+  claim if @records.size > old @records.size {
+    @is_new(old @records.size) == not @is_learning(rules)
+  }
+
+  if line.at is some(at) { @clock.see_line(at) }
+  is_learning = @is_learning(rules)
   template = @shapes.place(line.words)
-  if template == @records.size { @records.push(Record {}) }
+  if template == @records.size {
+    novelty = if is_learning { none } else { some(Sighting { at: line.at, example: line.example }) }
+    @records.push(Record { novelty })
+  }
+
   @records[template].count += 1
   @records[template].example = line.example
   @lines += 1
+}
+
+// Everything that had been written by `now` has been counted, and the last write was at
+// `written_at`.
+pub fn Tally.catch_up(edit self, now: Moment, written_at: Moment) {
+  @clock.catch_up(now, written_at)
+}
+
+// Returns what hasn't been reported yet. Call it just after `catch_up`.
+pub fn Tally.take_findings(edit self) -> List<Finding> {
+  var found = List<Finding>()
+  for template, edit record in @records {
+    for (event, example) in record.take_events() {
+      shape = @shapes.text(template)
+      found.push(Finding {
+        template,
+        shape,
+        is_alarming: @shapes.is_alarming(template),
+        event,
+        example,
+      })
+    }
+  }
+
+  found
+}
+
+// Returns each event with its example.
+fn Record.take_events(edit self) -> List<(Event, Text)> {
+  claim @count == old @count
+
+  var events = List<(Event, Text)>()
+  if @novelty.take() is some(first) { events.push((:new(first.at, @count), first.example)) }
+  events
 }
 
 // Lists every template with its number, its count and its last line.

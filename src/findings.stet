@@ -1,0 +1,17 @@
+// What's worth reporting, and the settings that decide it.
+import bytes { Bytes }
+
+pub data Rules { learning_period: Duration = 24h }
+
+pub type Event = | new(first_at: Moment?, count: Size)
+
+pub data Finding {
+  template: Size,
+  shape: Text,
+  // Whether the shape has a word such as "error".
+  is_alarming: Bool,
+  event: Event,
+  example: Text,
+}
+
+pub Finding is Bytes
