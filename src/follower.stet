@@ -1,6 +1,7 @@
-// Moves lines from the log to the tally, and saves the result.
+// Moves lines from the log to the tally, saves the result, and sends out digests.
 import io
 import zone { Zone }
+import ./digest { Digest }
 import ./findings { Rules }
 import ./lines
 import ./log_files { LogFiles }
@@ -31,7 +32,30 @@ pub fn Follower.open(
 }
 
 pub fn Follower.run_once(edit self) {
+  @send_outbox()
   @catch_up()
+  @report()
+  @save()
+}
+
+fn Follower.report(edit self) {
+  require @state.outbox is none
+
+  findings = @state.tally.take_findings()
+  if findings.is_empty() { return }
+
+  @state.digests_made += 1
+  @state.outbox = Digest { number: @state.digests_made, at: Clock.now(), findings }
+  @send_outbox()
+}
+
+// The digest is saved first, so after a crash the same one is sent again under the same name.
+fn Follower.send_outbox(edit self) {
+  digest = copy @state.outbox else return
+  @save()
+  store.save_digest(@folder, digest.file_name(), digest.full_text(@local_zone))
+  io.write_stdout(digest.summary(@local_zone))
+  @state.outbox = none
   @save()
 }
 

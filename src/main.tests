@@ -1,5 +1,7 @@
 // These tests run the real main on a simulated machine.
-import server/scenarios { CommandResult, read_file, read_file_bytes, run_command, write_file }
+import server/scenarios {
+  CommandResult, main_host, read_file, read_file_bytes, run_command, start_command, write_file,
+}
 
 with scenarios
 
@@ -55,5 +57,58 @@ test "mistakes on the command line" {
       exit_code: 1,
       stderr: "unseen: \"logs/other.log\": no such file or folder\n",
     }
+  })
+}
+
+// The scenes begin at 09:00 on 1 March 2027.
+const usual = "2027-02-27 08:00:00 user ann logged in\n"
+const unusual = "2027-03-01 08:00:00 ERROR disk 1 is full\n"
+
+const first_digest = """
+  Digest 1, 2027-03-01 09:00 +0000: 1 new
+  NEW   #2 <#> ERROR disk <#> is full
+        1 line since 2027-03-01 08:00
+        > 2027-03-01 08:00:00 ERROR disk 1 is full\n\n
+  """
+
+fn saved_digests() -> List<Text> {
+  main_host().edit_disk(disk => disk.files.filter_map((path, contents) => {
+    if path.contains("digests/2027") and path.ends_with(".txt") {
+      some(contents.utf8_lossy())
+    } else {
+      none
+    }
+  }))
+}
+
+test "a new shape is printed and saved, once" {
+  with_log(usual + unusual, () => {
+    expect run_command(once) == CommandResult { stdout: first_digest }
+    append("logs/app.log", unusual)
+    expect run_command(once) == CommandResult {}
+    expect saved_digests() == [first_digest]
+  })
+}
+
+test "a digest that nobody could read is printed by the next run" {
+  with_log(usual + unusual, () => {
+    process = start_command(once)
+    process.close_output()
+    expect process.wait_for_exit(1m) == 1
+    expect run_command(once) == CommandResult { stdout: first_digest }
+  })
+}
+
+test "whatever fails, each line is counted once and each new shape is in one digest" {
+  with_log(usual, () => {
+    expect counts_after_run() == "x1 <#> user ann logged in"
+    write_file("logs/app.log.1", usual + usual)
+    write_file("logs/app.log", unusual)
+
+    _ = simulate(() => run_command(once))
+
+    expect run_command(once).exit_code == 0
+    expect counts() == "x2 <#> user ann logged in, x1 <#> ERROR disk <#> is full"
+    expect saved_digests() is [digest] and digest.lines()[1..] == first_digest.lines()[1..]
   })
 }

@@ -4,10 +4,17 @@ import bytes { Bytes }
 import crc
 import error
 import io
+import ./digest { Digest }
 import ./log_files { Bookmark }
 import ./tally { Tally }
 
-pub data State { tally: Tally = Tally.new(), bookmarks: List<Bookmark> = [] }
+pub data State {
+  tally: Tally = Tally.new(),
+  bookmarks: List<Bookmark> = [],
+  digests_made: Size = 0,
+  // A digest stays here until it has been written and printed.
+  outbox: Digest? = none,
+}
 
 pub State is Bytes { is_saved = true }
 
@@ -28,6 +35,11 @@ pub fn load(folder: Path) -> State? {
 pub fn save(folder: Path, state: State) {
   body = bytes.encode(state)
   io.save("{folder}/state", concat([crc.crc32(0, body).le_bytes(), body]))
+}
+
+pub fn save_digest(folder: Path, name: Str, text: Str) {
+  io.make_folders("{folder}/digests")
+  io.save("{folder}/digests/{name}", text)
 }
 
 fn decode(saved: [u8]) -> State? {

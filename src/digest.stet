@@ -1,0 +1,62 @@
+// Writes findings out for people to read.
+import bytes { Bytes }
+import zone { Zone }
+import ./findings { Event, Finding }
+import ./lines { printable }
+
+// How many findings of each kind a summary shows.
+const summary_rows = 10
+
+pub data Digest { number: Size, at: Moment, findings: List<Finding> }
+
+pub Digest is Bytes
+
+table Kind | label: Str | word: Str {
+  new      | "NEW"      | "new"
+}
+
+fn kind_of(event: Event) -> Kind {
+  match event {
+    :new(_, _) => :new
+  }
+}
+
+// The names sort by time.
+pub fn Digest.file_name(self) -> Text { "{zone.format("%Y%m%dT%H%M%SZ", @at)}-{@number}.txt" }
+
+pub fn Digest.full_text(self, local_zone: Zone) -> Text { @text(local_zone, @findings.size) }
+
+pub fn Digest.summary(self, local_zone: Zone) -> Text { @text(local_zone, summary_rows) }
+
+fn Digest.text(self, local_zone: Zone, max_rows: Size) -> Text {
+  var totals = List<Text>(), body = ""
+  for kind in Kind.all {
+    var rows = @findings.filter(finding => kind_of(finding.event) == kind)
+    if rows.is_empty() { continue }
+
+    totals.push("{rows.size} {kind.word}")
+    rows.sort_by(finding => not finding.is_alarming)
+    for finding in rows.first_items(max_rows) {
+      body.add("{kind.label.pad_end(6)}#{finding.template + 1} {printable(finding.shape)}\n")
+      body.add("      {describe(finding.event, local_zone)}\n")
+      body.add("      > {printable(finding.example)}\n")
+    }
+
+    if rows.size > max_rows {
+      body.add("      and {rows.size - max_rows} more in digests/{@file_name()}\n")
+    }
+  }
+
+  "Digest {@number}, {local_zone.format("%F %R %z", @at)}: {totals.join(", ")}\n{body}\n"
+}
+
+fn describe(event: Event, local_zone: Zone) -> Text {
+  match event {
+    :new(first_at, count) => {
+      since = if first_at is some(at) { " since {minute(at, local_zone)}" } else { "" }
+      "{count.with_noun("line", "lines")}{since}"
+    }
+  }
+}
+
+fn minute(at: Moment, local_zone: Zone) -> Text { local_zone.format("%F %R", at) }

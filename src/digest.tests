@@ -1,0 +1,23 @@
+import ./helpers { monday }
+
+fn novelty(template: Size, is_alarming: Bool) -> Finding {
+  Finding { template, shape: "shape", is_alarming, event: :new(none, 1), example: "example" }
+}
+
+test "a summary is short and has the alarming findings first, and the full text has them all" {
+  digest = Digest {
+    number: 7,
+    at: monday,
+    findings: List.filled_by(25, at => novelty(at, at == 20)),
+  }
+
+  summary = digest.summary(Zone.new_utc()).lines().map(line => copy line)
+  expect summary[..4] == [
+    "Digest 7, 2027-01-04 00:00 +0000: 25 new",
+    "NEW   #21 shape",
+    "      1 line",
+    "      > example",
+  ]
+  expect summary[31..] == ["      and 15 more in digests/20270104T000000Z-7.txt", ""]
+  expect digest.full_text(Zone.new_utc()).count("NEW") == 25
+}
