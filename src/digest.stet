@@ -13,11 +13,13 @@ pub Digest is Bytes
 
 table Kind | label: Str | word: Str {
   new      | "NEW"      | "new"
+  flood    | "FLOOD"    | "flooding"
 }
 
 fn kind_of(event: Event) -> Kind {
   match event {
     :new(_, _) => :new
+    :flood(_, _, _) => :flood
   }
 }
 
@@ -55,6 +57,10 @@ fn describe(event: Event, local_zone: Zone) -> Text {
     :new(first_at, count) => {
       since = if first_at is some(at) { " since {minute(at, local_zone)}" } else { "" }
       "{count.with_noun("line", "lines")}{since}"
+    }
+    :flood(at, count, usual) => {
+      normally = if usual == 0 { "with no usual rate yet" } else { "usually up to {usual}" }
+      "{count.with_noun("line", "lines")} in the minute from {minute(at, local_zone)}, {normally}"
     }
   }
 }

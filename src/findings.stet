@@ -1,9 +1,11 @@
 // What's worth reporting, and the settings that decide it.
 import bytes { Bytes }
 
-pub data Rules { learning_period: Duration = 24h }
+pub data Rules { learning_period: Duration = 24h, min_flood_lines: Int = 60 }
 
-pub type Event = | new(first_at: Moment?, count: Size)
+pub type Event =
+  | new(first_at: Moment?, count: Size)
+  | flood(minute: Moment, lines: Size, usual: Size)
 
 pub data Finding {
   template: Size,

@@ -15,14 +15,16 @@ type Command =
   | templates(Templates)           // list every template, with its count and its last line
 
 data Follow {
-  state: cli.File,      // where to keep the counts, the reading position and the digests
-  learn: Period = 24h,  // report nothing for this long after the first line
+  state: cli.File,       // where to keep the counts, the reading position and the digests
+  learn: Period = 24h,   // report nothing for this long after the first line
+  flood: Positive = 60,  // the fewest lines of one shape in a minute that can be a flood
 }
 
 data Templates {
   state: cli.File,  // the follower's folder
 }
 
+type Positive = Int where it > 0
 type Period = Duration where it >= 0s, "can't be negative"
 
 Command is cli.Cli
@@ -30,12 +32,13 @@ Command is cli.Cli
 Follow is cli.Cli {
   state as "--state FOLDER"
   learn as "--learn DURATION"
+  flood as "--flood LINES"
 }
 
 Templates is cli.Cli { state as "--state FOLDER" }
 
 fn follow(log: Path, folder: Path, options: Follow) {
-  rules = Rules { learning_period: options.learn }
+  rules = Rules { learning_period: options.learn, min_flood_lines: options.flood }
   local_zone = zone.local(system.time_zone())
   _lock = store.lock(folder)
   var running = Follower.open(log, folder, local_zone, rules)

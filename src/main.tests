@@ -2,6 +2,7 @@
 import server/scenarios {
   CommandResult, main_host, read_file, read_file_bytes, run_command, start_command, write_file,
 }
+import ./helpers { stamp }
 
 with scenarios
 
@@ -110,5 +111,23 @@ test "whatever fails, each line is counted once and each new shape is in one dig
     expect run_command(once).exit_code == 0
     expect counts() == "x2 <#> user ann logged in, x1 <#> ERROR disk <#> is full"
     expect saved_digests() is [digest] and digest.lines()[1..] == first_digest.lines()[1..]
+  })
+}
+
+test "a backlog is no flood, but a flood in it is found" {
+  steady = List.filled_by(600, at => "{stamp(20s * at)} served page {at}\n").join("")
+  with_log(steady, () => {
+    expect run_command("{once} --learn 10m") == CommandResult {}
+    append("logs/app.log", "served page 1\n".repeat(100) + "{stamp(4h)} served page 2\n".repeat(70))
+    append("logs/app.log", "{stamp(4h + 1m)} served page 3\n")
+    expect run_command("{once} --learn 10m").stdout == """
+      Digest 1, 2027-03-01 09:00 +0000: 1 new, 1 flooding
+      NEW   #2 served page <#>
+            100 lines
+            > served page 1
+      FLOOD #1 <#> served page <#>
+            70 lines in the minute from 2027-01-04 04:00, usually up to 3
+            > 2027-01-04 04:00:00 served page 2\n\n
+      """
   })
 }

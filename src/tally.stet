@@ -1,6 +1,7 @@
 // What the follower knows about each template.
 import bytes { Bytes }
 import ./findings { Event, Finding, Rules }
+import ./floods { Rate }
 import ./lines { Line }
 import ./log_clock { LogClock }
 import ./shapes { Shapes }
@@ -11,6 +12,7 @@ data Record {
   example: Text = "",
   // The first line of a new template, until it's reported.
   novelty: Sighting? = none,
+  rate: Rate = Rate.new(),
 }
 
 data Sighting { at: Moment?, example: Text }
@@ -67,9 +69,17 @@ pub fn Tally.count(edit self, line: Line, rules: Rules) {
     @records.push(Record { novelty })
   }
 
-  @records[template].count += 1
-  @records[template].example = line.example
+  @records[template].add(line, is_learning, rules)
   @lines += 1
+}
+
+fn Record.add(edit self, line: Line, is_learning: Bool, rules: Rules) {
+  @count += 1
+  @example = line.example
+
+  // The time of reading is no substitute for a line's own, since it may be in a backlog.
+  at = line.at else return
+  @rate.count(at, line.example, is_learning, rules.min_flood_lines)
 }
 
 // Everything that had been written by `now` has been counted, and the last write was at
@@ -103,6 +113,10 @@ fn Record.take_events(edit self) -> List<(Event, Text)> {
 
   var events = List<(Event, Text)>()
   if @novelty.take() is some(first) { events.push((:new(first.at, @count), first.example)) }
+  if @rate.take_flood() is some(flood) {
+    events.push((:flood(flood.minute, flood.lines, flood.usual), flood.example))
+  }
+
   events
 }
 

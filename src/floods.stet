@@ -1,0 +1,82 @@
+// Notices when a template gets far more lines in a minute than it usually does. It only ever sees
+// the lines' own times, so it can't matter when or how fast they're read.
+import bytes { Bytes }
+import ./usual { Usual }
+
+// A flood has more than this many times the lines of the busiest usual minute.
+const factor = 5
+
+// A flood that pauses for no longer than this is still the same one.
+const max_pause = 10m
+
+// The worst minute since the last digest.
+pub data Flood { minute: Moment, lines: Size, usual: Size, example: Text }
+
+pub type Rate {
+  // The start of the latest minute that has a line, and how many it has.
+  minute: Moment = Moment.epoch(),
+  lines: Size = 0,
+  is_learning: Bool = true,
+  usual: Usual = Usual.new(),
+  last_flood_minute: Moment = Moment.epoch(),
+  // How bad the current flood was said to be. It's only reported again if it gets much worse.
+  reported_lines: Size = 0,
+  unreported: Flood? = none,
+}
+
+pub Rate is Bytes
+
+pub fn Rate.new() -> Rate { Rate {} }
+
+pub fn Rate.count(edit self, at: Moment, example: Str, is_learning: Bool, min_lines: Int) {
+  minute = Moment.from_seconds(at.seconds().floor_div(60) * 60)
+
+  // Adding a late line to the current minute would let a replay pass for a flood.
+  if minute < @minute { return }
+  if minute > @minute {
+    if @lines > 0 { @usual.record(@minute, @lines, @is_learning) }
+    (@minute, @lines, @is_learning) = (minute, 0, is_learning)
+  }
+
+  @lines += 1
+  if @is_learning or @lines < min_lines or @lines <= factor * @usual.level { return }
+
+  if minute - @last_flood_minute > max_pause { @reported_lines = 0 }
+  @last_flood_minute = minute
+  if @lines > factor * @reported_lines and @lines > (@unreported?.lines else 0) {
+    @unreported = Flood { minute, lines: @lines, usual: @usual.level, example }
+  }
+}
+
+pub fn Rate.take_flood(edit self) -> Flood? {
+  flood = try @unreported.take()
+  @reported_lines = flood.lines
+  flood
+}
+
+// The rule about backlogs, for any lines in any order, with a digest after any of them.
+pub fn reported_floods(steps: [Step], min_lines: Int) -> List<Flood> {
+  claim every flood in result { is_real(flood, steps, min_lines) }
+
+  var rate = Rate.new(), reported = List<Flood>()
+  for done, step in steps {
+    invariant rate.lines <= lines_in(rate.minute, steps[..done])
+    invariant if rate.unreported is some(flood) { is_real(flood, steps[..done], min_lines) }
+    invariant every flood in reported { is_real(flood, steps[..done], min_lines) }
+
+    rate.count(step.at, "", step.is_learning, min_lines)
+    if step.has_digest and rate.take_flood() is some(flood) { reported.push(flood) }
+  }
+
+  reported
+}
+
+pub data Step { at: Moment, is_learning: Bool, has_digest: Bool }
+
+spec fn is_real(flood: Flood, steps: [Step], min_lines: Int) -> Bool {
+  min_lines <= flood.lines <= lines_in(flood.minute, steps) and flood.lines > 5 * flood.usual
+}
+
+spec fn lines_in(minute: Moment, steps: [Step]) -> Int {
+  steps.count(step => 0s <= step.at - minute < 1m)
+}
