@@ -14,12 +14,14 @@ pub Digest is Bytes
 table Kind | label: Str | word: Str {
   new      | "NEW"      | "new"
   flood    | "FLOOD"    | "flooding"
+  quiet    | "QUIET"    | "quiet"
 }
 
 fn kind_of(event: Event) -> Kind {
   match event {
     :new(_, _) => :new
     :flood(_, _, _) => :flood
+    :quiet(_, _, _, _) => :quiet
   }
 }
 
@@ -62,7 +64,28 @@ fn describe(event: Event, local_zone: Zone) -> Text {
       normally = if usual == 0 { "with no usual rate yet" } else { "usually up to {usual}" }
       "{count.with_noun("line", "lines")} in the minute from {minute(at, local_zone)}, {normally}"
     }
+    :quiet(from, to, has_ended, usual_gap) => {
+      outcome = if has_ended { "and then it came back" } else { "so far" }
+      gap = "none for {length(to - from)} from {minute(from, local_zone)} {outcome}"
+      "{gap}, usually at least every {length(usual_gap)}"
+    }
   }
 }
 
 fn minute(at: Moment, local_zone: Zone) -> Text { local_zone.format("%F %R", at) }
+
+// Gives the two largest units, as in 2h5m.
+fn length(duration: Duration) -> Text {
+  seconds = duration.seconds()
+  if seconds < 60 { return "{seconds}s" }
+  if seconds < 3600 { return with_rest(seconds / 60, "m", seconds % 60, "s") }
+  if seconds < 86_400 {
+    return with_rest(seconds / 3600, "h", seconds / 60 % 60, "m")
+  }
+
+  with_rest(seconds / 86_400, "d", seconds / 3600 % 24, "h")
+}
+
+fn with_rest(whole: Int, unit: Str, rest: Int, rest_unit: Str) -> Text {
+  if rest == 0 { "{whole}{unit}" } else { "{whole}{unit}{rest}{rest_unit}" }
+}

@@ -21,3 +21,10 @@ test "a summary is short and has the alarming findings first, and the full text 
   expect summary[31..] == ["      and 15 more in digests/20270104T000000Z-7.txt", ""]
   expect digest.full_text(Zone.new_utc()).count("NEW") == 25
 }
+
+test length {
+  59s          => "59s"
+  90s          => "1m30s"
+  2h + 5m + 9s => "2h5m"
+  48h + 5m     => "2d"
+}

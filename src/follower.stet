@@ -41,7 +41,7 @@ pub fn Follower.run_once(edit self) {
 fn Follower.report(edit self) {
   require @state.outbox is none
 
-  findings = @state.tally.take_findings()
+  findings = @state.tally.take_findings(@rules)
   if findings.is_empty() { return }
 
   @state.digests_made += 1

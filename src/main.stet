@@ -18,6 +18,7 @@ data Follow {
   state: cli.File,       // where to keep the counts, the reading position and the digests
   learn: Period = 24h,   // report nothing for this long after the first line
   flood: Positive = 60,  // the fewest lines of one shape in a minute that can be a flood
+  quiet: Period = 10m,   // the shortest silence to report
 }
 
 data Templates {
@@ -33,12 +34,18 @@ Follow is cli.Cli {
   state as "--state FOLDER"
   learn as "--learn DURATION"
   flood as "--flood LINES"
+  quiet as "--quiet DURATION"
 }
 
 Templates is cli.Cli { state as "--state FOLDER" }
 
 fn follow(log: Path, folder: Path, options: Follow) {
-  rules = Rules { learning_period: options.learn, min_flood_lines: options.flood }
+  rules = Rules {
+    learning_period: options.learn,
+    min_flood_lines: options.flood,
+    min_silence: options.quiet,
+  }
+
   local_zone = zone.local(system.time_zone())
   _lock = store.lock(folder)
   var running = Follower.open(log, folder, local_zone, rules)

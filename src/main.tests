@@ -117,10 +117,10 @@ test "whatever fails, each line is counted once and each new shape is in one dig
 test "a backlog is no flood, but a flood in it is found" {
   steady = List.filled_by(600, at => "{stamp(20s * at)} served page {at}\n").join("")
   with_log(steady, () => {
-    expect run_command("{once} --learn 10m") == CommandResult {}
+    expect run_command("{once} --learn 10m --quiet 1h") == CommandResult {}
     append("logs/app.log", "served page 1\n".repeat(100) + "{stamp(4h)} served page 2\n".repeat(70))
     append("logs/app.log", "{stamp(4h + 1m)} served page 3\n")
-    expect run_command("{once} --learn 10m").stdout == """
+    expect run_command("{once} --learn 10m --quiet 1h").stdout == """
       Digest 1, 2027-03-01 09:00 +0000: 1 new, 1 flooding
       NEW   #2 served page <#>
             100 lines
@@ -128,6 +128,27 @@ test "a backlog is no flood, but a flood in it is found" {
       FLOOD #1 <#> served page <#>
             70 lines in the minute from 2027-01-04 04:00, usually up to 3
             > 2027-01-04 04:00:00 served page 2\n\n
+      """
+  })
+}
+
+test "a routine message that stops in a backlog is reported, and the backlog's age isn't" {
+  var log = ""
+  for minute in 0..200 {
+    log.add("{stamp(1m * minute)} served page {minute}\n")
+    if minute <= 100 or minute >= 130 { log.add("{stamp(1m * minute)} mail sent\n") }
+    if minute <= 150 { log.add("{stamp(1m * minute)} heartbeat\n") }
+  }
+
+  with_log(log, () => {
+    expect run_command("{once} --learn 1h").stdout == """
+      Digest 1, 2027-03-01 09:00 +0000: 2 quiet
+      QUIET #2 <#> mail sent
+            none for 30m from 2027-01-04 01:40 and then it came back, usually at least every 1m
+            > 2027-01-04 01:40:00 mail sent
+      QUIET #3 <#> heartbeat
+            none for 49m from 2027-01-04 02:30 so far, usually at least every 1m
+            > 2027-01-04 02:30:00 heartbeat\n\n
       """
   })
 }

@@ -5,6 +5,7 @@ import ./floods { Rate }
 import ./lines { Line }
 import ./log_clock { LogClock }
 import ./shapes { Shapes }
+import ./silences { Rhythm }
 
 data Record {
   count: Size = 0,
@@ -13,6 +14,7 @@ data Record {
   // The first line of a new template, until it's reported.
   novelty: Sighting? = none,
   rate: Rate = Rate.new(),
+  rhythm: Rhythm = Rhythm.new(),
 }
 
 data Sighting { at: Moment?, example: Text }
@@ -74,12 +76,16 @@ pub fn Tally.count(edit self, line: Line, rules: Rules) {
 }
 
 fn Record.add(edit self, line: Line, is_learning: Bool, rules: Rules) {
+  // The time of reading is no substitute for a line's own, since it may be in a backlog.
+  if line.at is some(at) {
+    @rate.count(at, line.example, is_learning, rules.min_flood_lines)
+    @rhythm.see_line(at, @example, is_learning, rules)
+  } else {
+    @rhythm.see_untimed_line()
+  }
+
   @count += 1
   @example = line.example
-
-  // The time of reading is no substitute for a line's own, since it may be in a backlog.
-  at = line.at else return
-  @rate.count(at, line.example, is_learning, rules.min_flood_lines)
 }
 
 // Everything that had been written by `now` has been counted, and the last write was at
@@ -89,10 +95,12 @@ pub fn Tally.catch_up(edit self, now: Moment, written_at: Moment) {
 }
 
 // Returns what hasn't been reported yet. Call it just after `catch_up`.
-pub fn Tally.take_findings(edit self) -> List<Finding> {
+pub fn Tally.take_findings(edit self, rules: Rules) -> List<Finding> {
+  // Silences are only judged once the learning period is over.
+  now = if @is_learning(rules) { none } else { @clock.now }
   var found = List<Finding>()
   for template, edit record in @records {
-    for (event, example) in record.take_events() {
+    for (event, example) in record.take_events(now, rules) {
       shape = @shapes.text(template)
       found.push(Finding {
         template,
@@ -108,13 +116,20 @@ pub fn Tally.take_findings(edit self) -> List<Finding> {
 }
 
 // Returns each event with its example.
-fn Record.take_events(edit self) -> List<(Event, Text)> {
+fn Record.take_events(edit self, now: Moment?, rules: Rules) -> List<(Event, Text)> {
   claim @count == old @count
 
   var events = List<(Event, Text)>()
   if @novelty.take() is some(first) { events.push((:new(first.at, @count), first.example)) }
   if @rate.take_flood() is some(flood) {
     events.push((:flood(flood.minute, flood.lines, flood.usual), flood.example))
+  }
+
+  ongoing = if now is some(at) { @rhythm.take_ongoing(at, @example, rules) } else { none }
+  for silence in [@rhythm.take_ended(), ongoing] {
+    if silence is some(gap) {
+      events.push((:quiet(gap.from, gap.to, gap.has_ended, gap.usual_gap), gap.example))
+    }
   }
 
   events

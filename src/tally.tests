@@ -21,7 +21,7 @@ test "a shape is new once, and only after the learning period" {
   tally.count(line_at(25h, "disk 2 failed"), Rules {})
   tally.count(line_at(26h, "user bo logged in"), Rules {})
   tally.count(line_at(27h, "user ann logged in"), Rules {})
-  expect tally.take_findings() == [
+  expect tally.take_findings(Rules {}) == [
     Finding {
       template: 2,
       shape: "<#> disk <#> failed",
@@ -32,7 +32,7 @@ test "a shape is new once, and only after the learning period" {
   ]
 
   tally.count(line_at(28h, "disk 3 failed"), Rules {})
-  expect tally.take_findings().is_empty()
+  expect tally.take_findings(Rules {}).is_empty()
 }
 
 test "an old time or a missing one doesn't hide a new shape" {
@@ -41,5 +41,6 @@ test "an old time or a missing one doesn't hide a new shape" {
   tally.catch_up(monday + 30h, written_at: monday)
   tally.count(line("out of memory"), Rules {})
   tally.count(line_at(-1h, "restored"), Rules {})
-  expect tally.take_findings().map(finding => finding.shape) == ["out of memory", "<#> restored"]
+  expect tally.take_findings(Rules {}).map(finding => finding.shape)
+    == ["out of memory", "<#> restored"]
 }
