@@ -44,8 +44,8 @@ type Source {
 
 pub type LogFiles {
   path: Path,
-  folder: Path,
-  name: Text,
+  pub readonly folder: Path,
+  pub readonly name: Text,
   // In the order to read them.
   sources: List<Source> = [],
   strays: List<Bookmark> = [],

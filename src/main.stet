@@ -1,8 +1,9 @@
-// unseen follow LOG --state FOLDER
+// unseen follow LOG --state FOLDER [--once]
 // unseen templates --state FOLDER
 import cli
 import error
 import io
+import sockets
 import system
 import zone
 import ./findings { Rules }
@@ -15,10 +16,12 @@ type Command =
   | templates(Templates)           // list every template, with its count and its last line
 
 data Follow {
-  state: cli.File,       // where to keep the counts, the reading position and the digests
-  learn: Period = 24h,   // report nothing for this long after the first line
-  flood: Positive = 60,  // the fewest lines of one shape in a minute that can be a flood
-  quiet: Period = 10m,   // the shortest silence to report
+  state: cli.File,         // where to keep the counts, the reading position and the digests
+  learn: Period = 24h,     // report nothing for this long after the first line
+  flood: Positive = 60,    // the fewest lines of one shape in a minute that can be a flood
+  quiet: Period = 10m,     // the shortest silence to report
+  interval: Period = 10m,  // the time between digests
+  once: Bool,              // read what's there, write a digest if there's anything to say, and exit
 }
 
 data Templates {
@@ -35,9 +38,13 @@ Follow is cli.Cli {
   learn as "--learn DURATION"
   flood as "--flood LINES"
   quiet as "--quiet DURATION"
+  interval as "--every DURATION"
 }
 
 Templates is cli.Cli { state as "--state FOLDER" }
+
+// How long the last save may take after a signal.
+const stop_grace = 10s
 
 fn follow(log: Path, folder: Path, options: Follow) {
   rules = Rules {
@@ -49,7 +56,11 @@ fn follow(log: Path, folder: Path, options: Follow) {
   local_zone = zone.local(system.time_zone())
   _lock = store.lock(folder)
   var running = Follower.open(log, folder, local_zone, rules)
-  running.run_once()
+  (_, received) = sockets.until_signal([:int, :term, :hup], stop_grace, () => {
+    if options.once { running.run_once() } else { running.run(options.interval) }
+  })
+
+  if received is some(signal) { Signals.exit_with_signal(signal) }
 }
 
 fn print_templates(folder: Path) {

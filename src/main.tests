@@ -1,12 +1,14 @@
 // These tests run the real main on a simulated machine.
 import server/scenarios {
-  CommandResult, main_host, read_file, read_file_bytes, run_command, start_command, write_file,
+  CommandResult, becomes_true, consistently, main_host, read_file, read_file_bytes, run_command,
+  start_command, wait, write_file,
 }
 import ./helpers { stamp }
 
 with scenarios
 
-const once = "follow logs/app.log --state state"
+const following = "follow logs/app.log --state state"
+const once = "follow logs/app.log --state state --once"
 
 fn with_log(contents: Str, scene: fn()) {
   scenarios.run(main, autostart: false, files: [("logs/app.log", contents)], scene)
@@ -150,5 +152,83 @@ test "a routine message that stops in a backlog is reported, and the backlog's a
             none for 49m from 2027-01-04 02:30 so far, usually at least every 1m
             > 2027-01-04 02:30:00 heartbeat\n\n
       """
+  })
+}
+
+// Writes a line as an application does, with the machine's time.
+fn log_line(message: Str) {
+  main_host().run_function(() => io.append_lines("logs/app.log", "{Clock.now()} {message}\n"))
+}
+
+fn rotate() {
+  main_host().run_function(() => io.rename("logs/app.log", "logs/app.log.1"))
+}
+
+test "a running follower reports a new shape at once, and a log that has stopped" {
+  with_log("", () => {
+    process = start_command("{following} --learn 1m --every 0s --quiet 30s")
+    for _ in 0..20 {
+      log_line("heartbeat")
+      wait(5s)
+    }
+
+    expect process.stdout() == ""
+    rotate()
+    log_line("out of memory")
+    expect becomes_true(1s, () => process.stdout().contains("NEW   #2 <#> out of memory"))
+    expect consistently(20s, () => not process.stdout().contains("QUIET"))
+    expect becomes_true(15s, () => process.stdout().contains("QUIET #1 <#> heartbeat"))
+    expect consistently(1m, () => saved_digests().size == 2) and process.stderr() == ""
+  })
+}
+
+test "findings wait for the next digest, and outlast a stop" {
+  with_log("", () => {
+    process = start_command("{following} --learn 0s --every 1m")
+    wait(1s)
+    log_line("one")
+    expect consistently(55s, () => process.stdout() == "")
+    expect becomes_true(10s, () => process.stdout().contains("1 new"))
+
+    log_line("two")
+    wait(1s)
+    process.signal(:term)
+    expect process.wait_for_exit(1s) == 143
+    expect counts() == "x1 <#> one, x1 <#> two"
+    expect run_command("{once} --learn 0s").stdout.contains("1 new\nNEW   #2 <#> two")
+  })
+}
+
+test "two followers can't share a folder" {
+  with_log("one\n", () => {
+    processes = [start_command(following), start_command(following)]
+    wait(10s)
+    expect processes.filter(process => process.exit_code() == 1) is [refused]
+      and refused.stderr() == "unseen: another follower is using state\n"
+    expect counts() == "x1 one"
+  })
+}
+
+test "it outlasts a full disk, and says so once" {
+  with_log("", () => {
+    process = start_command("{following} --learn 0s --every 10s")
+    wait(1s)
+    log_line("one")
+    main_host().edit_disk(disk => { disk.free_bytes = 0 })
+    wait(1m)
+    expect process.stdout() == "" and process.stderr().lines().size == 1
+    main_host().edit_disk(disk => { disk.free_bytes = 1_000_000 })
+    expect becomes_true(15s, () => saved_digests().size == 1)
+    expect counts() == "x1 <#> one"
+  })
+}
+
+test "a power cut that takes the end of the log doesn't make the rest count twice" {
+  with_log("", () => {
+    log_line("one")
+    main_host().run_function(() => io.open_to_write("logs/app.log").add("two\n"))
+    expect counts_after_run() == "x1 <#> one, x1 two"
+    main_host().edit_disk(disk => disk.restart(each(0..4)))
+    expect counts_after_run() == "x1 <#> one, x1 two"
   })
 }
