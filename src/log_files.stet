@@ -8,7 +8,7 @@ import io
 import system
 import ./position { Position }
 
-const chunk_bytes = 256 * 1024
+const chunk_bytes = 64 * 1024
 
 // A writer may go on using a file that was removed or moved away, so it stays open this long.
 const linger = 5m

@@ -53,7 +53,7 @@ pub fn Shapes.place(edit self, line: [Text]) -> TemplateId {
   edit forms = @forms.get_or_insert(outline(line), [])
   if oldest_fit(forms, line) is some(known) { return known }
 
-  if closest(forms, @patterns, line) is some(template) {
+  if (closest(forms, @patterns, line) else one_of_many(forms, @patterns, line)) is some(template) {
     @patterns[template] = widened(@patterns[template], line)
     forms.push(Form { pattern: @patterns[template], template })
     return template
@@ -132,4 +132,36 @@ fn blanks_to_join(pattern: Pattern, line: [Text]) -> Int? {
   }
 
   if kept > 2 * blanks { blanks } else { none }
+}
+
+// A short line has too few words to tell a name from a different message. But once this many
+// templates differ from it in just the same word, that word is taken for a name.
+const many_values = 8
+
+fn one_of_many(forms: [Form], patterns: [Pattern], line: [Text]) -> TemplateId? {
+  var values = List.filled(line.size, 0)
+  for form in forms {
+    at = only_difference(form.pattern, line) else continue
+    if form.pattern != patterns[form.template] { continue }  // It has been widened since.
+
+    values[at] += 1
+    if values[at] == many_values { return form.template }
+  }
+
+  none
+}
+
+// Returns where the line doesn't fit, if that's one place and a blank there would leave two words.
+fn only_difference(pattern: Pattern, line: [Text]) -> Size? {
+  var difference: Size? = none, kept = 0
+  for at, word in line {
+    if not accepts(try pattern.get(at), word) {
+      if difference is not none { return none }
+      difference = at
+    } else if pattern[at] is not none and words.has_meaning(word) {
+      kept += 1
+    }
+  }
+
+  if kept >= 2 { difference } else { none }
 }

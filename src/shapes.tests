@@ -16,6 +16,13 @@ test templates {
   ";;"                                   => ""
 }
 
+test "a word that takes many values becomes a blank, even in a short line" {
+  names = "a b c d e f g h i j k".words().list()
+  expect templates(names.map(name => "now installing {name}").join(";"))
+    == names[..7].map(name => "now installing {name};").join("") + "now installing <*>"
+  expect templates(names.map(name => "INFO {name}").join(";")).count(";") == 10
+}
+
 test "a blank doesn't hide a failure" {
   expect templates("the job was done;the job was skipped;the job was killed")
     == "the job was <*>;the job was killed"
