@@ -96,6 +96,11 @@ pub fn Tally.catch_up(edit self, now: Moment, written_at: Moment) {
 
 // Returns what hasn't been reported yet. Call it just after `catch_up`.
 pub fn Tally.take_findings(edit self, rules: Rules) -> List<Finding> {
+  // Every new template is reported now, and won't be again. No other is called new.
+  claim every template in 0..@records.size {
+    not @is_new(template) and (old self).is_new(template) == calls_new(result, template)
+  }
+
   // Silences are only judged once the learning period is over.
   now = if @is_learning(rules) { none } else { @clock.now }
   var found = List<Finding>()
@@ -115,9 +120,14 @@ pub fn Tally.take_findings(edit self, rules: Rules) -> List<Finding> {
   found
 }
 
+spec fn calls_new(found: [Finding], template: Int) -> Bool {
+  any finding in found { finding.template == template and finding.event is :new(_, _) }
+}
+
 // Returns each event with its example.
 fn Record.take_events(edit self, now: Moment?, rules: Rules) -> List<(Event, Text)> {
-  claim @count == old @count
+  claim @count == old @count and @novelty is none
+  claim (old @novelty is not none) == result.any(((event, _)) => event is :new(_, _))
 
   var events = List<(Event, Text)>()
   if @novelty.take() is some(first) { events.push((:new(first.at, @count), first.example)) }
