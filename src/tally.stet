@@ -21,6 +21,7 @@ data Sighting { at: Moment?, example: Text }
 
 pub type Tally {
   pub readonly lines: Size = 0,
+  untimed_lines: Size = 0,
   pub readonly clock: LogClock = LogClock.new(),
   shapes: Shapes = Shapes.new(),
   // There's one for each template, in the same order.
@@ -63,7 +64,7 @@ pub fn Tally.count(edit self, line: Line, rules: Rules) {
     @is_new(old @records.size) == not @is_learning(rules)
   }
 
-  if line.at is some(at) { @clock.see_line(at) }
+  if line.at is some(at) { @clock.see_line(at) } else { @untimed_lines += 1 }
   is_learning = @is_learning(rules)
   template = @shapes.place(line.words)
   if template == @records.size {
@@ -147,8 +148,14 @@ fn Record.take_events(edit self, now: Moment?, rules: Rules) -> List<(Event, Tex
 
 // Lists every template with its number, its count and its last line.
 pub fn Tally.listing(self) -> Text {
-  var text =
-    "{@lines.with_noun("line", "lines")}, {@records.size.with_noun("template", "templates")}\n"
+  templates = @records.size.with_noun("template", "templates")
+  var text = "{@lines.with_noun("line", "lines")}, {templates}\n"
+
+  // If that's all of them, the log's format or the time zone isn't what the follower expects.
+  if @untimed_lines > 0 {
+    text.add("{@untimed_lines.with_commas()} with no usable time\n")
+  }
+
   for template, record in @records {
     text.add("#{template + 1} x{record.count} {lines.printable(@shapes.text(template))}\n")
     text.add("    {lines.printable(record.example)}\n")

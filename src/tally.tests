@@ -7,6 +7,7 @@ test "lines are counted by template" {
   tally.count(line_at(2s, "user bo logged in"), Rules {})
   expect tally.listing() == """
     3 lines, 2 templates
+    1 with no usable time
     #1 x2 <#> user <*> logged in
         2027-01-04 00:00:02 user bo logged in
     #2 x1 \n    \n
