@@ -1,9 +1,50 @@
 #!/bin/sh
-# Runs the built program, $PROGRAM, on a real file.
+# Runs the built program, $PROGRAM, with real files, inotify and signals.
 set -eu
+
+# wait_for TEST...: waits up to twenty seconds for the test to pass.
+wait_for() {
+  for _ in $(seq 200); do
+    if "$@"; then return; fi
+    sleep 0.1
+  done
+  echo "still not true: $*"
+  exit 1
+}
 
 printf 'took 1ms\ntook 25ms\nhalf a li' > app.log
 "$PROGRAM" follow app.log --state state --once
 "$PROGRAM" templates --state state > out
 grep -qxF '2 lines, 1 template' out
 grep -qxF '#1 x2 took <#>' out
+
+# The log is a link into another folder, and is then pointed at a new file.
+mkdir logs real
+echo first > real/a
+ln -s ../real/a logs/current
+"$PROGRAM" follow logs/current --state linked --learn 0s --every 0s > digests 2> errors &
+follower=$!
+trap 'kill $follower 2> /dev/null || true' EXIT
+wait_for grep -q '> first' digests
+grep -qs '^inotify wd:' /proc/$follower/fdinfo/*
+
+echo second >> real/a
+echo third > real/b
+ln -sf ../real/b logs/current
+wait_for grep -q '> third' digests
+grep -q '> second' digests
+
+if "$PROGRAM" follow logs/current --state linked --once; then echo "two followers ran"; exit 1; fi
+
+kill -TERM $follower
+status=0
+wait $follower || status=$?
+trap - EXIT
+test $status = 143
+test ! -s errors
+cat linked/digests/* | diff - digests
+test "$(stat -c %a linked)" = 700
+
+# A named pipe has no position to keep, so it's refused and not waited for.
+mkfifo pipe
+if "$PROGRAM" follow pipe --state piped --once; then echo "a pipe was accepted"; exit 1; fi
