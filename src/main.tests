@@ -1,4 +1,5 @@
 // These tests run the real main on a simulated machine.
+import sim
 import server/scenarios {
   CommandResult, becomes_true, consistently, main_host, read_file, read_file_bytes, run_command,
   start_command, wait, write_file,
@@ -230,5 +231,47 @@ test "a power cut that takes the end of the log doesn't make the rest count twic
     expect counts_after_run() == "x1 <#> one, x1 two"
     main_host().edit_disk(disk => disk.restart(each(0..4)))
     expect counts_after_run() == "x1 <#> one, x1 two"
+  })
+}
+
+test "logrotate may act between any two of the follower's file operations" {
+  with_log("one\n", () => {
+    expect counts_after_run() == "x1 one"
+    append("logs/app.log", "two\n")
+    style = each("rename", "copytruncate", "truncate after an earlier copy")
+    if style == "truncate after an earlier copy" { write_file("logs/app.log.1", "one\ntwo\n") }
+
+    last_operation = 70
+    operation = each(1..=last_operation)
+    (result, rotation) = sim.pause_at_file_operation(
+      operation,
+      1m,
+      () => run_command(once),
+      _ => {
+        if style == "rename" { rotate() }
+        main_host().run_function(() => {
+          if style == "copytruncate" { io.copy_file("logs/app.log", "logs/app.log.1") }
+          log = io.open_to_write("logs/app.log")
+          log.resize(0)
+          log.add("three\nfour\n")
+        })
+      },
+    )
+
+    if operation == last_operation { expect rotation is none }  // So no operation was left out.
+    expect result == CommandResult {}
+    rest = if rotation is none { "" } else { ", x1 three, x1 four" }
+    expect counts_after_run() == "x1 one, x1 two{rest}"
+  })
+}
+
+test "without inotify, the log is polled" {
+  with_log("", () => {
+    main_host().edit_disk(disk => { disk.max_watches = 0 })
+    process = start_command("{following} --learn 0s --every 0s")
+    wait(1s)
+    log_line("one")
+    expect becomes_true(6s, () => process.stdout().contains("NEW   #1 <#> one"))
+    expect process.stderr().starts_with("unseen: can't watch logs, so it will be polled")
   })
 }
