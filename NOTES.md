@@ -12,6 +12,50 @@
 2. A message that I've seen before is never called new, and stays with its template, however
    templates are widened.
 3. Catching up on a backlog is never called a flood. A flood is many lines whose own times are close.
-4. Nothing is reported about the learning period. After it, every new shape is reported, in one digest.
+4. Nothing is reported during the learning period. After it, every new shape is reported, in one digest.
 5. A crash doesn't lose a digest, and every example in one is a line that was really in the log.
 6. The follower never changes my logs.
+
+## Other rules
+**Shapes**
+- Words end at spaces, commas, `=` and a JSON key's colon. Terminal colors are ignored.
+- Any part of a word that has a digit is masked, even an HTTP status. So are email addresses, and hex
+  strings of 8 or more characters.
+- Only a line's first 16 KB and 200 words decide its shape. Examples and shapes are cut at 400 bytes.
+- A line joins a template of as many words if that leaves over two words for each blank, with no two
+  blanks in a row. It also does if 8 templates differ from it in just the same word, and two words are
+  left. A widening isn't reported.
+- A word such as "error", "failed" or "not" never becomes a blank, or fits one.
+
+**Times**
+- A line's own time comes before any lower-case text, after `[` or `| `, or under a key such as `time`.
+- A written date before 2000, or a time over 5 minutes ahead of our clock, isn't believed.
+- The log's clock is its latest line's time, plus how long ago that was written. So a fresh copy of an
+  old log hasn't gone quiet. A log with no times goes by our clock.
+- A line that's from an earlier minute than its template's latest is counted, but not toward a flood.
+
+**Floods and silences**
+- A rate or a gap is usual if it came up in the learning period, or on two days (in UTC) with a day
+  between them. Each template remembers the last 15 days on which it appeared.
+- A flood is reported once, and again if it gets 5 times worse or comes back after 10 minutes.
+- A template is routine once it has kept coming for half the learning period and 8 of its usual gaps.
+- A silence is reported once, even if it ended before the follower got to it.
+- For each template, a digest has only the worst flood, and the longest silence that has ended.
+
+**Digests**
+- The first is made on catching up after a start. None is made during a backlog, or if it would be empty.
+- A printed digest has 10 findings of each kind, those with words such as "error" first. Its file has all.
+- After a crash a digest may be printed and saved again, under the same number. None is ever removed.
+
+**Files**
+- Rotated files are those beside the log with names like LOG.1, LOG-20270106 and LOG.old. They're read
+  oldest first, even on the first run. The file that was being read is found under any name there.
+- A file that's removed or moved away is still read until it has been idle for 5 minutes.
+- If the file that was being read is gone or truncated and there's no copy, a warning says that lines
+  may have been missed. A log that was truncated, even partway, is read from its start.
+- A copy is recognized by its first and last 1,024 bytes. So in a log with no times, a file that
+  repeats another exactly may be taken for a copy, and not read.
+- The log has to exist on the first run. After its first pass, a running follower warns of a failure
+  and keeps trying, unless its output was closed.
+- The state is saved about every 5 seconds while lines arrive, and at SIGINT, SIGTERM or SIGHUP. The
+  log is synced first. Damaged state is refused, and a new state folder is private to its user.
