@@ -126,7 +126,7 @@ fn Follower.report(edit self) {
 // The digest is saved first, so after a crash the same one is sent again under the same name.
 fn Follower.send_outbox(edit self) {
   claim if succeeds { @state.outbox is none }
-  claim before store.save_digest(_, _, _) { Follower.save returned _ }
+  claim before store.save_digest(_, _, _) { store.save returned _ }
   claim before io.write_stdout(_) { store.save_digest returned _ }
 
   digest = copy @state.outbox else return

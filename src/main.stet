@@ -10,6 +10,10 @@ import ./findings { Rules }
 import ./follower { Follower }
 import ./store
 
+// So the claims on that function cover every digest.
+claim never uses store.save_digest except [follower.Follower.send_outbox]
+claim never uses io.write_stdout except [follower.Follower.send_outbox]
+
 // Learns the usual shapes of a log's lines, and reports what's new, flooding or gone quiet.
 type Command =
   | follow(log: cli.File, Follow)  // read a log, and write digests

@@ -275,3 +275,11 @@ test "without inotify, the log is polled" {
     expect process.stderr().starts_with("unseen: can't watch logs, so it will be polled")
   })
 }
+
+test "--flood sets the smallest flood" {
+  with_log("{stamp(0s)} retrying\n".repeat(3) + "{stamp(0s)} waiting\n".repeat(2), () => {
+    digest = run_command("{once} --learn 0s --flood 3").stdout
+    expect digest.contains(": 2 new, 1 flooding\n")
+    expect digest.contains("3 lines in the minute from 2027-01-04 00:00, with no usual rate yet")
+  })
+}

@@ -34,6 +34,8 @@ pub Rhythm is Bytes
 pub fn Rhythm.new() -> Rhythm { Rhythm {} }
 
 pub fn Rhythm.see_line(edit self, at: Moment, last_example: Str, is_learning: Bool, rules: Rules) {
+  claim @last == max(old @last else at, at)
+
   last = @last else {
     (@since, @last, @is_settled) = (at, at, false)
     return
