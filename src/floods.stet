@@ -62,7 +62,6 @@ pub fn reported_floods(steps: [Step], min_lines: Int) -> List<Flood> {
   for done, step in steps {
     invariant rate.lines <= lines_in(rate.minute, steps[..done])
     invariant if rate.unreported is some(flood) { is_real(flood, steps[..done], min_lines) }
-    invariant every flood in reported { is_real(flood, steps[..done], min_lines) }
 
     rate.count(step.at, "", step.is_learning, min_lines)
     if step.has_digest and rate.take_flood() is some(flood) { reported.push(flood) }

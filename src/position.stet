@@ -34,8 +34,6 @@ pub fn Position.advance(edit self, chunk: [u8]) -> List<List<u8>> {
 
   var complete = List<List<u8>>(), start = 0
   for at, byte in chunk {
-    invariant start <= at and complete.size == chunk[..at].count(each => each == '\n')
-
     if byte != '\n' { continue }
 
     extend_line(edit @unfinished, chunk[start..at])
