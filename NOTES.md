@@ -34,6 +34,9 @@
   old log hasn't gone quiet. A log with no times goes by our clock.
 - A line that's from an earlier minute than its template's latest is counted, but not toward a flood.
 
+**The learning period**
+- If `--learn` is raised, findings that were waiting for a digest are held until the longer period ends.
+
 **Floods and silences**
 - A rate or a gap is usual if it came up in the learning period, or on two days (in UTC) with a day
   between them. Each template remembers the last 15 days on which it appeared.

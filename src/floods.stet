@@ -21,7 +21,7 @@ pub type Rate {
   last_flood_minute: Moment = Moment.epoch(),
   // How bad the current flood was said to be. It's only reported again if it gets much worse.
   reported_lines: Size = 0,
-  unreported: Flood? = none,
+  pub readonly unreported: Flood? = none,
 }
 
 pub Rate is Bytes
@@ -29,6 +29,8 @@ pub Rate is Bytes
 pub fn Rate.new() -> Rate { Rate {} }
 
 pub fn Rate.count(edit self, at: Moment, example: Str, is_learning: Bool, min_lines: Int) {
+  claim if is_learning { @unreported == old @unreported }
+
   minute = Moment.from_seconds(at.seconds().floor_div(60) * 60)
 
   // Adding a late line to the current minute would let a replay pass for a flood.
@@ -39,7 +41,8 @@ pub fn Rate.count(edit self, at: Moment, example: Str, is_learning: Bool, min_li
   }
 
   @lines += 1
-  if @is_learning or @lines < min_lines or @lines <= factor * @usual.level { return }
+  if is_learning or @is_learning { return }
+  if @lines < min_lines or @lines <= factor * @usual.level { return }
 
   if minute - @last_flood_minute > max_pause { @reported_lines = 0 }
   @last_flood_minute = minute

@@ -26,7 +26,7 @@ pub type Rhythm {
   // Whether the gap since the last line has been reported, or shouldn't be.
   is_settled: Bool = false,
   // The longest silence that began and ended since the last digest, as happens in a backlog.
-  ended: Silence? = none,
+  pub readonly ended: Silence? = none,
 }
 
 pub Rhythm is Bytes
@@ -35,6 +35,7 @@ pub fn Rhythm.new() -> Rhythm { Rhythm {} }
 
 pub fn Rhythm.see_line(edit self, at: Moment, last_example: Str, is_learning: Bool, rules: Rules) {
   claim @last == max(old @last else at, at)
+  claim if is_learning { @ended == old @ended }
 
   last = @last else {
     (@since, @last, @is_settled) = (at, at, false)

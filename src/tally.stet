@@ -40,6 +40,14 @@ spec fn Tally.is_new(self, template: Size) -> Bool {
   template < @records.size and @records[template].novelty is not none
 }
 
+// Whether a template has something waiting for the next digest.
+spec fn Tally.has_news(self, template: Size) -> Bool {
+  @records.get(template) is some(record)
+    and (record.novelty is not none
+      or record.rate.unreported is not none
+      or record.rhythm.ended is not none)
+}
+
 fn Tally.is_learning(self, rules: Rules) -> Bool { @clock.elapsed() < rules.learning_period }
 
 pub fn Tally.count(edit self, line: Line, rules: Rules) {
@@ -61,7 +69,12 @@ pub fn Tally.count(edit self, line: Line, rules: Rules) {
 
   // A template is new exactly if it's made after the learning period.
   claim if @records.size > old @records.size {
-    @is_new(old @records.size) == not @is_learning(rules)
+    @is_new(old @records.size) == (@clock.elapsed() >= rules.learning_period)
+  }
+
+  // A line in the learning period leaves no flood or silence to be reported later, either.
+  claim if @clock.elapsed() < rules.learning_period {
+    every template: Size { @has_news(template) == (old self).has_news(template) }
   }
 
   if line.at is some(at) { @clock.see_line(at) } else { @untimed_lines += 1 }
@@ -97,16 +110,21 @@ pub fn Tally.catch_up(edit self, now: Moment, written_at: Moment) {
 
 // Returns what hasn't been reported yet. Call it just after `catch_up`.
 pub fn Tally.take_findings(edit self, rules: Rules) -> List<Finding> {
-  // Every new template is reported now, and won't be again. No other is called new.
-  claim every template in 0..@records.size {
-    not @is_new(template) and (old self).is_new(template) == calls_new(result, template)
+  claim if (old @clock).elapsed() < rules.learning_period {
+    // Nothing is reported during the learning period, and nothing is forgotten.
+    result.is_empty() and identical(self, old self)
+  } else {
+    // Every new template is reported now, and won't be again. No other is called new.
+    every template in 0..@records.size {
+      not @has_news(template) and (old self).is_new(template) == calls_new(result, template)
+    }
   }
 
-  // Silences are only judged once the learning period is over.
-  now = if @is_learning(rules) { none } else { @clock.now }
+  if @is_learning(rules) { return [] }
+
   var found = List<Finding>()
   for template, edit record in @records {
-    for (event, example) in record.take_events(now, rules) {
+    for (event, example) in record.take_events(@clock.now, rules) {
       shape = @shapes.text(template)
       found.push(Finding {
         template,
@@ -128,6 +146,7 @@ spec fn calls_new(found: [Finding], template: Int) -> Bool {
 // Returns each event with its example.
 fn Record.take_events(edit self, now: Moment?, rules: Rules) -> List<(Event, Text)> {
   claim @count == old @count and @novelty is none
+  claim @rate.unreported is none and @rhythm.ended is none
   claim (old @novelty is not none) == result.any(((event, _)) => event is :new(_, _))
 
   var events = List<(Event, Text)>()

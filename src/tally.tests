@@ -45,3 +45,36 @@ test "an old time or a missing one doesn't hide a new shape" {
   expect tally.take_findings(Rules {}).map(finding => finding.shape)
     == ["out of memory", "<#> restored"]
 }
+
+// A heartbeat each minute, which is routine after half of the learning period.
+fn Tally.beat(edit self, from: Duration, minutes: Size) {
+  for minute in 0..=minutes { @count(line_at(from + 1m * minute, "heartbeat"), Rules {}) }
+}
+
+test "a message that stops in the learning period isn't reported until that's over" {
+  var tally = Tally.new()
+  tally.beat(0s, 13 * 60)
+  tally.catch_up(monday + 24h - 1s, written_at: monday + 13h)
+  expect tally.take_findings(Rules {}).is_empty()
+  tally.catch_up(monday + 24h, written_at: monday + 13h)
+  expect tally.take_findings(Rules {}).map(finding => finding.event)
+    == [:quiet(monday + 13h, monday + 24h, false, 1m)]
+}
+
+test "a silence that ends in the learning period is never reported" {
+  var tally = Tally.new()
+  tally.beat(0s, 13 * 60)
+  tally.beat(15h, 10 * 60)
+  tally.catch_up(monday + 25h, written_at: monday + 25h)
+  expect tally.take_findings(Rules {}).is_empty()
+}
+
+test "if the learning period is made longer, what was waiting is held and nothing is added" {
+  short = Rules { learning_period: 0s }
+  var tally = Tally.new()
+  tally.count(line_at(0s, "retrying"), short)
+  for _ in 0..100 { tally.count(line_at(1s, "retrying"), Rules {}) }
+  expect tally.take_findings(Rules {}).is_empty()
+  tally.catch_up(monday + 25h, written_at: monday + 1s)
+  expect tally.take_findings(Rules {}).map(finding => finding.event) == [:new(monday, 101)]
+}
