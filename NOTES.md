@@ -35,6 +35,9 @@
 - A line that's from an earlier minute than its template's latest is counted, but not toward a flood.
 
 **The learning period**
+- Once it's over it doesn't begin again, even if a late line sets the log's clock back.
+- A line with no time goes with the timed line before it. If the follower reached the end of the log
+  in between, it goes by when it's read, so after a stop it may be reported though it was written in time.
 - If `--learn` is raised, findings that were waiting for a digest are held until the longer period ends.
 
 **Floods and silences**

@@ -100,7 +100,8 @@ fn Follower.count_new_lines(edit self) {
     // The position is already past these lines, so nothing may fail or save until they're counted.
     now = Clock.now()
     for raw in batch {
-      @state.tally.count(lines.parse(raw, @local_zone, now, @state.tally.clock.now), @rules)
+      line = lines.parse(raw, @local_zone, now, @state.tally.clock.now)
+      @state.tally.count(line, surveyed_at, @rules)
     }
 
     @has_unsaved_lines = true

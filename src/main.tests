@@ -161,6 +161,21 @@ fn log_line(message: Str) {
   main_host().run_function(() => io.append_lines("logs/app.log", "{Clock.now()} {message}\n"))
 }
 
+test "a line with no time is new if the learning period ended between two runs" {
+  with_log("", () => {
+    if each(false, true) {
+      log_line("worker ready")
+    } else {
+      append("logs/app.log", "worker ready\n")
+    }
+
+    expect run_command("{once} --learn 1s") == CommandResult {}
+    wait(2s)
+    append("logs/app.log", "FATAL database is corrupt\n")
+    expect run_command("{once} --learn 1s").stdout.contains("1 new\nNEW   #2 FATAL database is")
+  })
+}
+
 fn rotate() {
   main_host().run_function(() => io.rename("logs/app.log", "logs/app.log.1"))
 }

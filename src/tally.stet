@@ -48,9 +48,13 @@ spec fn Tally.has_news(self, template: Size) -> Bool {
       or record.rhythm.ended is not none)
 }
 
-fn Tally.is_learning(self, rules: Rules) -> Bool { @clock.elapsed() < rules.learning_period }
+// How long after the log's first line the line that was just counted is taken to be.
+spec fn Tally.age_of(self, line: Line, read_at: Moment) -> Duration {
+  if line.at is none { @clock.elapsed_when_read(read_at) } else { @clock.elapsed() }
+}
 
-pub fn Tally.count(edit self, line: Line, rules: Rules) {
+// `read_at` is our own time. It only matters to whether a line with no time is new.
+pub fn Tally.count(edit self, line: Line, read_at: Moment, rules: Rules) {
   // The line counts once, toward its own template and no other.
   claim @lines == old @lines + 1
   claim every template: Size {
@@ -69,16 +73,17 @@ pub fn Tally.count(edit self, line: Line, rules: Rules) {
 
   // A template is new exactly if it's made after the learning period.
   claim if @records.size > old @records.size {
-    @is_new(old @records.size) == (@clock.elapsed() >= rules.learning_period)
+    @is_new(old @records.size) == (@age_of(line, read_at) >= rules.learning_period)
   }
 
   // A line in the learning period leaves no flood or silence to be reported later, either.
-  claim if @clock.elapsed() < rules.learning_period {
+  claim if @age_of(line, read_at) < rules.learning_period {
     every template: Size { @has_news(template) == (old self).has_news(template) }
   }
 
   if line.at is some(at) { @clock.see_line(at) } else { @untimed_lines += 1 }
-  is_learning = @is_learning(rules)
+  elapsed = if line.at is none { @clock.elapsed_when_read(read_at) } else { @clock.elapsed() }
+  is_learning = elapsed < rules.learning_period
   template = @shapes.place(line.words)
   if template == @records.size {
     novelty = if is_learning { none } else { some(Sighting { at: line.at, example: line.example }) }
@@ -120,7 +125,7 @@ pub fn Tally.take_findings(edit self, rules: Rules) -> List<Finding> {
     }
   }
 
-  if @is_learning(rules) { return [] }
+  if @clock.elapsed() < rules.learning_period { return [] }
 
   var found = List<Finding>()
   for template, edit record in @records {

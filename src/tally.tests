@@ -1,10 +1,16 @@
 import ./helpers { line, line_at, monday }
 
+fn Tally.add(edit self, counted: Line, rules: Rules = Rules {}) { @count(counted, monday, rules) }
+
+fn Tally.new_shapes(edit self) -> List<Text> {
+  @take_findings(Rules {}).map(finding => finding.shape)
+}
+
 test "lines are counted by template" {
   var tally = Tally.new()
-  tally.count(line_at(1s, "user ann logged in"), Rules {})
-  tally.count(line(""), Rules {})
-  tally.count(line_at(2s, "user bo logged in"), Rules {})
+  tally.add(line_at(1s, "user ann logged in"))
+  tally.add(line(""))
+  tally.add(line_at(2s, "user bo logged in"))
   expect tally.listing() == """
     3 lines, 2 templates
     1 with no usable time
@@ -16,12 +22,12 @@ test "lines are counted by template" {
 
 test "a shape is new once, and only after the learning period" {
   var tally = Tally.new()
-  tally.count(line_at(0s, "started"), Rules {})
-  tally.count(line_at(24h - 1s, "user ann logged in"), Rules {})
-  tally.count(line_at(24h, "disk 1 failed"), Rules {})
-  tally.count(line_at(25h, "disk 2 failed"), Rules {})
-  tally.count(line_at(26h, "user bo logged in"), Rules {})
-  tally.count(line_at(27h, "user ann logged in"), Rules {})
+  tally.add(line_at(0s, "started"))
+  tally.add(line_at(24h - 1s, "user ann logged in"))
+  tally.add(line_at(24h, "disk 1 failed"))
+  tally.add(line_at(25h, "disk 2 failed"))
+  tally.add(line_at(26h, "user bo logged in"))
+  tally.add(line_at(27h, "user ann logged in"))
   expect tally.take_findings(Rules {}) == [
     Finding {
       template: 2,
@@ -32,23 +38,23 @@ test "a shape is new once, and only after the learning period" {
     },
   ]
 
-  tally.count(line_at(28h, "disk 3 failed"), Rules {})
+  tally.add(line_at(28h, "disk 3 failed"))
   expect tally.take_findings(Rules {}).is_empty()
 }
 
 test "an old time or a missing one doesn't hide a new shape" {
   var tally = Tally.new()
-  tally.count(line_at(0s, "started"), Rules {})
+  tally.add(line_at(0s, "started"))
   tally.catch_up(monday + 30h, written_at: monday)
-  tally.count(line("out of memory"), Rules {})
-  tally.count(line_at(-1h, "restored"), Rules {})
+  tally.add(line("out of memory"))
+  tally.add(line_at(-1h, "restored"))
   expect tally.take_findings(Rules {}).map(finding => finding.shape)
     == ["out of memory", "<#> restored"]
 }
 
 // A heartbeat each minute, which is routine after half of the learning period.
 fn Tally.beat(edit self, from: Duration, minutes: Size) {
-  for minute in 0..=minutes { @count(line_at(from + 1m * minute, "heartbeat"), Rules {}) }
+  for minute in 0..=minutes { @add(line_at(from + 1m * minute, "heartbeat")) }
 }
 
 test "a message that stops in the learning period isn't reported until that's over" {
@@ -70,11 +76,44 @@ test "a silence that ends in the learning period is never reported" {
 }
 
 test "if the learning period is made longer, what was waiting is held and nothing is added" {
-  short = Rules { learning_period: 0s }
   var tally = Tally.new()
-  tally.count(line_at(0s, "retrying"), short)
-  for _ in 0..100 { tally.count(line_at(1s, "retrying"), Rules {}) }
+  tally.add(line_at(0s, "retrying"), Rules { learning_period: 0s })
+  for _ in 0..100 { tally.add(line_at(1s, "retrying")) }
   expect tally.take_findings(Rules {}).is_empty()
   tally.catch_up(monday + 25h, written_at: monday + 1s)
   expect tally.take_findings(Rules {}).map(finding => finding.event) == [:new(monday, 101)]
+}
+
+test "the learning period doesn't begin again when a writer flushes old lines" {
+  var tally = Tally.new()
+  tally.add(line_at(0s, "started"))
+  tally.catch_up(monday + 30h, written_at: monday)
+  tally.add(line_at(1s, "started"))
+  tally.add(line("out of memory"))
+  tally.catch_up(monday + 31h, written_at: monday + 31h)
+  expect tally.new_shapes() == ["out of memory"]
+}
+
+test "an old date in a log that had no times doesn't make the learning period longer" {
+  var tally = Tally.new()
+  tally.add(line("started"))
+  for offset in [0s, 20h] { tally.catch_up(monday + offset, written_at: monday) }
+  tally.add(line("[2020-01-01 00:00:00] replayed"))
+  tally.catch_up(monday + 20h, written_at: monday + 20h)
+  tally.count(line("still learning"), monday + 24h - 1s, Rules {})
+  tally.count(line("out of memory"), monday + 24h, Rules {})
+  tally.catch_up(monday + 24h, written_at: monday + 24h)
+  expect tally.new_shapes() == ["out of memory"]
+}
+
+test "a backlog from the learning period is learned, however late it's read" {
+  var tally = Tally.new()
+  tally.add(line_at(0s, "started"))
+  tally.catch_up(monday, written_at: monday)
+  backlog = [line("no time yet"), line_at(1h, "it failed"), line("a trace"), line_at(30h, "late")]
+  for each_line in backlog { tally.count(each_line, monday + 30h, Rules {}) }
+  tally.catch_up(monday + 30h, written_at: monday + 30h)
+
+  // Nothing says when the first was written, so it's safer to report it.
+  expect tally.new_shapes() == ["no time yet", "<#> late"]
 }
