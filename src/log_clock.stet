@@ -15,10 +15,17 @@ pub type LogClock {
   // mustn't begin again.
   reached: Duration = 0s,
 }
+  claim (@began is none) == (@now is none)
+  claim if @now is none { @reached == 0s }
+  claim if @latest is some(latest) { @now is some(now) and latest <= now } else { @lag is none }
 
 pub LogClock is Bytes
 
-pub fn LogClock.new() -> LogClock { LogClock {} }
+pub fn LogClock.new() -> LogClock {
+  claim result.now is none and result.elapsed() == 0s
+
+  LogClock {}
+}
 
 // The time since the first line.
 pub fn LogClock.elapsed(self) -> Duration { @elapsed_at(@now) }
@@ -27,6 +34,13 @@ pub fn LogClock.elapsed(self) -> Duration { @elapsed_at(@now) }
 // before it, unless the end of the log was reached in between. Then the clock has run on, whether
 // or not the follower was there to see it.
 pub fn LogClock.elapsed_when_read(self, read_at: Moment) -> Duration {
+  claim result
+    == if @began is some(began) and (@latest is none or @lag is not none) {
+      max(@elapsed(), read_at - (@lag else 0s) - began)
+    } else {
+      @elapsed()
+    }
+
   lag = if @latest is none { 0s } else { @lag else return @elapsed() }
   max(@elapsed(), @elapsed_at(read_at - lag))
 }
@@ -37,6 +51,8 @@ fn LogClock.elapsed_at(self, time: Moment?) -> Duration {
 }
 
 pub fn LogClock.see_line(edit self, at: Moment) {
+  claim @follows_line(old self, at)
+
   if @latest is some(latest) and at <= latest { return }
 
   // Until the first time, it went by our clock, which may be years ahead of the log's.
@@ -47,6 +63,14 @@ pub fn LogClock.see_line(edit self, at: Moment) {
 
 // Everything that had been written by `now` has been read, and the last write was at `written_at`.
 pub fn LogClock.catch_up(edit self, now: Moment, written_at: Moment) {
+  claim @follows_catch_up(old self, now, written_at)
+
+  // From the first time that the end of the log is reached, the learning period runs out as fast
+  // as our own time passes, whether the log's dates are old or missing.
+  claim if old @lag is none and (old self).began_before(now) {
+    every later: Moment { @elapsed_when_read(later) >= later - now }
+  }
+
   @reached = @elapsed()
   if @latest is some(latest) {
     lag = @lag else max(min(written_at, now) - latest, 0s)
@@ -54,4 +78,51 @@ pub fn LogClock.catch_up(edit self, now: Moment, written_at: Moment) {
   } else {
     (@now, @began) = (now, @began else now)
   }
+}
+
+spec fn LogClock.began_before(self, now: Moment) -> Bool {
+  @began is none or (@began is some(began) and began <= (@latest else began) <= now)
+}
+
+// What a line with this time does to the clock.
+pub spec fn LogClock.follows_line(self, before: LogClock, at: Moment) -> Bool {
+  began = @began else return false
+  keeps_start = if before.latest is not none {
+    @began == before.began
+  } else if before.began is none {
+    began == at
+  } else {
+    began == min(before.began else at, at - before.elapsed())
+  }
+
+  keeps_start
+    and @elapsed() == max(before.elapsed(), at - began)
+    and if before.latest is some(latest) and at <= latest {
+      identical(self, before)
+    } else {
+      @now == at and @latest == at and @lag is none
+    }
+}
+
+// What reaching the end of the log does to it.
+pub spec fn LogClock.follows_catch_up(
+  self,
+  before: LogClock,
+  now: Moment,
+  written_at: Moment,
+) -> Bool {
+  log_time = @now else return false
+  began = before.began else now
+  is_on_time = if before.latest is some(latest) {
+    // It's the latest line's time, plus how long ago that was written.
+    lag = before.lag else min(written_at, now) - min(latest, min(written_at, now))
+    @lag == lag and log_time == max(now - lag, latest)
+  } else {
+    log_time == now
+  }
+
+  is_on_time
+    and @began == began
+    and @latest == before.latest
+    and @elapsed() == max(before.elapsed(), log_time - began)
 }

@@ -30,6 +30,9 @@ pub type Tally {
   claim @records.size == @shapes.size()
   claim @lines == @records.sum(record => record.count)
 
+  // The learning period never begins again.
+  claim every method { @clock.elapsed() >= (old @clock).elapsed() }
+
 pub Tally is Bytes
 
 pub fn Tally.new() -> Tally { Tally {} }
@@ -71,6 +74,9 @@ pub fn Tally.count(edit self, line: Line, read_at: Moment, rules: Rules) {
     @records.size == old @records.size
   }
 
+  // Only a line's own time moves the log's clock.
+  claim if line.at is some(at) { @clock.follows_line(old @clock, at) } else { @clock == old @clock }
+
   // A template is new exactly if it's made after the learning period.
   claim if @records.size > old @records.size {
     @is_new(old @records.size) == (@age_of(line, read_at) >= rules.learning_period)
@@ -110,11 +116,15 @@ fn Record.add(edit self, line: Line, is_learning: Bool, rules: Rules) {
 // Everything that had been written by `now` has been counted, and the last write was at
 // `written_at`.
 pub fn Tally.catch_up(edit self, now: Moment, written_at: Moment) {
+  claim @clock.follows_catch_up(old @clock, now, written_at)
+  claim identical(self, Tally { ..old self, clock: @clock })
+
   @clock.catch_up(now, written_at)
 }
 
 // Returns what hasn't been reported yet. Call it just after `catch_up`.
 pub fn Tally.take_findings(edit self, rules: Rules) -> List<Finding> {
+  claim @clock == old @clock
   claim if (old @clock).elapsed() < rules.learning_period {
     // Nothing is reported during the learning period, and nothing is forgotten.
     result.is_empty() and identical(self, old self)

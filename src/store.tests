@@ -1,0 +1,13 @@
+// The first version of the program saved these.
+const timed_state: [u8] = embed "golden/timed.state"
+const untimed_state: [u8] = embed "golden/untimed.state"
+
+test "state that the first version saved is still read" {
+  expect decode(timed_state) is some(timed)
+    and timed.tally.listing().starts_with("3 lines, 2 templates\n1 with no usable time\n#1 x2 ")
+    and timed.tally.clock.elapsed() > 48h
+    and timed.bookmarks.map(bookmark => bookmark.position.offset) == [96]
+  expect decode(untimed_state) is some(untimed)
+    and untimed.tally.lines == 1
+    and untimed.tally.clock.elapsed() == 0s
+}
