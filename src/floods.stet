@@ -1,6 +1,7 @@
 // Notices when a template gets far more lines in a minute than it usually does. It only ever sees
 // the lines' own times, so it can't matter when or how fast they're read.
 import bytes { Bytes }
+import ./lines { Line }
 import ./usual { Usual }
 
 // A flood has more than this many times the lines of the busiest usual minute.
@@ -30,6 +31,7 @@ pub fn Rate.new() -> Rate { Rate {} }
 
 pub fn Rate.count(edit self, at: Moment, example: Str, is_learning: Bool, min_lines: Int) {
   claim if is_learning { @unreported == old @unreported }
+  claim @unreported == old @unreported or (@unreported is some(flood) and flood.lines >= min_lines)
 
   minute = Moment.from_seconds(at.seconds().floor_div(60) * 60)
 
@@ -57,28 +59,17 @@ pub fn Rate.take_flood(edit self) -> Flood? {
   flood
 }
 
-// The rule about backlogs, for any lines in any order, with a digest after any of them.
-pub fn reported_floods(steps: [Step], min_lines: Int) -> List<Flood> {
-  claim every flood in result { is_real(flood, steps, min_lines) }
-
-  var rate = Rate.new(), reported = List<Flood>()
-  for done, step in steps {
-    invariant rate.lines <= lines_in(rate.minute, steps[..done])
-    invariant if rate.unreported is some(flood) { is_real(flood, steps[..done], min_lines) }
-
-    rate.count(step.at, "", step.is_learning, min_lines)
-    if step.has_digest and rate.take_flood() is some(flood) { reported.push(flood) }
-  }
-
-  reported
+// Whether all that it has noted is true of these lines, which are all of its template's.
+pub spec fn Rate.is_true_of(self, seen: [Line]) -> Bool {
+  @lines <= lines_in(@minute, seen)
+    and if @unreported is some(flood) { is_real(flood.minute, flood.lines, flood.usual, seen) }
 }
 
-pub data Step { at: Moment, is_learning: Bool, has_digest: Bool }
-
-spec fn is_real(flood: Flood, steps: [Step], min_lines: Int) -> Bool {
-  min_lines <= flood.lines <= lines_in(flood.minute, steps) and flood.lines > 5 * flood.usual
+// The rule about backlogs: a flood only has lines whose own times are in its minute.
+pub spec fn is_real(minute: Moment, count: Int, usual: Int, seen: [Line]) -> Bool {
+  5 * usual < count <= lines_in(minute, seen)
 }
 
-spec fn lines_in(minute: Moment, steps: [Step]) -> Int {
-  steps.count(step => 0s <= step.at - minute < 1m)
+spec fn lines_in(minute: Moment, seen: [Line]) -> Int {
+  seen.count(line => line.at is some(at) and 0s <= at - minute < 1m)
 }

@@ -1,5 +1,17 @@
 import ./helpers { monday }
 
+data Step { at: Moment, is_learning: Bool, has_digest: Bool }
+
+fn reported_floods(steps: [Step], min_lines: Int) -> List<Flood> {
+  var rate = Rate.new(), reported = List<Flood>()
+  for step in steps {
+    rate.count(step.at, "", step.is_learning, min_lines)
+    if step.has_digest and rate.take_flood() is some(flood) { reported.push(flood) }
+  }
+
+  reported
+}
+
 // The sizes of the floods, given the lines in each minute. It learns from the first minute, and
 // there's a digest after each.
 fn floods_in(minutes: [Size]) -> List<Size> {

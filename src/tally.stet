@@ -1,4 +1,10 @@
 // What the follower knows about each template.
+//
+// The lines themselves aren't kept, so the claims speak of any list of them that a tally is true
+// of. A new tally is true of no lines, counting a line adds it to the list, and findings are true
+// of it.
+part tally_rules
+
 import bytes { Bytes }
 import ./findings { Event, Finding, Rules }
 import ./floods { Rate }
@@ -35,25 +41,10 @@ pub type Tally {
 
 pub Tally is Bytes
 
-pub fn Tally.new() -> Tally { Tally {} }
+pub fn Tally.new() -> Tally {
+  claim result.is_true_of([]) and result.clock.now is none
 
-spec fn Tally.count_of(self, template: Size) -> Int { @records.get(template)?.count else 0 }
-
-spec fn Tally.is_new(self, template: Size) -> Bool {
-  template < @records.size and @records[template].novelty is not none
-}
-
-// Whether a template has something waiting for the next digest.
-spec fn Tally.has_news(self, template: Size) -> Bool {
-  @records.get(template) is some(record)
-    and (record.novelty is not none
-      or record.rate.unreported is not none
-      or record.rhythm.ended is not none)
-}
-
-// How long after the log's first line the line that was just counted is taken to be.
-spec fn Tally.age_of(self, line: Line, read_at: Moment) -> Duration {
-  if line.at is none { @clock.elapsed_when_read(read_at) } else { @clock.elapsed() }
+  Tally {}
 }
 
 // `read_at` is our own time. It only matters to whether a line with no time is new.
@@ -64,6 +55,12 @@ pub fn Tally.count(edit self, line: Line, read_at: Moment, rules: Rules) {
     @count_of(template)
       == (old self).count_of(template) + Int(@shapes.template_of(line.words) == template)
   }
+
+  claim every seen: List<Line> {
+    if (old self).is_true_of(seen) { @is_true_of(seen + [line]) }
+  }
+
+  claim if (old self).floods_reach(rules.min_flood_lines) { @floods_reach(rules.min_flood_lines) }
 
   // A line that has been seen before makes nothing new, and no line makes anything less so.
   claim every template: Size {
@@ -90,6 +87,7 @@ pub fn Tally.count(edit self, line: Line, read_at: Moment, rules: Rules) {
   if line.at is some(at) { @clock.see_line(at) } else { @untimed_lines += 1 }
   elapsed = if line.at is none { @clock.elapsed_when_read(read_at) } else { @clock.elapsed() }
   is_learning = elapsed < rules.learning_period
+  spec (shapes_before, records_before) = (@shapes, @records)
   template = @shapes.place(line.words)
   if template == @records.size {
     novelty = if is_learning { none } else { some(Sighting { at: line.at, example: line.example }) }
@@ -98,9 +96,23 @@ pub fn Tally.count(edit self, line: Line, read_at: Moment, rules: Rules) {
 
   @records[template].add(line, is_learning, rules)
   @lines += 1
+
+  prove every seen: List<Line> {
+    if are_true_of(shapes_before, records_before, seen) {
+      are_true_of(@shapes, @records, seen + [line])
+    }
+  } by {
+    only_own_lines_grow(shapes_before, @shapes, seen, line)
+    prove if template == records_before.size { lines_of(shapes_before, template, seen).size == 0 }
+    prove @records[template].is_true_of(lines_of(shapes_before, template, seen) + [line])
+  }
 }
 
 fn Record.add(edit self, line: Line, is_learning: Bool, rules: Rules) {
+  claim every own: List<Line> {
+    if (old self).is_true_of(own) { @is_true_of(own + [line]) }
+  }
+
   // The time of reading is no substitute for a line's own, since it may be in a backlog.
   if line.at is some(at) {
     @rate.count(at, line.example, is_learning, rules.min_flood_lines)
@@ -124,7 +136,19 @@ pub fn Tally.catch_up(edit self, now: Moment, written_at: Moment) {
 
 // Returns what hasn't been reported yet. Call it just after `catch_up`.
 pub fn Tally.take_findings(edit self, rules: Rules) -> List<Finding> {
-  claim @clock == old @clock
+  claim @clock == old @clock and identical(@shapes, old @shapes)
+  claim every seen: List<Line> {
+    if (old self).is_true_of(seen) {
+      @is_true_of(seen) and every finding in result { @bears_out(finding, seen) }
+    }
+  }
+
+  claim if (old self).floods_reach(rules.min_flood_lines) {
+    @floods_reach(rules.min_flood_lines) and every finding in result {
+      if finding.event is :flood(_, count, _) { count >= rules.min_flood_lines }
+    }
+  }
+
   claim if (old @clock).elapsed() < rules.learning_period {
     // Nothing is reported during the learning period, and nothing is forgotten.
     result.is_empty() and identical(self, old self)
@@ -139,31 +163,47 @@ pub fn Tally.take_findings(edit self, rules: Rules) -> List<Finding> {
 
   var found = List<Finding>()
   for template, edit record in @records {
-    for (event, example) in record.take_events(@clock.now, rules) {
-      shape = @shapes.text(template)
-      found.push(Finding {
-        template,
-        shape,
-        is_alarming: @shapes.is_alarming(template),
-        event,
-        example,
-      })
-    }
+    invariant every finding in found { finding.template < template }
+    invariant every done in 0..template { (old self).is_new(done) == calls_new(found, done) }
+
+    found.append(record.take_findings(template, @shapes, @clock.now, rules))
   }
 
   found
 }
 
-spec fn calls_new(found: [Finding], template: Int) -> Bool {
-  any finding in found { finding.template == template and finding.event is :new(_, _) }
+fn Record.take_findings(
+  edit self,
+  template: Size,
+  shapes: Shapes,
+  now: Moment?,
+  rules: Rules,
+) -> List<Finding> {
+  claim @count == old @count and @novelty is none
+  claim @rate.unreported is none and @rhythm.ended is none
+  claim (old @novelty is not none) == calls_new(result, template)
+  claim every finding in result {
+    finding.template == template
+      and if finding.event is :flood(_, count, _) { old @rate.unreported?.lines == count }
+  }
+
+  claim every own: List<Line> {
+    if (old self).is_true_of(own) {
+      @is_true_of(own) and every finding in result { did_happen(finding.event, own) }
+    }
+  }
+
+  @take_events(now, rules).map(((event, example)) => Finding {
+    template,
+    shape: shapes.text(template),
+    is_alarming: shapes.is_alarming(template),
+    event,
+    example,
+  })
 }
 
 // Returns each event with its example.
 fn Record.take_events(edit self, now: Moment?, rules: Rules) -> List<(Event, Text)> {
-  claim @count == old @count and @novelty is none
-  claim @rate.unreported is none and @rhythm.ended is none
-  claim (old @novelty is not none) == result.any(((event, _)) => event is :new(_, _))
-
   var events = List<(Event, Text)>()
   if @novelty.take() is some(first) { events.push((:new(first.at, @count), first.example)) }
   if @rate.take_flood() is some(flood) {

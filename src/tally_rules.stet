@@ -1,0 +1,82 @@
+// The terms in which the tally's claims are stated. None of this is run.
+part of tally
+
+spec fn Tally.count_of(self, template: Size) -> Int { @records.get(template)?.count else 0 }
+
+spec fn Tally.is_new(self, template: Size) -> Bool {
+  template < @records.size and @records[template].novelty is not none
+}
+
+// Whether a template has something waiting for the next digest.
+spec fn Tally.has_news(self, template: Size) -> Bool {
+  @records.get(template) is some(record)
+    and (record.novelty is not none
+      or record.rate.unreported is not none
+      or record.rhythm.ended is not none)
+}
+
+// How long after the log's first line the line that was just counted is taken to be.
+spec fn Tally.age_of(self, line: Line, read_at: Moment) -> Duration {
+  if line.at is none { @clock.elapsed_when_read(read_at) } else { @clock.elapsed() }
+}
+
+spec fn calls_new(found: [Finding], template: Int) -> Bool {
+  any finding in found { finding.template == template and finding.event is :new(_, _) }
+}
+
+// Whether the tally could have come from counting just these lines, in this order.
+pub spec fn Tally.is_true_of(self, seen: [Line]) -> Bool { are_true_of(@shapes, @records, seen) }
+
+spec fn are_true_of(shapes: Shapes, records: [Record], seen: [Line]) -> Bool {
+  has_templates(shapes, seen)
+    and every template, record in records { record.is_true_of(lines_of(shapes, template, seen)) }
+}
+
+spec fn has_templates(shapes: Shapes, seen: [Line]) -> Bool {
+  every line in seen {
+    shapes.template_of(line.words) is some(found) and found < shapes.size()
+  }
+}
+
+spec fn lines_of(shapes: Shapes, template: Int, seen: [Line]) -> [Line] {
+  seen.filter(line => shapes.template_of(line.words) is some(found) and found == template)
+}
+
+// `own` is all of the lines of one template.
+spec fn Record.is_true_of(self, own: [Line]) -> Bool {
+  @count == own.size and @rate.is_true_of(own)
+}
+
+pub spec fn Tally.bears_out(self, finding: Finding, seen: [Line]) -> Bool {
+  did_happen(finding.event, lines_of(@shapes, finding.template, seen))
+}
+
+spec fn did_happen(event: Event, own: [Line]) -> Bool {
+  match event {
+    :new(_, count) => count == own.size
+    :flood(minute, count, usual) => floods.is_real(minute, count, usual, own)
+    :quiet(_, _, _, _) => true
+  }
+}
+
+// Whether each flood that's waiting for a digest has at least this many lines.
+spec fn Tally.floods_reach(self, least: Int) -> Bool {
+  every record in @records {
+    if record.rate.unreported is some(flood) { flood.lines >= least }
+  }
+}
+
+proof fn only_own_lines_grow(before: Shapes, after: Shapes, seen: [Line], line: Line) {
+  require has_templates(before, seen)
+  require every other in seen {
+    after.template_of(other.words) == before.template_of(other.words)
+  }
+
+  claim every template: Size {
+    identical(
+      lines_of(after, template, seen + [line]),
+      lines_of(before, template, seen)
+        + if after.template_of(line.words) == template { [line] } else { [] },
+    )
+  }
+}
