@@ -62,7 +62,10 @@ pub fn Rate.take_flood(edit self) -> Flood? {
 // Whether all that it has noted is true of these lines, which are all of its template's.
 pub spec fn Rate.is_true_of(self, seen: [Line]) -> Bool {
   @lines <= lines_in(@minute, seen)
-    and if @unreported is some(flood) { is_real(flood.minute, flood.lines, flood.usual, seen) }
+    and if @unreported is some(flood) {
+      is_real(flood.minute, flood.lines, flood.usual, seen)
+        and is_example(flood.minute, flood.example, seen)
+    }
 }
 
 // The rule about backlogs: a flood only has lines whose own times are in its minute.
@@ -70,6 +73,11 @@ pub spec fn is_real(minute: Moment, count: Int, usual: Int, seen: [Line]) -> Boo
   5 * usual < count <= lines_in(minute, seen)
 }
 
-spec fn lines_in(minute: Moment, seen: [Line]) -> Int {
-  seen.count(line => line.at is some(at) and 0s <= at - minute < 1m)
+// A flood's example is one of the lines that it's made of.
+pub spec fn is_example(minute: Moment, example: Str, seen: [Line]) -> Bool {
+  any line in seen { is_in(minute, line) and line.example == example }
 }
+
+spec fn lines_in(minute: Moment, seen: [Line]) -> Int { seen.count(line => is_in(minute, line)) }
+
+spec fn is_in(minute: Moment, line: Line) -> Bool { line.at is some(at) and 0s <= at - minute < 1m }

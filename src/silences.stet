@@ -1,6 +1,7 @@
 // Notices when a template that comes regularly stops coming.
 import bytes { Bytes }
 import ./findings { Rules }
+import ./lines { Line }
 import ./usual { Usual }
 
 // A silence is more than this many times the longest usual gap.
@@ -93,4 +94,32 @@ fn Rhythm.allowed_gap(self, rules: Rules) -> Duration {
 fn Rhythm.is_routine(self, rules: Rules) -> Bool {
   span = (@last else return false) - @since
   @usual_gap() > 0s and span >= @usual_gap() * routine_gaps and span >= rules.learning_period / 2
+}
+
+// Whether all that it has noted is true of these lines, which are all of its template's.
+pub spec fn Rhythm.is_true_of(self, seen: [Line]) -> Bool {
+  (every line in seen {
+    if line.at is some(at) { @last is some(last) and at <= last }
+  })
+    and (if @last is some(last) { has_time(seen, last) })
+    and if @ended is some(gap) {
+      gap.has_ended and is_real(gap.from, gap.to, true, gap.example, seen)
+    }
+}
+
+// A silence begins at one of the template's lines. It ends at another, or else none has come since.
+pub spec fn is_real(from: Moment, to: Moment, has_ended: Bool, example: Str, seen: [Line]) -> Bool {
+  has_time(seen, from)
+    and (any line in seen { line.example == example })
+    and if has_ended {
+      has_time(seen, to)
+    } else {
+      every line in seen {
+        if line.at is some(at) { at <= from }
+      }
+    }
+}
+
+spec fn has_time(seen: [Line], at: Moment) -> Bool {
+  any line in seen { line.at == at }
 }

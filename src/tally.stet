@@ -89,12 +89,13 @@ pub fn Tally.count(edit self, line: Line, read_at: Moment, rules: Rules) {
   is_learning = elapsed < rules.learning_period
   spec (shapes_before, records_before) = (@shapes, @records)
   template = @shapes.place(line.words)
-  if template == @records.size {
-    novelty = if is_learning { none } else { some(Sighting { at: line.at, example: line.example }) }
-    @records.push(Record { novelty })
+  is_first_line = template == @records.size
+  if is_first_line { @records.push(Record {}) }
+  @records[template].add(line, is_learning, rules)
+  if is_first_line and not is_learning {
+    @records[template].novelty = Sighting { at: line.at, example: line.example }
   }
 
-  @records[template].add(line, is_learning, rules)
   @lines += 1
 
   prove every seen: List<Line> {
@@ -189,7 +190,7 @@ fn Record.take_findings(
 
   claim every own: List<Line> {
     if (old self).is_true_of(own) {
-      @is_true_of(own) and every finding in result { did_happen(finding.event, own) }
+      @is_true_of(own) and every finding in result { did_happen(finding, own) }
     }
   }
 

@@ -117,3 +117,12 @@ test "a backlog from the learning period is learned, however late it's read" {
   // Nothing says when the first was written, so it's safer to report it.
   expect tally.new_shapes() == ["no time yet", "<#> late"]
 }
+
+test "a flood's example is the last of its own lines" {
+  var tally = Tally.new()
+  tally.add(line_at(0s, "retry 0"))
+  for attempt in 1..=60 { tally.add(line_at(25h, "retry {attempt}")) }
+  tally.add(line_at(25h + 1m, "retry 61"))
+  expect tally.take_findings(Rules {}).map(finding => (finding.event, finding.example))
+    == [(:flood(monday + 25h, 60, 1), "2027-01-05 01:00:00 retry 60")]
+}

@@ -44,18 +44,28 @@ spec fn lines_of(shapes: Shapes, template: Int, seen: [Line]) -> [Line] {
 
 // `own` is all of the lines of one template.
 spec fn Record.is_true_of(self, own: [Line]) -> Bool {
-  @count == own.size and @rate.is_true_of(own)
+  @count == own.size
+    and (if own.last() is some(last) { @example == last.example })
+    and (if @novelty is some(first) { is_first(first.at, first.example, own) })
+    and @rate.is_true_of(own)
+    and @rhythm.is_true_of(own)
+}
+
+spec fn is_first(at: Moment?, example: Str, own: [Line]) -> Bool {
+  own.first() is some(line) and line.at == at and line.example == example
 }
 
 pub spec fn Tally.bears_out(self, finding: Finding, seen: [Line]) -> Bool {
-  did_happen(finding.event, lines_of(@shapes, finding.template, seen))
+  did_happen(finding, lines_of(@shapes, finding.template, seen))
 }
 
-spec fn did_happen(event: Event, own: [Line]) -> Bool {
-  match event {
-    :new(_, count) => count == own.size
-    :flood(minute, count, usual) => floods.is_real(minute, count, usual, own)
-    :quiet(_, _, _, _) => true
+spec fn did_happen(finding: Finding, own: [Line]) -> Bool {
+  match finding.event {
+    :new(first_at, count) => count == own.size and is_first(first_at, finding.example, own)
+    :flood(minute, count, usual) => {
+      floods.is_real(minute, count, usual, own) and floods.is_example(minute, finding.example, own)
+    }
+    :quiet(from, to, has_ended, _) => silences.is_real(from, to, has_ended, finding.example, own)
   }
 }
 
