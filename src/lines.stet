@@ -16,6 +16,11 @@ pub data Line {
 
 // `now` and `near` only help to read the line's time. Its words depend on nothing but its bytes.
 pub fn parse(raw: [u8], local_zone: Zone, now: Moment, near: Moment?) -> Line {
+  claim result.is_read_from(raw, local_zone)
+  claim if stamps.find(words.plain_text(raw)) is some(written) {
+    result.at == written.stamp.moment(local_zone, now, near)
+  }
+
   text = words.plain_text(raw)
   example = shortened(text.trim_end())
   found = stamps.find(text) else return Line { words: words.split(text), at: none, example }
@@ -25,6 +30,34 @@ pub fn parse(raw: [u8], local_zone: Zone, now: Moment, near: Moment?) -> Line {
     words: words.split("{text[..found.start]}0{text[found.end..]}"),
     at: found.stamp.moment(local_zone, now, near),
     example,
+  }
+}
+
+// Its time is one that's written in these bytes, and its example is their text or the start of it.
+pub spec fn Line.is_read_from(self, raw: [u8], local_zone: Zone) -> Bool {
+  text = words.plain_text(raw)
+  has_own_time = if @at is some(at) {
+    stamps.find(text) is some(found) and found.stamp.can_mean(at, local_zone)
+  } else {
+    true
+  }
+
+  has_own_time and is_start_of(@example, text.trim_end())
+}
+
+spec fn is_start_of(example: [u8], text: [u8]) -> Bool {
+  if text.size <= 400 { return example == text }
+  397 <= example.size <= 400 and example == text[..example.size - 3] + ['.', '.', '.']
+}
+
+// So a message that has been seen isn't new because of when or where it's read again.
+pub proof fn words_depend_only_on_bytes(
+  raw: [u8],
+  a: (Zone, Moment, Moment?),
+  b: (Zone, Moment, Moment?),
+) {
+  claim if parse(raw, a.0, a.1, a.2) returns first and parse(raw, b.0, b.1, b.2) returns second {
+    first.words == second.words
   }
 }
 

@@ -44,7 +44,8 @@ pub fn find(line: [u8]) -> Found? {
 // Returns none for a time that's in the future or never happened. In the hour that repeats when
 // summer time ends, it chooses the reading that's closer to `near`.
 pub fn Stamp.moment(self, local_zone: Zone, now: Moment, near: Moment?) -> Moment? {
-  claim if result is some(at) { at <= now + max_skew }
+  claim if result is some(at) { at <= now + 5m and @can_mean(at, local_zone) }
+  claim if self is :exact(at) and at <= now + 5m { result == at }
 
   local = match self {
     :exact(at) => return unless_future(at, now)
@@ -63,6 +64,28 @@ pub fn Stamp.moment(self, local_zone: Zone, now: Moment, near: Moment?) -> Momen
   }
 
   unless_future(at, now)
+}
+
+// Whether this is the time as it was written, in some year if it has none.
+pub spec fn Stamp.can_mean(self, at: Moment, local_zone: Zone) -> Bool {
+  match self {
+    :exact(written) => at == written
+    :local(written) => is_shown_at(written, at, local_zone)
+    :yearless(month, day, time_of_day) => any written: LocalTime {
+      written.date.month == month
+        and written.date.day == day
+        and written.time == time_of_day
+        and is_shown_at(written, at, local_zone)
+    }
+  }
+}
+
+spec fn is_shown_at(written: LocalTime, at: Moment, local_zone: Zone) -> Bool {
+  match local_zone.to_moment(written) {
+    :unique(only) => at == only
+    :ambiguous(first, second) => at == first or at == second
+    :skipped(_, _) => false
+  }
 }
 
 fn unless_future(at: Moment, now: Moment) -> Moment? {

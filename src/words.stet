@@ -18,6 +18,8 @@ const color_bytes = ascii_set("0123456789;")
 
 // Returns a line's text without the escape sequences that color it on a terminal.
 pub fn plain_text(line: [u8]) -> Text {
+  claim if not line.has(0x1b) and line.utf8() is some(text) { result == text }
+
   if not line.has(0x1b) { return line.utf8_lossy() }
 
   var plain = List<u8>(), at = 0
