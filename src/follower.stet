@@ -4,10 +4,11 @@ import tasks
 import zone { Zone }
 import ./digest { Digest }
 import ./findings { Rules }
-import ./lines
+import ./lines { Line }
 import ./log_files { LogFiles }
 import ./log_watch { LogWatch }
 import ./store { State }
+import ./tally { Tally }
 
 // After a crash, the lines since the last save are read again.
 const save_interval = 5s
@@ -23,6 +24,27 @@ pub type Follower {
   has_unsaved_lines: Bool = false,
   save_tried_at: MonotonicTime,
   reported_at: MonotonicTime? = none,
+  // The tally as it was when the follower started, and the lines that it has counted since.
+  loaded: ProofOnly<Tally>,
+  counted: ProofOnly<List<Line>> = proof_only([]),
+}
+  // Each line that has been read is in the tally, once. That holds whenever a method is called or
+  // fails, and so at every save.
+  claim are_read_from(@counted, @log.lines_read, @local_zone)
+  claim has_added(@state.tally, @loaded, @counted)
+
+spec fn are_read_from(parsed: [Line], raw: [List<u8>], local_zone: Zone) -> Bool {
+  parsed.size == raw.size and every at, line in parsed { line.is_read_from(raw[at], local_zone) }
+}
+
+spec fn has_added(after: Tally, before: Tally, added: [Line]) -> Bool {
+  opaque
+
+  after.lines == before.lines + added.size and every earlier: List<Line> {
+    if before.is_true_of(earlier) and earlier.size + added.size <= Size.max_items() {
+      after.is_true_of(earlier + added)
+    }
+  }
 }
 
 // The caller has to hold the folder's lock.
@@ -34,7 +56,8 @@ pub fn Follower.open(
 ) -> Follower {
   state = store.load(folder) else State {}
   log = LogFiles.open(log_path, state.bookmarks)
-  Follower { folder, local_zone, rules, log, state, save_tried_at: Clock.monotonic() }
+  loaded: ProofOnly<Tally> = proof_only(state.tally)
+  Follower { folder, local_zone, rules, log, state, loaded, save_tried_at: Clock.monotonic() }
 }
 
 // Reads what's there, and reports on it.
@@ -98,12 +121,10 @@ fn Follower.count_new_lines(edit self) {
   @log.survey()
   while @log.read() is some(batch) {
     // The position is already past these lines, so nothing may fail or save until they're counted.
-    now = Clock.now()
-    for raw in batch {
-      line = lines.parse(raw, @local_zone, now, @state.tally.clock.now)
-      @state.tally.count(line, surveyed_at, @rules)
-    }
-
+    spec so_far = @state.tally
+    added = count_batch(edit @state.tally, batch, @local_zone, surveyed_at, @rules)
+    proof additions_join(@loaded, @counted, so_far, added, @state.tally)
+    @counted = proof_only(@counted + added)
     @has_unsaved_lines = true
     @save_if_due()
     if not tasks.yield_now() { fail io.error(@log.folder, :canceled) }
@@ -112,6 +133,32 @@ fn Follower.count_new_lines(edit self) {
   if @state.tally.lines > 0 {
     @state.tally.catch_up(surveyed_at, @log.written_at() else surveyed_at)
   }
+}
+
+fn count_batch(
+  edit counts: Tally,
+  batch: [List<u8>],
+  local_zone: Zone,
+  read_at: Moment,
+  rules: Rules,
+) -> ProofOnly<List<Line>> {
+  claim are_read_from(result, batch, local_zone) and has_added(counts, old counts, result)
+  claim before Tally.count(_, line, _, _) { last lines.parse returned parsed and parsed == line }
+
+  now = Clock.now()
+  spec var added = List<Line>()
+  for done, raw in batch {
+    invariant are_read_from(added, batch[..done], local_zone)
+    invariant has_added(counts, old counts, added)
+
+    line = lines.parse(raw, local_zone, now, counts.clock.now)
+    spec so_far = counts
+    counts.count(line, read_at, rules)
+    proof additions_join(old counts, added, so_far, [line], counts)
+    spec added = added + [line]
+  }
+
+  proof_only(added)
 }
 
 fn Follower.report(edit self) {
@@ -143,9 +190,31 @@ fn Follower.save_if_due(edit self) {
 }
 
 fn Follower.save(edit self) {
+  // The counts are saved with the positions of that same moment, once the log has been synced.
+  claim before store.save(_, saved) {
+    identical(saved.tally, old @state.tally)
+      and (last LogFiles.bookmarks returned taken and taken == saved.bookmarks)
+      and LogFiles.sync returned _
+  }
+
   (@has_unsaved_lines, @save_tried_at) = (true, Clock.monotonic())
   @log.sync()
   @state.bookmarks = @log.bookmarks()
   store.save(@folder, @state)
   (@has_unsaved_lines, @save_tried_at) = (false, Clock.monotonic())
+}
+
+proof fn additions_join(start: Tally, first: [Line], middle: Tally, second: [Line], end: Tally) {
+  require has_added(middle, start, first), has_added(end, middle, second)
+  claim has_added(end, start, first + second)
+
+  prove every earlier: List<Line> {
+    if start.is_true_of(earlier) and earlier.size + first.size + second.size <= Size.max_items() {
+      end.is_true_of(earlier + (first + second))
+    }
+  } by {
+    prove middle.is_true_of(earlier + first)
+    prove end.is_true_of(earlier + first + second)
+    prove identical(earlier + first + second, earlier + (first + second))
+  }
 }

@@ -35,6 +35,9 @@ pub fn parse(raw: [u8], local_zone: Zone, now: Moment, near: Moment?) -> Line {
 
 // Its time is one that's written in these bytes, and its example is their text or the start of it.
 pub spec fn Line.is_read_from(self, raw: [u8], local_zone: Zone) -> Bool {
+  opaque
+
+  if raw.size > Size.max_items() { return false }
   text = words.plain_text(raw)
   has_own_time = if @at is some(at) {
     stamps.find(text) is some(found) and found.stamp.can_mean(at, local_zone)

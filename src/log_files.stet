@@ -51,9 +51,13 @@ pub type LogFiles {
   strays: List<Bookmark> = [],
   // The rotated files that there's been a warning about.
   unreadable: Set<Text> = Set(),
+  // Every line that a position has moved past since this was opened.
+  pub readonly lines_read: ProofOnly<List<List<u8>>> = proof_only([]),
 }
 
 pub fn LogFiles.open(take path: Path, bookmarks: [Bookmark]) -> LogFiles {
+  claim if succeeds { result.lines_read.size == 0 }
+
   name = system.decode_file_name((path.name() else fail io.error(path, :is_folder)).bytes)
   folder = path.parent() else "."
   var log = LogFiles { path, folder, name }
@@ -85,6 +89,8 @@ pub fn LogFiles.open(take path: Path, bookmarks: [Bookmark]) -> LogFiles {
 // Looks at what has been written and rotated, so that `read` can return everything up to now. Both
 // fail with :changed if a file is truncated under them, and then it takes another survey.
 pub fn LogFiles.survey(edit self) {
+  claim @lines_read == old @lines_read
+
   _ = @release_truncated()
   @open_listed()
   for edit source in @sources { source.stat = source.file.stat() }
@@ -101,6 +107,23 @@ pub fn LogFiles.survey(edit self) {
 // Returns the next lines, or none once it has read all that the survey found. Count them before
 // saving the bookmarks.
 pub fn LogFiles.read(edit self) -> List<List<u8>>? {
+  // A position only moves if the lines that it passes are returned.
+  claim Position.advance.calls.size <= 1
+  claim if succeeds and result is some(batch) {
+    last Position.advance returned cut and cut == batch and @lines_read == old @lines_read + batch
+  } else {
+    Position.advance never called and @lines_read == old @lines_read
+  }
+
+  // It moves over the bytes that the file has there, just after those that were read last.
+  claim before Position.advance(reached, next) {
+    any io.File.read_exact(_, at, _) returned found {
+      at + reached.tail.size == reached.offset
+        and found is some(both)
+        and both == reached.tail + next
+    }
+  }
+
   edit source = try @sources.first_where(each => each.has_more())
   size = min(source.stat.size - source.position.offset, chunk_bytes)
 
@@ -112,7 +135,9 @@ pub fn LogFiles.read(edit self) -> List<List<u8>>? {
 
   source.needs_sync = true
   source.active_at = Clock.monotonic()
-  source.position.advance(chunk[known..])
+  complete = source.position.advance(chunk[known..])
+  @lines_read = proof_only(@lines_read + complete)
+  complete
 }
 
 // When the newest file that has been read from was last written, as of the survey.

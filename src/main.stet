@@ -8,9 +8,13 @@ import system
 import zone
 import ./findings { Rules }
 import ./follower { Follower }
+import ./log_files
+import ./position
 import ./store
 
-// So the claims on that function cover every digest.
+// So the claims on these functions cover every line, every save and every digest.
+claim never uses position.Position.advance except [log_files.LogFiles.read]
+claim never uses store.save except [follower.Follower.save]
 claim never uses store.save_digest except [follower.Follower.send_outbox]
 claim never uses io.write_stdout except [follower.Follower.send_outbox]
 

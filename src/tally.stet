@@ -137,7 +137,7 @@ pub fn Tally.catch_up(edit self, now: Moment, written_at: Moment) {
 
 // Returns what hasn't been reported yet. Call it just after `catch_up`.
 pub fn Tally.take_findings(edit self, rules: Rules) -> List<Finding> {
-  claim @clock == old @clock and identical(@shapes, old @shapes)
+  claim @lines == old @lines and @clock == old @clock and identical(@shapes, old @shapes)
   claim every seen: List<Line> {
     if (old self).is_true_of(seen) {
       @is_true_of(seen) and every finding in result { @bears_out(finding, seen) }

@@ -25,7 +25,11 @@ spec fn calls_new(found: [Finding], template: Int) -> Bool {
 }
 
 // Whether the tally could have come from counting just these lines, in this order.
-pub spec fn Tally.is_true_of(self, seen: [Line]) -> Bool { are_true_of(@shapes, @records, seen) }
+pub spec fn Tally.is_true_of(self, seen: [Line]) -> Bool {
+  opaque
+
+  are_true_of(@shapes, @records, seen)
+}
 
 spec fn are_true_of(shapes: Shapes, records: [Record], seen: [Line]) -> Bool {
   has_templates(shapes, seen)
