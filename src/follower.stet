@@ -21,7 +21,7 @@ pub type Follower {
   rules: Rules,
   log: LogFiles,
   state: State,
-  has_unsaved_lines: Bool = false,
+  has_unsaved_changes: Bool = false,
   save_tried_at: MonotonicTime,
   reported_at: MonotonicTime? = none,
   // The tally as it was when the follower started, and the lines that it has counted since.
@@ -125,12 +125,15 @@ fn Follower.count_new_lines(edit self) {
     added = count_batch(edit @state.tally, batch, @local_zone, surveyed_at, @rules)
     proof additions_join(@loaded, @counted, so_far, added, @state.tally)
     @counted = proof_only(@counted + added)
-    @has_unsaved_lines = true
+    @has_unsaved_changes = true
     @save_if_due()
     if not tasks.yield_now() { fail io.error(@log.folder, :canceled) }
   }
 
   if @state.tally.lines > 0 {
+    // The lines may have been saved already. Without this, the clock would stand still after a
+    // crash.
+    if not @state.tally.clock.is_running() { @has_unsaved_changes = true }
     @state.tally.catch_up(surveyed_at, @log.written_at() else surveyed_at)
   }
 }
@@ -186,7 +189,7 @@ fn Follower.send_outbox(edit self) {
 }
 
 fn Follower.save_if_due(edit self) {
-  if @has_unsaved_lines and Clock.monotonic() - @save_tried_at >= save_interval { @save() }
+  if @has_unsaved_changes and Clock.monotonic() - @save_tried_at >= save_interval { @save() }
 }
 
 fn Follower.save(edit self) {
@@ -197,11 +200,11 @@ fn Follower.save(edit self) {
       and LogFiles.sync returned _
   }
 
-  (@has_unsaved_lines, @save_tried_at) = (true, Clock.monotonic())
+  (@has_unsaved_changes, @save_tried_at) = (true, Clock.monotonic())
   @log.sync()
   @state.bookmarks = @log.bookmarks()
   store.save(@folder, @state)
-  (@has_unsaved_lines, @save_tried_at) = (false, Clock.monotonic())
+  (@has_unsaved_changes, @save_tried_at) = (false, Clock.monotonic())
 }
 
 proof fn additions_join(start: Tally, first: [Line], middle: Tally, second: [Line], end: Tally) {

@@ -41,8 +41,14 @@ pub fn LogClock.elapsed_when_read(self, read_at: Moment) -> Duration {
       @elapsed()
     }
 
-  lag = if @latest is none { 0s } else { @lag else return @elapsed() }
-  max(@elapsed(), @elapsed_at(read_at - lag))
+  if not @is_running() { return @elapsed() }
+  max(@elapsed(), @elapsed_at(read_at - (@lag else 0s)))
+}
+
+// Whether it's keeping time by our clock, as it does from the end of the log to the next later
+// line.
+pub fn LogClock.is_running(self) -> Bool {
+  @began is not none and (@latest is none or @lag is not none)
 }
 
 fn LogClock.elapsed_at(self, time: Moment?) -> Duration {

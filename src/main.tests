@@ -176,6 +176,19 @@ test "a line with no time is new if the learning period ended between two runs" 
   })
 }
 
+test "a crash in an idle spell doesn't begin the learning period again" {
+  with_log("", () => {
+    process = start_command("{following} --learn 1m")
+    wait(10s)
+    if each(false, true) { log_line("ready") } else { append("logs/app.log", "ready\n") }
+    wait(2m)
+    process.signal(:kill)
+    _ = process.wait_for_exit(1s)
+    append("logs/app.log", "FATAL database is corrupt\n")
+    expect run_command("{once} --learn 1m").stdout.contains("1 new\nNEW   #2 FATAL database is")
+  })
+}
+
 fn rotate() {
   main_host().run_function(() => io.rename("logs/app.log", "logs/app.log.1"))
 }
