@@ -28,3 +28,28 @@ test length {
   2h + 5m + 9s => "2h5m"
   48h + 5m     => "2d"
 }
+
+test "the full text has each finding once, with its own example" (events: List<(Event, Bool)>) {
+  findings = List.filled_by(events.size, at => Finding {
+    template: at,
+    shape: "shape {at}",
+    is_alarming: events[at].1,
+    event: events[at].0,
+    example: "line {at}\nNEW",
+  })
+
+  rows = Digest { number: 1, at: monday, findings }.full_text(Zone.new_utc())
+    .lines()
+    .map(row => copy row)
+  expect rows.size == 2 + 3 * findings.size
+  for at, (event, _) in events {
+    label = match event {
+      :new(_, _) => "NEW  "
+      :flood(_, _, _) => "FLOOD"
+      :quiet(_, _, _, _) => "QUIET"
+    }
+
+    expect rows.find("{label} #{at + 1} shape {at}") is some(row)
+      and rows[row + 2] == "      > line {at}\u{fffd}NEW"
+  }
+}

@@ -117,6 +117,8 @@ fn Follower.catch_up(edit self) {
 }
 
 fn Follower.count_new_lines(edit self) {
+  claim @state.outbox == old @state.outbox
+
   surveyed_at = Clock.now()
   @log.survey()
   while @log.read() is some(batch) {
@@ -165,6 +167,22 @@ fn count_batch(
 }
 
 fn Follower.report(edit self) {
+  // Findings leave the tally only for an empty outbox, and nothing is saved until they're in it.
+  claim before Tally.take_findings(_, _) { Follower.send_outbox returned _ }
+  claim Tally.take_findings.calls.size <= 1
+  claim never uses Follower.save except [Follower.send_outbox]
+  claim after Tally.take_findings returned found { found.is_empty() or Follower.send_outbox called }
+  claim before Follower.send_outbox(sender) {
+    if last Tally.take_findings returned found {
+      sender.state.outbox is some(digest)
+        and digest.findings == found
+        and digest.number == old @state.digests_made + 1
+        and sender.state.digests_made == digest.number
+    } else {
+      sender.state.outbox == old @state.outbox
+    }
+  }
+
   @send_outbox()
   findings = @state.tally.take_findings(@rules)
   if findings.is_empty() { return }
@@ -177,7 +195,24 @@ fn Follower.report(edit self) {
 // The digest is saved first, so after a crash the same one is sent again under the same name.
 fn Follower.send_outbox(edit self) {
   claim if succeeds { @state.outbox is none }
-  claim before store.save_digest(_, _, _) { store.save returned _ }
+  claim @state.digests_made == old @state.digests_made
+
+  // Until it has been printed, it stays in the outbox, here and in every save.
+  claim @state.outbox == old @state.outbox or io.write_stdout returned _
+  claim before store.save(_, saved) {
+    saved.outbox == old @state.outbox or io.write_stdout returned _
+  }
+
+  claim before store.save_digest(_, name, text) {
+    store.save returned _
+      and (last Digest.file_name(named) returned given
+        and given == name
+        and named == old @state.outbox)
+      and (last Digest.full_text(written, _) returned full
+        and full == text
+        and written == old @state.outbox)
+  }
+
   claim before io.write_stdout(_) { store.save_digest returned _ }
 
   digest = copy @state.outbox else return
@@ -196,6 +231,7 @@ fn Follower.save(edit self) {
   // The counts are saved with the positions of that same moment, once the log has been synced.
   claim before store.save(_, saved) {
     identical(saved.tally, old @state.tally)
+      and saved.outbox == old @state.outbox
       and (last LogFiles.bookmarks returned taken and taken == saved.bookmarks)
       and LogFiles.sync returned _
   }

@@ -11,10 +11,12 @@ import ./follower { Follower }
 import ./log_files
 import ./position
 import ./store
+import ./tally
 
 // So the claims on these functions cover every line, every save and every digest.
 claim never uses position.Position.advance except [log_files.LogFiles.read]
 claim never uses store.save except [follower.Follower.save]
+claim never uses tally.Tally.take_findings except [follower.Follower.report]
 claim never uses store.save_digest except [follower.Follower.send_outbox]
 claim never uses io.write_stdout except [follower.Follower.send_outbox]
 
