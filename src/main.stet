@@ -13,6 +13,9 @@ import ./position
 import ./store
 import ./tally
 
+// The logs are only read and synced. Nothing else is done to any file, except by the store.
+claim never uses files except [files.read, io.File.sync, store.lock, store.save, store.save_digest]
+
 // So the claims on these functions cover every line, every save and every digest.
 claim never uses position.Position.advance except [log_files.LogFiles.read]
 claim never uses store.save except [follower.Follower.save]

@@ -52,6 +52,16 @@ test "damaged state is refused, and left as it is" {
   })
 }
 
+test "a log in the state folder is left as it is, even if it has the state's name" {
+  (name, contents) = (each("app.log", "state", "digests"), each("", "one\n"))
+  scenarios.run(main, autostart: false, files: [("logs/{name}", contents)], () => {
+    is_in_the_way = name == "state" or (name == "digests" and not contents.is_empty())
+    expect run_command("follow logs/{name} --state logs --once --learn 0s").exit_code
+      == if is_in_the_way { 1 } else { 0 }
+    expect read_file("logs/{name}") == contents
+  })
+}
+
 test "mistakes on the command line" {
   with_log("", () => {
     expect run_command("follow logs/app.log").exit_code == 2

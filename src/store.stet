@@ -33,13 +33,31 @@ pub fn load(folder: Path) -> State? {
 }
 
 pub fn save(folder: Path, state: State) {
-  body = bytes.encode(state)
-  io.save("{folder}/state", concat([crc.crc32(0, body).le_bytes(), body]))
+  // It's written whole and durably, or this fails.
+  claim before io.save(_, saved, durable) {
+    durable and last encode(given) returned encoded and identical(given, state) and encoded == saved
+  }
+
+  claim io.save.calls.size <= 1
+  claim if succeeds { io.save returned _ }
+
+  io.save("{folder}/state", encode(state))
 }
 
 pub fn save_digest(folder: Path, name: Str, text: Str) {
+  claim before io.save(_, saved, durable) { durable and saved == text.bytes }
+  claim if succeeds { io.save returned _ }
+
   io.make_folders("{folder}/digests")
   io.save("{folder}/digests/{name}", text)
+}
+
+fn encode(state: State) -> List<u8> {
+  // A restart goes on from just the state that was saved.
+  claim decode(result) == state
+
+  body = bytes.encode(state)
+  concat([crc.crc32(0, body).le_bytes(), body])
 }
 
 fn decode(saved: [u8]) -> State? {
