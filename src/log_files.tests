@@ -34,6 +34,7 @@ fn LogFiles.maybe_restart(edit self) {
 test is_rotated_name {
   "app.1", "app"          => true
   "app-2027-01-06", "app" => true
+  "app.old", "app"        => true
   "app.2.gz", "app"       => false
   "app2", "app"           => false
   "app", "app"            => false
@@ -132,9 +133,112 @@ test "a rotated file that can't be opened is skipped, with one warning" {
   expect log.new_lines() == "a"
 }
 
+test "a long log that's rewritten is read again, if it differs at either end" {
+  middle = "x\n".repeat(2000)
+  var log = start("a\n{middle}b\n")
+  _ = log.new_lines()
+  truncate()
+  rewritten = each("c\n{middle}b\nd\n", "a\n{middle}c\nd\n")
+  write("app", rewritten)
+  log.maybe_restart()
+  expect log.new_lines() == rewritten.lines().join(" ")
+}
+
+test "a stranger that has been given the log's old inode isn't read" {
+  var log = start("a\n")
+  expect log.new_lines() == "a"
+  truncate()
+  rename("app", "notes")
+  write("notes", "private\n")
+  write("app", "b\n")
+  log = LogFiles.open("logs/app", log.bookmarks())
+  expect log.new_lines() == "b"
+}
+
+test "a short rotated file isn't taken for a copy of the lost log, unless it starts the same" {
+  var log = start("long line\n")
+  expect log.new_lines() == "long line"
+  truncate()
+  write("app.1", "b\n")
+  log.maybe_restart()
+  expect log.new_lines() == "b" and Log.lines.size == 1
+}
+
+test "of two rotated files that start the same, each line is read once" {
+  (older, newer) = each(("a\n", "a\nb\n"), ("a\nb\n", "a\n"), ("a\nb\n", "a\nb\n"))
+  write("app.2", older)
+  write("app.1", newer)
+  var log = start("c\n")
+  expect log.new_lines() == "a b c" and log.new_lines() == ""
+}
+
+test "a new log is read even if it starts as one that's long gone did" {
+  write("app.1", "a\n")
+  var log = start("")
+  expect log.new_lines() == "a"
+  io.remove("logs/app.1")
+  _ = tasks.sleep(6m)
+  expect log.new_lines() == ""
+  write("app", "a\nb\n")
+  log.maybe_restart()
+  expect log.new_lines() == "a b"
+}
+
+test "files that were moved away and come back go on where they were" {
+  write("app.2", "a\n")
+  write("app.1", "b\n")
+  var log = start("")
+  expect log.new_lines() == "a b"
+  for number in 1..=2 { rename("app.{number}", "away {number}") }
+  _ = tasks.sleep(6m)
+  expect log.new_lines() == "" and log.new_lines() == ""
+  for number in 1..=2 { rename("away {number}", "app.{number}") }
+  write("app.1", "c\n")
+  log.maybe_restart()
+  expect log.new_lines() == "c"
+}
+
+test "a file that was moved away is read for as long as it's written to" {
+  var log = start("a\n")
+  expect log.new_lines() == "a"
+  rename("app", "away")
+  for line in ["b", "c"] {
+    _ = tasks.sleep(6m)
+    write("away", "{line}\n")
+    expect log.new_lines() == line
+    _ = tasks.sleep(4m)
+    expect log.new_lines() == ""
+  }
+}
+
+test "the time of the last write is that of the newest file with anything in it" {
+  write("app.2", "a\n")
+  write("app.1", "b\n")
+  var log = start("")
+  expect log.new_lines() == "a b"
+  expect log.written_at() == io.open("logs/app.1").stat().modified.moment()
+}
+
+test "what's read after a sync is made durable by the next" {
+  var log = start("a\n")
+  for line in ["b", "c"] {
+    write("app", "{line}\n")
+    _ = log.new_lines()
+    log.sync()
+  }
+
+  Disk.restart(each(0..4))
+  expect io.read_text("logs/app") == "a\nb\nc\n"
+}
+
 type Step = add | add_half | look | restart | rotate | begin_copy | finish_copy
 
-test "every line is read once, through any mix of rotations and restarts" (steps: List<Step>) {
+test "every line is read once, through any mix of rotations and restarts" (
+  steps: List<Step>,
+  is_long: Bool,
+) {
+  // A long line makes each file longer than the bytes that it's recognized by.
+  padding = if is_long { " ".repeat(700) } else { "" }
   var log = start(""), written = 0, rotations = 0, is_copying = false, has_half = false
   var found = List<Int>()
   for step in steps + [:add, :look] {
@@ -147,7 +251,7 @@ test "every line is read once, through any mix of rotations and restarts" (steps
       :add | :add_half => {
         written += 1
         has_half = step is :add_half
-        write("app", if has_half { "{written}:" } else { "{written}:\n" })
+        write("app", if has_half { "{written}:{padding}" } else { "{written}:{padding}\n" })
       }
       :look =>
         found.append(log.new_lines().words().filter_map(word => word.trim_suffix(":").to_int()))
