@@ -45,6 +45,7 @@
   between them. Each template remembers the last 15 days on which it appeared.
 - A flood is reported once, and again if it gets 5 times worse or comes back after 10 minutes.
 - A template is routine once it has kept coming for half the learning period and 8 of its usual gaps.
+  After the learning period, a gap that's long enough to be a silence starts that again, until it's routine.
 - A silence is reported once, even if it ended before the follower got to it.
 - For each template, a digest has only the worst flood, and the longest silence that has ended.
 

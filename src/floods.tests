@@ -46,3 +46,37 @@ test "late lines aren't added to the current minute" {
 
   expect reported_floods(steps, 7).is_empty()
 }
+
+test "a flood is the same one until it has paused for over 10 minutes" {
+  expect floods_in([1, 100] + List.filled(9, 0) + [100]) == [100]
+  expect floods_in([1, 100] + List.filled(10, 0) + [100]) == [100, 100]
+  expect floods_in([1] + List.filled(30, 100)) == [100]
+}
+
+test "a minute that began in the learning period is usual to its end" {
+  steps = List.filled_by(100, at => Step { at: monday, is_learning: at == 0, has_digest: true })
+  expect reported_floods(steps, 60).is_empty()
+}
+
+type Minute = Int where 0 <= it < 6
+
+test "a digest has the worst minute since the last, counting the lines that weren't late" (
+  minutes: List<Minute>,
+  is_sorted: Bool,
+) {
+  order = if is_sorted { minutes.sorted() } else { copy minutes }
+  var rate = Rate.new(), on_time = List<Minute>()
+  for minute in order {
+    rate.count(monday + 1m * minute + 59s, "", is_learning: false, min_lines: 3)
+    if on_time.all(earlier => earlier <= minute) { on_time.push(minute) }
+  }
+
+  sizes = List.filled_by(6, minute => on_time.count(other => other == minute))
+  worst = sizes.max() else panic("there are six")
+  flood = rate.take_flood()
+  if worst < 3 {
+    expect flood is none
+  } else {
+    expect flood?.lines == worst and flood?.minute == sizes.find(worst).map(at => monday + 1m * at)
+  }
+}

@@ -50,8 +50,9 @@ pub fn Rhythm.see_line(edit self, at: Moment, last_example: Str, is_learning: Bo
     }
   }
 
-  // Two bursts with a long time between them aren't a routine.
-  if at - last > @allowed_gap(rules) and not @is_routine(rules) { @since = at }
+  // Two bursts with a long time between them aren't a routine. In the learning period any gap
+  // is a usual one, so it only makes a routine take longer.
+  if not is_learning and at - last > @allowed_gap(rules) and not @is_routine(rules) { @since = at }
 
   @gap_seconds.record(at, (at - last).seconds(), is_learning)
   (@last, @is_settled) = (at, false)

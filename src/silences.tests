@@ -70,3 +70,15 @@ test "a line without a time excuses the gap" {
   rhythm.see_untimed_line()
   expect not rhythm.is_quiet(40h)
 }
+
+test "it takes 8 usual gaps and half the learning period to be routine" {
+  var seven = beating(2h, 0s, 14h), eight = beating(2h, 0s, 16h)
+  expect not seven.is_quiet(100h) and eight.is_quiet(100h)
+  var brief = beating(1m, 0s, 12h - 1m), half = beating(1m, 0s, 12h)
+  expect not brief.is_quiet(100h) and half.is_quiet(100h)
+}
+
+test "a message with no usual gap yet isn't routine" {
+  var rhythm = beating(1m, 25h, 47h)
+  expect not rhythm.is_quiet(100h)
+}

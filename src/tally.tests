@@ -126,3 +126,11 @@ test "a flood's example is the last of its own lines" {
   expect tally.take_findings(Rules {}).map(finding => (finding.event, finding.example))
     == [(:flood(monday + 25h, 60, 1), "2027-01-05 01:00:00 retry 60")]
 }
+
+test "a message whose time can't be believed hasn't stopped" {
+  var tally = Tally.new()
+  tally.beat(0s, 25 * 60)
+  tally.add(line("2999-01-01 00:00:00 heartbeat"))
+  tally.catch_up(monday + 30h, written_at: monday + 25h)
+  expect tally.take_findings(Rules {}).is_empty()
+}

@@ -38,3 +38,5 @@ test "no digit is left, whatever the bytes are" (line: List<u8>) {
     expect not word.is_empty() and not word.bytes.any(byte => byte.is_digit())
   }
 }
+
+test "only the first 200 words are kept" { expect split("word ".repeat(201)).size == 200 }
