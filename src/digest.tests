@@ -22,6 +22,11 @@ test "a summary is short and has the alarming findings first, and the full text 
   expect digest.full_text(Zone.new_utc()).count("NEW") == 25
 }
 
+test "two digests in one second have their own files" {
+  first = Digest { number: 1, at: monday, findings: [] }
+  expect first.file_name() != Digest { ..first, number: 2 }.file_name()
+}
+
 test length {
   59s          => "59s"
   90s          => "1m30s"

@@ -321,3 +321,83 @@ test "--flood sets the smallest flood" {
     expect digest.contains("3 lines in the minute from 2027-01-04 00:00, with no usual rate yet")
   })
 }
+
+test "the learning period doesn't begin until there's a line" {
+  with_log("", () => {
+    expect run_command("{once} --learn 1m") == CommandResult {}
+    wait(2m)
+    log_line("ready")
+    expect run_command("{once} --learn 1m") == CommandResult {}
+  })
+}
+
+test "a message that stopped while the follower wasn't running is quiet at its next run" {
+  with_log("", () => {
+    for _ in 0..20 {
+      log_line("heartbeat")
+      wait(5s)
+    }
+
+    wait(1h)
+    expect run_command("{once} --learn 1m").stdout.contains("1 quiet\nQUIET #1 <#> heartbeat")
+  })
+}
+
+test "a running follower stops if nobody is reading its digests" {
+  with_log("", () => {
+    process = start_command("{following} --learn 0s --every 0s")
+    wait(1s)
+    process.close_output()
+    log_line("one")
+    expect process.wait_for_exit(1m) == 1
+    expect run_command("{once} --learn 0s").stdout.contains("NEW   #1 <#> one")
+  })
+}
+
+type Incident = new_shape | old_shape | rename | copy_and_truncate | pause | crash | stop
+type Incidents = List<Incident> where it.size <= 12
+
+test "through rotations and crashes, each line is counted once and each shape is in one digest" (
+  incidents: Incidents,
+) {
+  with_log("", () => {
+    command = "{following} --learn 0s --every 3s"
+    var process = start_command(command), written = List<Text>(), rotations = 0
+    wait(1s)
+    for incident in incidents + [:new_shape] {
+      if incident is :rename | :copy_and_truncate { rotations += 1 }
+      rotated: Path = "logs/app.log.{rotations}"
+      match incident {
+        :new_shape | :old_shape => {
+          message = if incident is :old_shape { "x" } else { "x".repeat(written.size + 2) }
+          log_line(message)
+          written.push(message)
+        }
+        :rename => main_host().run_function(() => {
+          io.rename("logs/app.log", rotated)
+          _ = io.open_to_write("logs/app.log")
+        })
+        :copy_and_truncate => main_host().run_function(() => {
+          io.copy_file("logs/app.log", rotated)
+          io.open_to_write("logs/app.log").resize(0)
+        })
+        :pause => wait(4s)
+        :crash | :stop => {
+          process.signal(if incident is :crash { :kill } else { :term })
+          _ = process.wait_for_exit(1m)
+          process = start_command(command)
+        }
+      }
+
+      wait(300ms)
+    }
+
+    wait(20s)
+    shapes = Set.of(written).keys()
+    expect counts()
+      == shapes.map(shape => "x{written.count(other => other == shape)} <#> {shape}").join(", ")
+    reported = saved_digests().join("")
+    expect reported.count("NEW ") == shapes.size
+    for at, shape in shapes { expect reported.contains("NEW   #{at + 1} <#> {shape}\n") }
+  })
+}

@@ -18,6 +18,12 @@ printf 'took 1ms\ntook 25ms\nhalf a li' > app.log
 grep -qxF '2 lines, 1 template' out
 grep -qxF '#1 x2 took <#>' out
 
+# The hour that repeats in autumn isn't taken for one hour with twice the lines.
+printf '2024-10-27 02:%s tick\n' 10:00 59:00 00:00 10:00 10:01 > autumn.log
+TZ=CET-1CEST,M3.5.0,M10.5.0/3 "$PROGRAM" follow autumn.log --state autumn --once --learn 0s --flood 2 > out
+grep -q '^      2 lines in the minute from 2024-10-27 02:10' out
+grep -qxF '      > 2024-10-27 02:10:01 tick' out
+
 # The log is a link into another folder, and is then pointed at a new file.
 mkdir logs real
 echo first > real/a
