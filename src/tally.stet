@@ -140,7 +140,9 @@ pub fn Tally.take_findings(edit self, rules: Rules) -> List<Finding> {
   claim @lines == old @lines and @clock == old @clock and identical(@shapes, old @shapes)
   claim every seen: List<Line> {
     if (old self).is_true_of(seen) {
-      @is_true_of(seen) and every finding in result { @bears_out(finding, seen) }
+      @is_true_of(seen) and every finding in result {
+        @bears_out(finding, seen) and is_overdue(finding.event, @clock.now, rules)
+      }
     }
   }
 
@@ -190,7 +192,9 @@ fn Record.take_findings(
 
   claim every own: List<Line> {
     if (old self).is_true_of(own) {
-      @is_true_of(own) and every finding in result { did_happen(finding, own) }
+      @is_true_of(own) and every finding in result {
+        did_happen(finding, own) and is_overdue(finding.event, now, rules)
+      }
     }
   }
 

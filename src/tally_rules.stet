@@ -73,6 +73,12 @@ spec fn did_happen(finding: Finding, own: [Line]) -> Bool {
   }
 }
 
+// A message is only said to be still quiet if the log's clock is well past its latest line.
+spec fn is_overdue(event: Event, now: Moment?, rules: Rules) -> Bool {
+  :quiet(from, to, false, usual_gap) = event else return true
+  now == to and to - from > rules.min_silence and to - from > 3 * usual_gap
+}
+
 // Whether each flood that's waiting for a digest has at least this many lines.
 spec fn Tally.floods_reach(self, least: Int) -> Bool {
   every record in @records {
