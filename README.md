@@ -40,22 +40,52 @@ line with a new shape is compared with all those of its length, so free text is 
 unrelated lines take 4 seconds, and four times as many take 16 times as long.
 
 ## What's proved
-- Cutting bytes into lines gives one line for each newline. Counting a line adds one to its template
-  and to no other, and the counts add up to the total.
-- Once a line's words have a template, they keep it however any template is widened, and they never
-  make a template or mark one as new.
-- A new template is marked exactly if the log's clock is past the learning period. The next batch of
-  findings has every marked template, and clears the marks. That clock is only tested.
-- Whatever order a template's lines come in, a flood never has more lines than had their own times in
-  its minute. It has at least `--flood` of them, and over 5 times the usual number that it states.
+**Counting**
+- However a file's bytes are cut into reads, its complete lines come out once each, in order and byte
+  for byte, apart from leading zeros and anything past 16 KB. Half a line doesn't come out.
+- A position only moves over bytes that were read from that place, and only if their lines are returned.
+- At every save, each line that has been returned is in the counts once. The counts and the positions
+  are saved in one file, which reads back as it was.
+- Counting a line adds one to its template and to no other, and the counts add up to the total.
+
+Choosing which file a position belongs to after a rotation or a restart is only tested.
+
+**New shapes and the learning period**
+- A line's words depend only on its bytes. Once they have a template, they keep it however any template
+  is widened, and they never make a template or mark one as new.
+- Nothing is found while the log's clock is in the learning period, and a line that's counted as part of
+  that period leaves no new shape, flood or ended silence for later.
+- A new template is marked exactly if its line is past the learning period. Once the clock is past it
+  too, the next batch of findings has every marked template, and clears the marks.
+- The clock follows the rules in NOTES.md, with or without times in the log, and what has elapsed never
+  goes down. That it's given the right time of reading and of writing, and is saved in time, is only tested.
+
+**Floods, silences and examples**
+- Whatever order lines come in and whenever they're read, a flood never has more lines than its template
+  had with their own times in that minute. It has over 5 times the usual number that it states, and at
+  least `--flood` lines unless that was raised while it waited.
+- A line's time is the one in the stamp that was found in it, and never the time of reading.
 - A message isn't said to be still quiet unless the log's clock is over `--quiet` and over 3 usual gaps
-  past its latest time.
-- A digest's file is only written after a save of the state, and it's only printed after that.
+  past the latest time of any of its lines.
+- A finding's example is one of its own template's lines: the first for a new shape, and one from that
+  minute for a flood. It's the line's text, without colors or trailing spaces, or the start of it.
+
+These hold for a state folder that began empty. Finding a stamp and removing colors are only tested.
+
+**Digests**
+- Findings go straight into a digest, which is saved with the state before its file is written, and is
+  only printed after that. It stays in every save until it has been printed.
+
+The proofs say nothing of a call that panics or never ends.
 
 ## What's only tested
 - That each byte is read once through rotations, restarts, kills, power cuts and full disks, and that
-  a digest outlasts them. The tests use a simulated disk, and test/rotations.py uses a real one.
+  a digest which was left in the state is sent by the next run. The tests use a simulated disk, and
+  test/rotations.py uses a real one.
 - Masking, reading times, which lines are similar, what counts as usual or routine, that real floods
-  and silences are found, the silences that have already ended, and the text of a digest.
+  and silences are found, the length of a silence that has ended, and the text of a digest.
+- That state which an earlier version saved can still be read.
 
-That it can only write inside the state folder is enforced as it runs, by the limits in package.stet.
+## What's checked in other ways
+The compiler checks that only src/store.stet changes files. That it can only write inside the state
+folder is enforced as it runs, by the limits in package.stet.
