@@ -123,9 +123,7 @@ fn Follower.count_new_lines(edit self) {
   @log.survey()
   while @log.read() is some(batch) {
     // The position is already past these lines, so nothing may fail or save until they're counted.
-    spec so_far = @state.tally
     added = count_batch(edit @state.tally, batch, @local_zone, surveyed_at, @rules)
-    proof additions_join(@loaded, @counted, so_far, added, @state.tally)
     @counted = proof_only(@counted + added)
     @has_unsaved_changes = true
     @save_if_due()
@@ -152,14 +150,9 @@ fn count_batch(
 
   now = Clock.now()
   spec var added = List<Line>()
-  for done, raw in batch {
-    invariant are_read_from(added, batch[..done], local_zone)
-    invariant has_added(counts, old counts, added)
-
+  for raw in batch {
     line = lines.parse(raw, local_zone, now, counts.clock.now)
-    spec so_far = counts
     counts.count(line, read_at, rules)
-    proof additions_join(old counts, added, so_far, [line], counts)
     spec added = added + [line]
   }
 
@@ -241,19 +234,4 @@ fn Follower.save(edit self) {
   @state.bookmarks = @log.bookmarks()
   store.save(@folder, @state)
   (@has_unsaved_changes, @save_tried_at) = (false, Clock.monotonic())
-}
-
-proof fn additions_join(start: Tally, first: [Line], middle: Tally, second: [Line], end: Tally) {
-  require has_added(middle, start, first), has_added(end, middle, second)
-  claim has_added(end, start, first + second)
-
-  prove every earlier: List<Line> {
-    if start.is_true_of(earlier) and earlier.size + first.size + second.size <= Size.max_items() {
-      end.is_true_of(earlier + (first + second))
-    }
-  } by {
-    prove middle.is_true_of(earlier + first)
-    prove end.is_true_of(earlier + first + second)
-    prove identical(earlier + first + second, earlier + (first + second))
-  }
 }

@@ -48,7 +48,6 @@ pub fn Position.advance(edit self, chunk: [u8]) -> List<List<u8>> {
 
   var complete = List<List<u8>>(), start = 0
   for at, byte in chunk {
-    invariant start <= at and not chunk[start..at].has('\n')
     invariant every before: List<u8> {
       if (old self).is_after(before) { has_cut(before, chunk[..start], complete, @unfinished) }
     }

@@ -166,6 +166,7 @@ pub fn Tally.take_findings(edit self, rules: Rules) -> List<Finding> {
 
   var found = List<Finding>()
   for template, edit record in @records {
+    // The findings so far are those of the templates before this one.
     invariant every finding in found { finding.template < template }
     invariant every done in 0..template { (old self).is_new(done) == calls_new(found, done) }
 

@@ -17,7 +17,6 @@ proof fn ends_line(chunk: [u8], start: Int, at: Int) {
   } by {
     with_piece(before + chunk[..start], chunk[start..at])
     with_newline(before + chunk[..start] + chunk[start..at])
-    prove before + chunk[..at + 1] == before + chunk[..start] + chunk[start..at] + ['\n']
   }
 }
 
@@ -29,15 +28,12 @@ proof fn ends_chunk(chunk: [u8], start: Int) {
       and half_line(before + chunk) == half_line(done) + chunk[start..]
   } by {
     with_piece(before + chunk[..start], chunk[start..])
-    prove before + chunk == before + chunk[..start] + chunk[start..]
   }
 }
 
 proof fn with_newline(file: [u8]) {
   claim complete_lines(file + ['\n']) == complete_lines(file) + [kept(half_line(file))]
   claim half_line(file + ['\n']).size == 0
-
-  parts_join(file, '\n', [])
 }
 
 proof fn with_piece(file: [u8], piece: [u8]) {
@@ -48,10 +44,6 @@ proof fn with_piece(file: [u8], piece: [u8]) {
   if file.find_last('\n') is some(at) {
     (done, rest) = (file[..at], file[at + 1..])
     prove file == done + ['\n'] + rest and file + piece == done + ['\n'] + (rest + piece)
-    parts_join(done, '\n', rest)
     parts_join(done, '\n', rest + piece)
-  } else {
-    parts_one(file, '\n')
-    parts_one(file + piece, '\n')
   }
 }
