@@ -64,13 +64,15 @@ Choosing which file a position belongs to after a rotation or a restart is only 
 - Whatever order lines come in and whenever they're read, a flood never has more lines than its template
   had with their own times in that minute. It has over 5 times the usual number that it states, and at
   least `--flood` lines unless that was raised while it waited.
-- A line's time is the one in the stamp that was found in it, and never the time of reading.
+- A line's time is the one in the stamp that was found in it, and not the time of reading, which only
+  supplies a missing year or rules out a time in the future.
 - A message isn't said to be still quiet unless the log's clock is over `--quiet` and over 3 usual gaps
   past the latest time of any of its lines.
 - A finding's example is one of its own template's lines: the first for a new shape, and one from that
   minute for a flood. It's the line's text, without colors or trailing spaces, or the start of it.
 
-These hold for a state folder that began empty. Finding a stamp and removing colors are only tested.
+These are proved from an empty state folder on, and not for a state that an earlier version saved.
+Finding a stamp and removing colors are only tested.
 
 **Digests**
 - Findings go straight into a digest, which is saved with the state before its file is written, and is
