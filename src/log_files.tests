@@ -198,6 +198,28 @@ test "files that were moved away and come back go on where they were" {
   expect log.new_lines() == "c"
 }
 
+test "a log that was out of reach goes on where it was, with all of its rotated files" {
+  names = List.filled_by(each(0, 40), at => "app.{at}") + ["app"]
+  for name in names { write(name, "{name}\n") }
+  var log = start("")
+  expect log.new_lines() == names.join(" ")
+
+  // This is how a volume looks while it isn't mounted.
+  io.rename("logs", "unmounted")
+  io.make_folders("logs")
+  log.maybe_restart()
+  for _ in 0..3 {
+    expect log.new_lines() == ""
+    _ = tasks.sleep(6m)
+  }
+
+  io.remove("logs")
+  io.rename("unmounted", "logs")
+  write("app", "more\n")
+  log.maybe_restart()
+  expect log.new_lines() == "more"
+}
+
 test "a file that was moved away is read for as long as it's written to" {
   var log = start("a\n")
   expect log.new_lines() == "a"
