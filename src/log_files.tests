@@ -297,3 +297,52 @@ test "every line is read once, through any mix of rotations and restarts" (
 
   expect found == List.filled_by(written, at => at + 1)
 }
+
+// None of these loses a line.
+type Change = rotate | leave | come_back
+
+data Round { has_line: Bool, change: Change?, is_later: Bool, has_restart: Bool, has_look: Bool }
+
+test "every line is read once, however files come and go" (rounds: List<Round>) {
+  var log = start(""), written = 0, rotations = 0, is_away = false, found = List<Int>()
+  last = Round {
+    has_line: true,
+    change: :come_back,
+    is_later: true,
+    has_restart: false,
+    has_look: true,
+  }
+
+  for round in rounds + [last] {
+    if round.has_line {
+      written += 1
+      write("app", "{written}\n")
+    }
+
+    match round.change {
+      some(:rotate) => {
+        rotations += 1
+        rename("app", "app.{rotations}")
+      }
+      some(:leave) if not is_away => {
+        is_away = true
+        io.rename("logs/app", "away")
+      }
+      some(:come_back) if is_away => {
+        (rotations, is_away) = (rotations + 1, false)
+        rename("app", "app.{rotations}")
+        io.rename("away", "logs/app")
+      }
+      else => {}
+    }
+
+    write("app", "")
+    if round.is_later { _ = tasks.sleep(6m) }
+    if round.has_restart { log = LogFiles.open("logs/app", log.bookmarks()) }
+    if round.has_look {
+      found.append(log.new_lines().words().filter_map(word => word.to_int()))
+    }
+  }
+
+  expect found.sorted() == List.filled_by(written, at => at + 1)
+}
