@@ -57,11 +57,12 @@
 **Files**
 - Rotated files are those beside the log with names like LOG.1, LOG-20270106 and LOG.old. They're read
   oldest first, even on the first run. The file that was being read is found under any name there.
-- A file that's removed or moved away is still read until it has been idle for 5 minutes.
+- A file that's removed or moved away is still read until it has been idle for 5 minutes. If it
+  comes back later, it goes on where it was. The last 32 are remembered, or all while the log is missing.
 - If the file that was being read is gone or truncated and there's no copy, a warning says that lines
   may have been missed. A log that was truncated, even partway, is read from its start.
 - A copy is recognized by its first and last 1,024 bytes. So in a log with no times, a file that
-  repeats another exactly may be taken for a copy, and not read.
+  repeats another exactly may be taken for a copy, or for that file come back, and not read.
 - The log has to exist on the first run. After its first pass, a running follower warns of a failure
   and keeps trying, unless its output was closed.
 - The state is saved about every 5 seconds while lines arrive, and at SIGINT, SIGTERM or SIGHUP. The

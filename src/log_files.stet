@@ -13,12 +13,12 @@ const chunk_bytes = 64 * 1024
 // A writer may go on using a file that was removed or moved away, so it stays open this long.
 const linger = 5m
 
-// How many positions to keep for files that have gone, in case one comes back under another name.
+// How many positions to keep for files that have gone, in case one comes back.
 const max_strays = 32
 
 pub data Bookmark {
   position: Position,
-  // This is none for a stray, which is a position that has lost its file.
+  // This is none once the file has been seen without those bytes.
   inode: Int?,
   // Whether this was the position in the log itself at the last survey.
   was_current: Bool,
@@ -48,6 +48,7 @@ pub type LogFiles {
   pub readonly name: Text,
   // In the order to read them.
   sources: List<Source> = [],
+  // The positions that have lost their files, oldest first.
   strays: List<Bookmark> = [],
   // The rotated files that there's been a warning about.
   unreadable: Set<Text> = Set(),
@@ -72,9 +73,14 @@ pub fn LogFiles.open(take path: Path, bookmarks: [Bookmark]) -> LogFiles {
   }
 
   for bookmark in bookmarks {
-    if candidates.first_where(((_, stat)) => stat.inode == bookmark.inode) is some((found, _))
-        and log.open_rotated(found) is some(file)
-        and holds(file, bookmark.position) {
+    found = candidates.first_where(((_, stat)) => stat.inode == bookmark.inode)
+    opened = if found is some((found_path, _)) { log.open_rotated(found_path) } else { none }
+    file = take opened else {
+      log.strays.push(bookmark)
+      continue
+    }
+
+    if holds(file, bookmark.position) {
       at = log.add(file)
       log.sources[at].position = bookmark.position
       log.sources[at].is_current = bookmark.was_current
@@ -244,12 +250,15 @@ fn LogFiles.adopt_strays(edit self) {
     stray.was_current = false
   }
 
-  @strays.remove_range(0, max(@strays.size - max_strays, 0))
+  // While the log is missing, its whole folder may be, and every file in it may come back.
+  if @sources.any(source => source.is_current and source.is_listed) {
+    @strays.remove_range(0, max(@strays.size - max_strays, 0))
+  }
 }
 
 fn Source.position_from(self, stray: Bookmark) -> Position? {
-  // A new log may well begin as some old one did.
-  if @is_current and not stray.was_current { return none }
+  // A new log may well begin as some other, older file did.
+  if @is_current and not stray.was_current and stray.inode != @stat.inode { return none }
   if holds(@file, stray.position) { return stray.position }
 
   // We may have read further between the copying and the truncation, so the copy has nothing new.
@@ -263,7 +272,7 @@ fn LogFiles.close_idle(edit self) {
   for edit source in @sources {
     if source.is_listed or source.has_more() { source.active_at = now }
     if now - source.active_at > linger and source.position.offset > 0 {
-      @strays.push(Bookmark { position: source.position, inode: none, was_current: false })
+      @strays.push(Bookmark { ..source.bookmark(source.stat.inode), was_current: false })
     }
   }
 
