@@ -85,6 +85,31 @@ test "a copy isn't read again, even if more was read before the truncation" {
   expect log.new_lines() == "c" and log.new_lines() == ""
 }
 
+test "an early copy isn't read again once its original has gone" {
+  var log = start("a\n")
+  copy_log("app.old")
+  write("app", "b\n")
+  expect log.new_lines() == "a b"
+  rename("app", "app.1")
+  write("app", "c\n")
+  expect log.new_lines() == "c"
+  io.remove("logs/app.1")
+  _ = tasks.sleep(6m)
+  log.maybe_restart()
+  expect log.new_lines() == "" and log.new_lines() == ""
+}
+
+test "a later file with the lost log's long banner isn't taken for an early copy" {
+  banner = "=".repeat(2000)
+  var log = start("{banner}\na\nb\n")
+  expect log.new_lines() == "{banner} a b"
+  truncate()
+  _ = tasks.sleep(1m)
+  write("app.1", "{banner}\nc\n")
+  log.maybe_restart()
+  expect log.new_lines() == "{banner} c" and Log.lines.size == 1
+}
+
 test "a truncation between the survey and the read is noticed" {
   var log = start("a\n")
   expect log.new_lines() == "a"
