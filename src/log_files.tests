@@ -323,13 +323,19 @@ test "every line is read once, through any mix of rotations and restarts" (
   expect found == List.filled_by(written, at => at + 1)
 }
 
-// None of these loses a line.
-type Change = rotate | leave | come_back
+// None of these loses a line. Files are only removed once they've been read.
+type Change = rotate | leave | come_back | back_up | copy_and_truncate | compress
 
 data Round { has_line: Bool, change: Change?, is_later: Bool, has_restart: Bool, has_look: Bool }
 
-test "every line is read once, however files come and go" (rounds: List<Round>) {
-  var log = start(""), written = 0, rotations = 0, is_away = false, found = List<Int>()
+fn LogFiles.new_numbers(edit self) -> List<Int> {
+  @new_lines().words().filter_map(word => word.to_int())
+}
+
+test "every line is read once, however files come and go" (rounds: List<Round>, has_banner: Bool) {
+  banner = if has_banner { "=".repeat(2000) + " " } else { "" }
+  var log = start(""), written = 0, is_away = false, found = List<Int>()
+  var rotated = List<Text>(), has_backup = false
   last = Round {
     has_line: true,
     change: :come_back,
@@ -338,36 +344,52 @@ test "every line is read once, however files come and go" (rounds: List<Round>) 
     has_look: true,
   }
 
-  for round in rounds + [last] {
+  for number, round in rounds + [last] {
     if round.has_line {
       written += 1
+      if io.read("logs/app").is_empty() { write("app", banner) }
       write("app", "{written}\n")
     }
 
+    name = "app.{number}"
     match round.change {
       some(:rotate) => {
-        rotations += 1
-        rename("app", "app.{rotations}")
+        rename("app", name)
+        rotated.push(name)
       }
       some(:leave) if not is_away => {
+        // If lines were read from a copy first, the log would come back as a new one that repeats
+        // them, and such a log is read from its start.
+        if has_backup { found.append(log.new_numbers()) }
         is_away = true
         io.rename("logs/app", "away")
       }
       some(:come_back) if is_away => {
-        (rotations, is_away) = (rotations + 1, false)
-        rename("app", "app.{rotations}")
+        is_away = false
+        rename("app", name)
         io.rename("away", "logs/app")
+      }
+      some(:back_up) => {
+        copy_log(name)
+        has_backup = true
+      }
+      some(:copy_and_truncate) => {
+        copy_log(name)
+        truncate()
+        rotated.push(name)
+      }
+      some(:compress) => if rotated.pop() is some(latest) {
+        found.append(log.new_numbers())
+        io.remove("logs/{latest}")
       }
       else => {}
     }
 
     write("app", "")
-    if round.is_later { _ = tasks.sleep(6m) }
+    _ = tasks.sleep(if round.is_later { 6m } else { 10s })
     if round.has_restart { log = LogFiles.open("logs/app", log.bookmarks()) }
-    if round.has_look {
-      found.append(log.new_lines().words().filter_map(word => word.to_int()))
-    }
+    if round.has_look { found.append(log.new_numbers()) }
   }
 
-  expect found.sorted() == List.filled_by(written, at => at + 1)
+  expect (found + log.new_numbers()).sorted() == List.filled_by(written, at => at + 1)
 }
