@@ -63,6 +63,9 @@
   may have been missed. A log that was truncated, even partway, is read from its start.
 - A copy is recognized by its first and last 1,024 bytes. So in a log with no times, a file that
   repeats another exactly may be taken for a copy, or for that file come back, and not read.
+- A rotated file that's shorter than what was read of a lost one is an early copy, and isn't read, if its
+  first 1,024 bytes are the same and it wasn't written over 5 seconds later.
+- A new log is read from its start, even if it repeats a rotated file.
 - The log has to exist on the first run. After its first pass, a running follower warns of a failure
   and keeps trying, unless its output was closed.
 - The state is saved about every 5 seconds while lines arrive, and at SIGINT, SIGTERM or SIGHUP. The

@@ -16,12 +16,17 @@ const linger = 5m
 // How many positions to keep for files that have gone, in case one comes back.
 const max_strays = 32
 
+// How long after it has reached the end of its original a copy may seem to have been written.
+const max_copy_delay = 5s
+
 pub data Bookmark {
   position: Position,
   // This is none once the file has been seen without those bytes.
   inode: Int?,
   // Whether this was the position in the log itself at the last survey.
   was_current: Bool,
+  // When the file had last been written, as of the latest read. Early versions didn't save this.
+  modified: Moment? = none,
 }
 
 pub Bookmark is Bytes
@@ -31,6 +36,8 @@ type Source {
   // As of the last survey.
   stat: io.Stat,
   position: Position = Position.start(),
+  // As in a Bookmark.
+  modified: Moment? = none,
   // Whether it has the log's name, as opposed to having been rotated.
   is_current: Bool = false,
   // Whether the last survey found it under the log's name or a rotated one.
@@ -83,6 +90,7 @@ pub fn LogFiles.open(take path: Path, bookmarks: [Bookmark]) -> LogFiles {
     if holds(file, bookmark.position) {
       at = log.add(file)
       log.sources[at].position = bookmark.position
+      log.sources[at].modified = bookmark.modified
       log.sources[at].is_current = bookmark.was_current
     } else {
       log.strays.push(Bookmark { ..bookmark, inode: none })
@@ -140,6 +148,7 @@ pub fn LogFiles.read(edit self) -> List<List<u8>>? {
   if chunk[..known] != source.position.tail { fail source.file.error(:changed) }
 
   source.needs_sync = true
+  source.modified = source.stat.modified.moment()
   source.active_at = Clock.monotonic()
   complete = source.position.advance(chunk[known..])
   @lines_read = proof_only(@lines_read + complete)
@@ -183,7 +192,7 @@ pub fn LogFiles.bookmarks(self) -> List<Bookmark> {
 fn Source.has_more(self) -> Bool { not @is_copy and @position.offset < @stat.size }
 
 fn Source.bookmark(self, inode: Int?) -> Bookmark {
-  Bookmark { position: @position, inode, was_current: @is_current }
+  Bookmark { position: @position, inode, was_current: @is_current, modified: @modified }
 }
 
 // Starts again in each file that no longer has what was read from it, and says if there was one.
@@ -224,20 +233,33 @@ fn LogFiles.take_over_replaced(edit self, current: Size) {
         and replaced.offset > 0
         and holds(@sources[current].file, replaced) {
       @sources[current].position = replaced
+      @sources[current].modified = @sources[at].modified
       _ = @sources.remove(at)
       return
     }
   }
 }
 
-// Gives each unread file the position of a lost one that it's a copy of.
+// Starts each unread file after what was read of it before, in itself or in its original.
 fn LogFiles.adopt_strays(edit self) {
   for edit source in @sources {
     if source.position.offset > 0 or source.is_copy { continue }
-    for at, stray in reverse copy @strays {
-      source.position = source.position_from(stray) else continue
+
+    var furthest: Size? = none
+    for at, stray in reverse @strays {
+      if source.position_from(stray) is some(found) and found.offset > source.position.offset {
+        (source.position, source.modified, furthest) = (found, stray.modified, at)
+      }
+    }
+
+    // The stray is kept if its original may come back, or a fuller copy may need it. An early copy
+    // only shows that nothing was missed if the original was truncated.
+    at = furthest else continue
+    edit stray = @strays[at]
+    is_whole = source.position.offset == stray.position.offset
+    if is_whole or stray.inode is none { stray.was_current = false }
+    if is_whole and (stray.inode is none or stray.inode == source.stat.inode) {
       _ = @strays.remove(at)
-      break
     }
   }
 
@@ -261,8 +283,15 @@ fn Source.position_from(self, stray: Bookmark) -> Position? {
   if @is_current and not stray.was_current and stray.inode != @stat.inode { return none }
   if holds(@file, stray.position) { return stray.position }
 
-  // We may have read further between the copying and the truncation, so the copy has nothing new.
-  if @is_current or not stray.was_current or @stat.size >= stray.position.offset { return none }
+  // We may have read further after the copy was made, so that it has nothing new. Only its start
+  // can be compared, which a later file may share, but that one would have been written later.
+  is_earlier = if stray.modified is some(last_write) {
+    @stat.modified.moment() <= last_write + max_copy_delay
+  } else {
+    stray.was_current
+  }
+
+  if @is_current or not is_earlier or @stat.size >= stray.position.offset { return none }
   end = @end()
   if stray.position.head.starts_with(end.head) { end } else { none }
 }

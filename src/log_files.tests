@@ -103,11 +103,26 @@ test "a later file with the lost log's long banner isn't taken for an early copy
   banner = "=".repeat(2000)
   var log = start("{banner}\na\nb\n")
   expect log.new_lines() == "{banner} a b"
-  truncate()
   _ = tasks.sleep(1m)
   write("app.1", "{banner}\nc\n")
+  write("app", "too late\n")
+  log.maybe_restart()
+  truncate()
   log.maybe_restart()
   expect log.new_lines() == "{banner} c" and Log.lines.size == 1
+}
+
+test "an early copy doesn't use up the position that a whole one needs, or hide a lost log" {
+  var log = start("a\n")
+  copy_log("app.1")
+  write("app", "b\n")
+  expect log.new_lines() == "a b"
+  is_lost = each(false, true)
+  if is_lost { io.remove("logs/app") } else { truncate() }
+  log = LogFiles.open("logs/app", log.bookmarks())
+  expect log.new_lines() == "" and Log.lines.size == Int(is_lost)
+  write("app.2", "a\nb\nc\n")
+  expect log.new_lines() == "c"
 }
 
 test "a truncation between the survey and the read is noticed" {
@@ -358,9 +373,9 @@ test "every line is read once, however files come and go" (rounds: List<Round>, 
         rotated.push(name)
       }
       some(:leave) if not is_away => {
-        // If lines were read from a copy first, the log would come back as a new one that repeats
-        // them, and such a log is read from its start.
-        if has_backup { found.append(log.new_numbers()) }
+        // If it came back with lines that were never seen, it could pass for a new log that repeats
+        // its backup, or for an early copy of a later log with its banner. NOTES.md has both rules.
+        if has_backup or has_banner { found.append(log.new_numbers()) }
         is_away = true
         io.rename("logs/app", "away")
       }
