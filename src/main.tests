@@ -166,6 +166,23 @@ test "a routine message that stops in a backlog is reported, and the backlog's a
   })
 }
 
+test "a rotated file that was written to late doesn't leave a silence in its place" {
+  hours = List.filled_by(4, hour => {
+    List.filled_by(60, minute => "{stamp(1h * hour + 1m * minute)} heartbeat\n").join("")
+  })
+
+  with_log(hours[3], () => {
+    for (name, hour) in [("app.log.3", 0), ("app.log.1", 2), ("app.log.2", 1)] {
+      wait(1s)
+      main_host().run_function(() => io.append_lines("logs/{name}", hours[hour]))
+    }
+
+    wait(1s)
+    main_host().run_function(() => io.append_lines("logs/app.log", "{stamp(4h)} heartbeat\n"))
+    expect run_command("{once} --learn 30m") == CommandResult {}
+  })
+}
+
 // Writes a line as an application does, with the machine's time.
 fn log_line(message: Str) {
   main_host().run_function(() => io.append_lines("logs/app.log", "{Clock.now()} {message}\n"))
