@@ -1,5 +1,6 @@
 import system { FakeDisk, FakeLog }
 import tasks
+import ./helpers { monday, stamp }
 
 with Fs, Disk, FileInfo, FileControl = FakeDisk.new(), Log = FakeLog.new()
 
@@ -61,6 +62,25 @@ test "files that were rotated between two looks are read in order" {
   write("app", "d\n")
   log.maybe_restart()
   expect log.new_lines() == "b c d"
+}
+
+data Rotated { minute: u8, has_heading: Bool }
+
+test "files are read in the order of their own times, whatever their names and last writes" (
+  files: List<Rotated>,
+) {
+  for at, file in files {
+    heading = if file.has_heading { "no time here\n" } else { "" }
+    write("app.{at}", "{heading}{stamp(1m * Int(file.minute))} file {at}\n")
+  }
+
+  var log = start(""), times = List<Moment>()
+  log.survey()
+  while log.read() is some(batch) {
+    times.append(batch.filter_map(raw => helpers.line(raw.utf8_lossy()).at))
+  }
+
+  expect times == files.map(file => monday + 1m * Int(file.minute)).sorted()
 }
 
 test "after copytruncate, the rest is read from the copy, even if the log has grown again" {
