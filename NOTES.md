@@ -56,7 +56,8 @@
 
 **Files**
 - Rotated files are those beside the log with names like LOG.1, LOG-20270106 and LOG.old. They're read
-  oldest first, even on the first run. The file that was being read is found under any name there.
+  oldest first, even on the first run, going by the first time in their first 16 KB, or else by when they
+  were written. The file that was being read is found under any name there.
 - A file that's removed or moved away is still read until it has been idle for 5 minutes. If it
   comes back later, it goes on where it was. The last 32 are remembered, or all while the log is missing.
 - If the file that was being read is gone or truncated and there's no copy, a warning says that lines

@@ -6,6 +6,8 @@ import bytes { Bytes }
 import file_details
 import io
 import system
+import zone { Zone }
+import ./lines
 import ./position { Position }
 
 const chunk_bytes = 64 * 1024
@@ -38,6 +40,8 @@ type Source {
   position: Position = Position.start(),
   // As in a Bookmark.
   modified: Moment? = none,
+  // Where a rotated file with more to read belongs among the others, as of the last survey.
+  first_time: Moment? = none,
   // Whether it has the log's name, as opposed to having been rotated.
   is_current: Bool = false,
   // Whether the last survey found it under the log's name or a rotated one.
@@ -108,7 +112,7 @@ pub fn LogFiles.survey(edit self) {
   _ = @release_truncated()
   @open_listed()
   for edit source in @sources { source.stat = source.file.stat() }
-  @sources.sort_by(source => (source.is_current, source.stat.modified))
+  @sort_oldest_first()
   for at in 0..@sources.size { @sources[at].is_copy = is_copy(@sources, at) }
 
   // A copy would look like a file of its own if the log had been truncated since the first check.
@@ -238,6 +242,30 @@ fn LogFiles.take_over_replaced(edit self, current: Size) {
       return
     }
   }
+}
+
+// A file's time of writing is a last resort, since a late line or a copy changes it.
+fn LogFiles.sort_oldest_first(edit self) {
+  for edit source in @sources {
+    is_waiting = not source.is_current and source.position.offset < source.stat.size
+    source.first_time = if is_waiting { source.read_first_time() } else { none }
+  }
+
+  @sources.sort_by(source => {
+    (source.is_current, source.first_time else source.stat.modified.moment(), source.stat.modified)
+  })
+}
+
+// The times are only compared, so any zone will do, as long as it doesn't put them in the future.
+fn Source.read_first_time(self) -> Moment? {
+  start =
+    @file.read_exact(0, min(@stat.size, position.max_line_bytes)) else fail @file.error(:changed)
+  (any_zone, tomorrow) = (Zone.new_utc(), Clock.now() + 24h)
+  for raw in start.split('\n') {
+    if lines.parse(raw, any_zone, tomorrow, none).at is some(at) { return at }
+  }
+
+  none
 }
 
 // Starts each unread file after what was read of it before, in itself or in its original.
