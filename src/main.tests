@@ -4,7 +4,7 @@ import server/scenarios {
   CommandResult, becomes_true, consistently, main_host, read_file, read_file_bytes, run_command,
   start_command, wait, write_file,
 }
-import ./helpers { stamp }
+import ./helpers { monday, stamp }
 
 with scenarios
 
@@ -142,6 +142,14 @@ test "a backlog is no flood, but a flood in it is found" {
             70 lines in the minute from 2027-01-04 04:00, usually up to 3
             > 2027-01-04 04:00:00 served page 2\n\n
       """
+  })
+}
+
+test "a backlog is no flood when its messages all mention the same time" {
+  mention = each(`"message":"closing batch [2027-01-04 00:00:00]"`, `"date":"2027-01-04T00:00:00Z"`)
+  steady = List.filled_by(100, at => "\{{mention},\"time\":\"{monday + 1h * at}\"}\n").join("")
+  with_log(steady, () => {
+    expect run_command("{once} --learn 0s").stdout.contains(": 1 new\n")
   })
 }
 
