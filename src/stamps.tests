@@ -52,3 +52,31 @@ test "a time that we write is read back" (seconds: u32) {
   moment = at("2000-01-01T00:00:00Z") + 1s * Int(seconds)
   expect find("{moment} up")?.stamp == Stamp.exact(moment)
 }
+
+// The ways in which a record's other fields may have a time in them.
+table Mention | json: Str                       | logfmt: Str {
+  bracketed   | `"msg":"batch [TIME] closed"`   | `msg="batch [TIME] closed"`
+  quoted      | `"msg":"said \"{\" at ts=TIME"` | `msg="said \"{\" at ts=TIME"`
+  in_url      | `"uri":"/day?t=TIME"`           | `uri=/day?t=TIME`
+  nested      | `"order":{"time":"TIME"}`       | `order={id=1 time=TIME}`
+  prefixed    | `"start-time":"TIME"`           | `order.time=TIME`
+  date        | `"date":"TIME"`                 | `date=TIME`
+  capitals    | `"DUE":"TIME"`                  | `DUE="TIME"`
+}
+
+type TimeKey = time | timestamp | ts | t | datetime | asctime
+
+test "a record's own time is found wherever it is, whatever the other fields mention" (
+  before: List<Mention>,
+  after: List<Mention>,
+  key: TimeKey,
+  is_json: Bool,
+) {
+  (own, other) = ("2027-01-06T09:04:08.000Z", "2026-01-01T00:00:00Z")
+  var fields = (before + after).map(mention => {
+    (if is_json { mention.json } else { mention.logfmt }).replace("TIME", other)
+  })
+
+  fields.insert(before.size, if is_json { "\"{key.name}\":\"{own}\"" } else { "{key.name}={own}" })
+  expect time_of(if is_json { "\{{fields.join(",")}}" } else { fields.join(" ") }) == own
+}
