@@ -29,6 +29,8 @@
 
 **Times**
 - A line's own time comes before any lower-case text, after `[` or `| `, or under a key such as `time`.
+  If the first of those is in quotes, in a nested object, or under a key such as `date` or `start-time`, it
+  gives way to a `time`, `timestamp`, `ts`, `t`, `datetime` or `asctime` field of the record itself.
 - A written date before 2000, or a time over 5 minutes ahead of our clock, isn't believed.
 - The log's clock is its latest line's time, plus how long ago that was written. So a fresh copy of an
   old log hasn't gone quiet. A log with no times goes by our clock.

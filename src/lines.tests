@@ -5,6 +5,11 @@ test "a line has the same words in every month" {
   expect line("Jan  1 00:00:00 host up").words == ["<#>", "host", "up"]
 }
 
+test "which time is a line's own doesn't change its words, which saved templates depend on" {
+  expect line(`msg="[Jan  1 00:00:00]" time="2027-01-04 00:00:00"`).words.join(" ")
+    == `msg= "[<#>]" time= "<#> <#>"`
+}
+
 test "a time in the future is masked, but isn't believed" {
   expect line("2999-01-01 00:00:00 up")
     == Line { words: ["<#>", "up"], at: none, example: "2999-01-01 00:00:00 up" }

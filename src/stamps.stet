@@ -8,6 +8,8 @@ pub type Stamp =
   | local(LocalTime)
   | yearless(month: Int, day: Int, time: time.TimeOfDay)
 
+// `stamp` is the line's own time. `start..end` is the first time in the line, which is usually
+// that.
 pub data Found { start: Size, end: Size, stamp: Stamp }
 
 // How far the log's clock may be ahead of ours. A later time can't be when the line was written.
@@ -20,25 +22,30 @@ const time_keys: [Str; 7] = ["time", "timestamp", "ts", "t", "date", "datetime",
 const weekdays: [Str; 7] = ["Mon ", "Tue ", "Wed ", "Thu ", "Fri ", "Sat ", "Sun "]
 
 // Finds the line's own time, as opposed to one that its message mentions. That comes before any
-// lower-case text, after `[` or `| `, or under a key such as "time".
+// lower-case text, after `[` or `| `, or under a key such as "time". If the first of those may be
+// part of a record's message or data, a time field of the record itself comes before it.
 pub fn find(line: [u8]) -> Found? {
-  var follows_text = false
+  var first: Found? = none, follows_text = false, nesting = Nesting {}
   for start, byte in line {
     if byte is 'a'..='z' { follows_text = true }
     if byte is not '0'..='9' | 'A'..='Z' { continue }
     if start > 0 and line[start - 1] is '0'..='9' | 'A'..='Z' | 'a'..='z' { continue }
 
     before = line[..start]
-    has_key = ends_with_time_key(before)
-    if follows_text and not (has_key or before.ends_with("[") or before.ends_with("| ")) {
-      continue
-    }
+    key = time_key_ending(before)
+    begins_part = not follows_text or before.ends_with("[") or before.ends_with("| ")
+    if key is none and not (begins_part and first is none) { continue }
 
     var reader = Reader { line, at: start }
-    if reader.stamp(has_key) is some(stamp) { return Found { start, end: reader.at, stamp } }
+    stamp = reader.stamp(key is not none) else continue
+    found = first else Found { start, end: reader.at, stamp }
+    nesting.read_to(line, key?.separator else start)
+    is_own_field = key is none or key?.own_depth == nesting.depth
+    if is_own_field and not nesting.is_quoted { return Found { ..found, stamp } }
+    first = found
   }
 
-  none
+  first
 }
 
 // Returns none for a time that's in the future or never happened. In the hour that repeats when
@@ -97,18 +104,46 @@ fn latest_date(month: Int, day: Int, limit: time.Date) -> time.Date? {
   time.Date.of(if is_this_year { limit.year } else { limit.year - 1 }, month, day)
 }
 
+data FoundKey {
+  // Where its `=` or `:` is.
+  separator: Size,
+  // How many braces are around it if it's the record's own time. This is none for a key that's as
+  // likely to be data: "date", or the end of a longer one, as in `start-time` or `/day?t`.
+  own_depth: Int?,
+}
+
 // Matches the ends of `ts=`, `time="` and `"@timestamp": "`.
-fn ends_with_time_key(before: [u8]) -> Bool {
+fn time_key_ending(before: [u8]) -> FoundKey? {
   var end = before.size
   while end > 0 and before[end - 1] is '"' | ' ' { end -= 1 }
-  key = before[..end].strip_suffix("=") else before[..end].strip_suffix("\":") else return false
+  is_json = before[..end].ends_with("\":")
+  key = try before[..end].strip_suffix(if is_json { "\":" } else { "=" })
   start = if key.find_last_where(byte => not byte.is_letter() and byte != '_') is some(at) {
     at + 1
   } else {
     0
   }
 
-  time_keys.any(name => key[start..].equals_no_case_ascii(name))
+  name = try time_keys.first_where(each => key[start..].equals_no_case_ascii(each))
+  is_whole = start == 0 or key[start - 1] is not '-' | '.' | '?' | '&' | '$'
+  FoundKey {
+    separator: end - 1,
+    own_depth: if is_whole and name != "date" { Int(is_json) } else { none },
+  }
+}
+
+// Whether a place in a line is inside quotes, and inside how many braces.
+type Nesting { at: Size = 0, is_quoted: Bool = false, is_escaped: Bool = false, depth: Int = 0 }
+
+fn Nesting.read_to(edit self, line: [u8], end: Size) {
+  for byte in line[@at..end] {
+    if byte == '"' and not @is_escaped { @is_quoted = not @is_quoted }
+    if byte == '{' and not @is_quoted { @depth += 1 }
+    if byte == '}' and not @is_quoted { @depth -= 1 }
+    @is_escaped = byte == '\\' and not @is_escaped
+  }
+
+  @at = end
 }
 
 type Reader { line: [u8], at: Size }

@@ -12,29 +12,33 @@ fn time_of(line: Str) -> Text {
 }
 
 test time_of {
-  "2027-01-06T09:04:08.123Z up"                => "2027-01-06T09:04:08.000Z"
-  "2027-01-06T09:04:08-02:30 up"               => "2027-01-06T11:34:08.000Z"
-  "2027-01-06 09:04:08+02: up"                 => "2027-01-06T07:04:08.000Z"
-  "2027-01-06 09:04:08 UTC up"                 => "2027-01-06T09:04:08.000Z"
-  "INFO 2027-01-06 09:04:08,123 up"            => "2027-01-06T08:04:08.000Z"
-  "2026/07/06 09:04:08 -12 degrees"            => "2026-07-06T07:04:08.000Z"
-  "web_1 | 2027-01-06T09:04:08Z up"            => "2027-01-06T09:04:08.000Z"
-  "::1 - ann [06/Jan/2027:09:04:08 -0100] GET" => "2027-01-06T10:04:08.000Z"
-  "1:M 06 Jan 2027 09:04:08.123 * Ready"       => "2027-01-06T08:04:08.000Z"
-  "[Wed Jan 06 09:04:08.123456 2027] up"       => "2027-01-06T08:04:08.000Z"
-  "Jan  6 09:04:08 host up"                    => "2027-01-06T08:04:08.000Z"
-  "Dec 31 23:59:59 host up"                    => "2026-12-31T22:59:59.000Z"
+  "2027-01-06T09:04:08.123Z up"                             => "2027-01-06T09:04:08.000Z"
+  "2027-01-06T09:04:08-02:30 up"                            => "2027-01-06T11:34:08.000Z"
+  "2027-01-06 09:04:08+02: up"                              => "2027-01-06T07:04:08.000Z"
+  "2027-01-06 09:04:08 UTC up"                              => "2027-01-06T09:04:08.000Z"
+  "INFO 2027-01-06 09:04:08,123 up"                         => "2027-01-06T08:04:08.000Z"
+  "2026/07/06 09:04:08 -12 degrees"                         => "2026-07-06T07:04:08.000Z"
+  "web_1 | 2027-01-06T09:04:08Z up"                         => "2027-01-06T09:04:08.000Z"
+  "::1 - ann [06/Jan/2027:09:04:08 -0100] GET"              => "2027-01-06T10:04:08.000Z"
+  "1:M 06 Jan 2027 09:04:08.123 * Ready"                    => "2027-01-06T08:04:08.000Z"
+  "[Wed Jan 06 09:04:08.123456 2027] up"                    => "2027-01-06T08:04:08.000Z"
+  "Jan  6 09:04:08 host up"                                 => "2027-01-06T08:04:08.000Z"
+  "Dec 31 23:59:59 host up"                                 => "2026-12-31T22:59:59.000Z"
   `{"due":"2026-01-01T00:00:00Z","@timestamp": "2027-01-06T09:04:08Z"}` => "2027-01-06T09:04:08.000Z"
-  "level=info ts=1799226248.5 up"              => "2027-01-06T09:04:08.000Z"
-  `{"time":1799226248123}`                     => "2027-01-06T09:04:08.000Z"
-  "built at 2026-03-01 10:00:00"               => "none"
-  "created_time=2026-03-01T10:00:00Z"          => "none"
-  "1799226248 rows"                            => "none"
-  "1970-01-01 00:00:07 booting"                => "none"
-  "2027-02-30 09:04:08 up"                     => "none"
-  "2027-01-06T12:05:01Z up"                    => "impossible"
-  "9999-12-31 23:59:59 up"                     => "impossible"
-  "2026-03-29 02:30:00 up"                     => "impossible"
+  "level=info ts=1799226248.5 up"                           => "2027-01-06T09:04:08.000Z"
+  `{"time":1799226248123}`                                  => "2027-01-06T09:04:08.000Z"
+  `{"t":{"$date":"2027-01-06T09:04:08Z"},"attr":{"time":"2026-01-01T00:00:00Z"}}` => "2027-01-06T09:04:08.000Z"
+  "app: [2027-01-06T09:04:08Z] moved to time=2026-01-01T00:00:00Z" => "2027-01-06T09:04:08.000Z"
+  "[ts=2027-01-06T09:04:08Z] moved to time=2026-01-01T00:00:00Z" => "2027-01-06T09:04:08.000Z"
+  "date=2027-01-06T09:04:08Z closed [2026-01-01T00:00:00Z]" => "2027-01-06T09:04:08.000Z"
+  "built at 2026-03-01 10:00:00"                            => "none"
+  "created_time=2026-03-01T10:00:00Z"                       => "none"
+  "1799226248 rows"                                         => "none"
+  "1970-01-01 00:00:07 booting"                             => "none"
+  "2027-02-30 09:04:08 up"                                  => "none"
+  "2027-01-06T12:05:01Z up"                                 => "impossible"
+  "9999-12-31 23:59:59 up"                                  => "impossible"
+  "2026-03-29 02:30:00 up"                                  => "impossible"
 }
 
 test "the hour that repeats in autumn is read in order" {
