@@ -246,6 +246,20 @@ test "a running follower reports a new shape at once, and a log that has stopped
   })
 }
 
+test "a message that keeps coming isn't quiet, though its writer's clock is behind" {
+  with_log("", () => {
+    process = start_command("{following} --learn 1m --every 0s --quiet 30s")
+    for _ in 0..20 {
+      log_line("served")
+      main_host().run_function(() => io.append_lines("logs/app.log", "{Clock.now() - 1h} mailed\n"))
+      wait(5s)
+    }
+
+    expect process.stdout() == ""
+    expect becomes_true(40s, () => process.stdout().contains("QUIET #2 <#> mailed"))
+  })
+}
+
 test "findings wait for the next digest, and outlast a stop" {
   with_log("", () => {
     process = start_command("{following} --learn 0s --every 1m")
