@@ -134,3 +134,50 @@ test "a message whose time can't be believed hasn't stopped" {
   tally.catch_up(monday + 30h, written_at: monday + 25h)
   expect tally.take_findings(Rules {}).is_empty()
 }
+
+type Writer = web | mail
+type Mishap = set_back(Writer, minutes: u8) | stop(Writer) | look_away(minutes: u8)
+type Mishaps = List<Mishap> where it.size <= 6
+
+test "a message is called quiet once if it stops, and never while it comes, whatever its clock" (
+  mishaps: Mishaps,
+) {
+  rules = Rules { learning_period: 20m }
+  var tally = Tally.new(), now = monday, written_at = monday, backlog = List<Line>()
+  var behind = [0s, 0s], stopped: [Moment?; 2] = [none, none], reported = List<Size>()
+
+  // Each writes a line a minute, and the follower watches for half an hour after each mishap.
+  for mishap in [Mishap.look_away(0)] + mishaps + [:look_away(0)] {
+    var away = 0
+    match mishap {
+      :set_back(writer, minutes) => behind[Int(writer)] += 1m * Int(minutes)
+      :stop(writer) => stopped[Int(writer)] = stopped[Int(writer)] else now
+      :look_away(minutes) => away = Int(minutes)
+    }
+
+    for minute in 0..away + 30 {
+      now += 1m
+      for writer in Writer.all {
+        if stopped[Int(writer)] is not none { continue }
+        backlog.push(Line { words: [writer.name], at: now - behind[Int(writer)], example: "" })
+        written_at = now
+      }
+
+      if minute < away { continue }
+      for each_line in replace(edit backlog, []) { tally.count(each_line, now, rules) }
+      tally.catch_up(now, written_at)
+      for finding in tally.take_findings(rules) {
+        expect finding.event is :quiet(_, _, false, _)
+        expect stopped[finding.template] is some(last) and now - last > 10m
+        reported.push(finding.template)
+      }
+    }
+  }
+
+  // A writer that's behind may have held the log's clock back, but no longer than this.
+  tally.catch_up(now + behind[0] + behind[1], written_at)
+  reported.append(tally.take_findings(rules).map(finding => finding.template))
+  for template, last in stopped {
+    if last is not none { expect reported.count(other => other == template) == 1 }
+  }
+}
