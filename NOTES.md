@@ -48,6 +48,8 @@
 - A flood is reported once, and again if it gets 5 times worse or comes back after 10 minutes.
 - A template is routine once it has kept coming for half the learning period and 8 of its usual gaps.
   After the learning period, a gap that's long enough to be a silence starts that again, until it's routine.
+- A message whose times are behind the log's clock isn't quiet while its lines keep coming. Once they stop,
+  the silence's length still runs from its latest own time.
 - A silence is reported once, even if it ended before the follower got to it.
 - For each template, a digest has only the worst flood, and the longest silence that has ended.
 

@@ -45,6 +45,12 @@ pub fn LogClock.elapsed_when_read(self, read_at: Moment) -> Duration {
   max(@elapsed(), @elapsed_at(read_at - (@lag else 0s)))
 }
 
+// What the clock would show if the end of the log were reached at `read_at`, with no later line.
+pub fn LogClock.time_when_read(self, read_at: Moment) -> Moment? {
+  now = try @now
+  if @is_running() { max(now, read_at - (@lag else 0s)) } else { now }
+}
+
 // Whether it's keeping time by our clock, as it does from the end of the log to the next later
 // line.
 pub fn LogClock.is_running(self) -> Bool {
@@ -70,6 +76,11 @@ pub fn LogClock.see_line(edit self, at: Moment) {
 // Everything that had been written by `now` has been read, and the last write was at `written_at`.
 pub fn LogClock.catch_up(edit self, now: Moment, written_at: Moment) {
   claim @follows_catch_up(old self, now, written_at)
+
+  // So no time has passed since a line that was read just now, however long the follower was away.
+  claim if (old self).is_running() {
+    (old self).time_when_read(now) is some(heard) and @now is some(after) and after <= heard
+  }
 
   // From the first time that the end of the log is reached, the learning period runs out as fast
   // as our own time passes, whether the log's dates are old or missing.

@@ -23,6 +23,9 @@ pub type Rhythm {
   // When the current run of lines began, and its latest line.
   since: Moment = Moment.epoch(),
   pub readonly last: Moment? = none,
+  // The log's clock when a line last came. That's later than `last` if the writer's clock is
+  // behind.
+  pub readonly heard_at: Moment? = none,
   gap_seconds: Usual = Usual.new(),
   // Whether the gap since the last line has been reported, or shouldn't be.
   is_settled: Bool = false,
@@ -58,6 +61,8 @@ pub fn Rhythm.see_line(edit self, at: Moment, last_example: Str, is_learning: Bo
   (@last, @is_settled) = (at, false)
 }
 
+pub fn Rhythm.hear(edit self, log_time: Moment?) { @heard_at = log_time }
+
 // A line whose time isn't known still shows that the message hasn't stopped.
 pub fn Rhythm.see_untimed_line(edit self) { @is_settled = true }
 
@@ -69,12 +74,14 @@ pub fn Rhythm.take_ongoing(edit self, now: Moment, last_example: Str, rules: Rul
     @last == found.from
       and now - found.from > rules.min_silence
       and now - found.from > 3 * found.usual_gap
+      and now - (@heard_at else found.from) > max(rules.min_silence, 3 * found.usual_gap)
   }
 
   // One silence isn't reported twice.
   claim if old @is_settled { result is none }
   claim if result is not none { @is_settled }
 
+  if @heard_at is some(heard) and now - heard <= @allowed_gap(rules) { return none }
   found = try @silence(now, last_example, rules)
   @is_settled = true
   found

@@ -47,7 +47,8 @@ pub fn Tally.new() -> Tally {
   Tally {}
 }
 
-// `read_at` is our own time. It only matters to whether a line with no time is new.
+// `read_at` is our own time. It only matters to whether a line with no time is new, and to how soon
+// a message whose times are behind the log's can be called quiet.
 pub fn Tally.count(edit self, line: Line, read_at: Moment, rules: Rules) {
   // The line counts once, toward its own template and no other.
   claim @lines == old @lines + 1
@@ -74,6 +75,16 @@ pub fn Tally.count(edit self, line: Line, read_at: Moment, rules: Rules) {
   // Only a line's own time moves the log's clock.
   claim if line.at is some(at) { @clock.follows_line(old @clock, at) } else { @clock == old @clock }
 
+  // A template is heard from whenever one of its lines comes, whatever time that has.
+  claim every template in 0..@records.size {
+    @heard_at(template)
+      == if @shapes.template_of(line.words) == template {
+        @clock.time_when_read(read_at)
+      } else {
+        (old self).heard_at(template)
+      }
+  }
+
   // A template is new exactly if it's made after the learning period.
   claim if @records.size > old @records.size {
     @is_new(old @records.size) == (@age_of(line, read_at) >= rules.learning_period)
@@ -91,7 +102,7 @@ pub fn Tally.count(edit self, line: Line, read_at: Moment, rules: Rules) {
   template = @shapes.place(line.words)
   is_first_line = template == @records.size
   if is_first_line { @records.push(Record {}) }
-  @records[template].add(line, is_learning, rules)
+  @records[template].add(line, @clock.time_when_read(read_at), is_learning, rules)
   if is_first_line and not is_learning {
     @records[template].novelty = Sighting { at: line.at, example: line.example }
   }
@@ -109,7 +120,7 @@ pub fn Tally.count(edit self, line: Line, read_at: Moment, rules: Rules) {
   }
 }
 
-fn Record.add(edit self, line: Line, is_learning: Bool, rules: Rules) {
+fn Record.add(edit self, line: Line, log_time: Moment?, is_learning: Bool, rules: Rules) {
   claim every own: List<Line> {
     if (old self).is_true_of(own) { @is_true_of(own + [line]) }
   }
@@ -122,6 +133,7 @@ fn Record.add(edit self, line: Line, is_learning: Bool, rules: Rules) {
     @rhythm.see_untimed_line()
   }
 
+  @rhythm.hear(log_time)
   @count += 1
   @example = line.example
 }
@@ -138,10 +150,12 @@ pub fn Tally.catch_up(edit self, now: Moment, written_at: Moment) {
 // Returns what hasn't been reported yet. Call it just after `catch_up`.
 pub fn Tally.take_findings(edit self, rules: Rules) -> List<Finding> {
   claim @lines == old @lines and @clock == old @clock and identical(@shapes, old @shapes)
+  claim every template: Size { @heard_at(template) == (old self).heard_at(template) }
   claim every seen: List<Line> {
     if (old self).is_true_of(seen) {
       @is_true_of(seen) and every finding in result {
-        @bears_out(finding, seen) and is_overdue(finding.event, @clock.now, rules)
+        @bears_out(finding, seen)
+          and is_overdue(finding.event, @clock.now, @heard_at(finding.template), rules)
       }
     }
   }
@@ -185,6 +199,7 @@ fn Record.take_findings(
 ) -> List<Finding> {
   claim @count == old @count and @novelty is none
   claim @rate.unreported is none and @rhythm.ended is none
+  claim @rhythm.heard_at == old @rhythm.heard_at
   claim (old @novelty is not none) == calls_new(result, template)
   claim every finding in result {
     finding.template == template
@@ -194,7 +209,7 @@ fn Record.take_findings(
   claim every own: List<Line> {
     if (old self).is_true_of(own) {
       @is_true_of(own) and every finding in result {
-        did_happen(finding, own) and is_overdue(finding.event, now, rules)
+        did_happen(finding, own) and is_overdue(finding.event, now, @rhythm.heard_at, rules)
       }
     }
   }

@@ -7,6 +7,8 @@ spec fn Tally.is_new(self, template: Size) -> Bool {
   template < @records.size and @records[template].novelty is not none
 }
 
+spec fn Tally.heard_at(self, template: Size) -> Moment? { @records.get(template)?.rhythm.heard_at }
+
 // Whether a template has something waiting for the next digest.
 spec fn Tally.has_news(self, template: Size) -> Bool {
   @records.get(template) is some(record)
@@ -73,10 +75,12 @@ spec fn did_happen(finding: Finding, own: [Line]) -> Bool {
   }
 }
 
-// A message is only said to be still quiet if the log's clock is well past its latest line.
-spec fn is_overdue(event: Event, now: Moment?, rules: Rules) -> Bool {
+// A message is only said to be still quiet if the log's clock is well past its latest line's time,
+// and has run on for as long since a line last came.
+spec fn is_overdue(event: Event, now: Moment?, heard_at: Moment?, rules: Rules) -> Bool {
   :quiet(from, to, false, usual_gap) = event else return true
-  now == to and to - from > rules.min_silence and to - from > 3 * usual_gap
+  unheard_for = to - max(from, heard_at else from)
+  now == to and unheard_for > rules.min_silence and unheard_for > 3 * usual_gap
 }
 
 // Whether each flood that's waiting for a digest has at least this many lines.
