@@ -53,6 +53,22 @@ test "a flood is the same one until it has paused for over 10 minutes" {
   expect floods_in([1] + List.filled(30, 100)) == [100]
 }
 
+test "a flood that goes on isn't hidden by a worse one that was in the last digest" {
+  var rate = Rate.new()
+  for (offset, lines) in [(0m, 1000), (30m, 100)] {
+    for _ in 0..lines {
+      rate.count(monday + offset, "", is_learning: false, min_lines: 60)
+    }
+  }
+
+  expect rate.take_flood()?.lines == 1000
+  for _ in 0..100 {
+    rate.count(monday + 31m, "", is_learning: false, min_lines: 60)
+  }
+
+  expect rate.take_flood()?.minute == monday + 31m
+}
+
 test "a minute that began in the learning period is usual to its end" {
   steps = List.filled_by(100, at => Step { at: monday, is_learning: at == 0, has_digest: true })
   expect reported_floods(steps, 60).is_empty()
