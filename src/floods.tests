@@ -96,3 +96,27 @@ test "a digest has the worst minute since the last, counting the lines that were
     expect flood?.lines == worst and flood?.minute == sizes.find(worst).map(at => monday + 1m * at)
   }
 }
+
+data Burst { lines: Lines, follows_pause: Bool, has_digest: Bool }
+type Lines = Int where 1 <= it <= 40
+
+test "a digest has a flood exactly if one has gone on that wasn't reported, or is much worse" (
+  bursts: List<Burst>,
+) {
+  // The minutes since the last digest, and the size that was last reported for each flood.
+  var waiting = List<(Int, Lines)>(), reported = Map<Int, Int>()
+  var rate = Rate.new(), at = monday, flood = 0
+  for burst in bursts.first_items(100) {
+    at += if burst.follows_pause { 11m } else { 10m }
+    flood += Int(burst.follows_pause)
+    for _ in 0..burst.lines { rate.count(at, "", is_learning: false, min_lines: 1) }
+    waiting.push((flood, burst.lines))
+    if not burst.has_digest { continue }
+
+    waiting.retain(((number, lines)) => lines > 5 * (reported.get(number) else 0))
+    worst = waiting.sorted_by(((_, lines)) => -lines).first()
+    expect rate.take_flood()?.lines == worst?.1
+    if worst is some((number, lines)) { reported[number] = lines }
+    waiting.clear()
+  }
+}
