@@ -51,7 +51,8 @@
 - A message whose times are behind the log's clock isn't quiet while its lines keep coming. Once they stop,
   the silence's length still runs from its latest own time.
 - A silence is reported once, even if it ended before the follower got to it.
-- For each template, a digest has only the worst flood, and the longest silence that has ended.
+- For each template, a digest has only the worst flood, and the longest silence that has ended. A
+  flood that was left out is in the next digest if it goes on.
 
 **Digests**
 - The first is made on catching up after a start. None is made during a backlog, or if it would be empty.

@@ -19,6 +19,8 @@ pub type Rate {
   lines: Size = 0,
   is_learning: Bool = true,
   usual: Usual = Usual.new(),
+  // The first and the latest minute of the current flood.
+  first_flood_minute: Moment = Moment.epoch(),
   last_flood_minute: Moment = Moment.epoch(),
   // How bad the current flood was said to be. It's only reported again if it gets much worse.
   reported_lines: Size = 0,
@@ -46,7 +48,10 @@ pub fn Rate.count(edit self, at: Moment, example: Str, is_learning: Bool, min_li
   if is_learning or @is_learning { return }
   if @lines < min_lines or @lines <= factor * @usual.level { return }
 
-  if minute - @last_flood_minute > max_pause { @reported_lines = 0 }
+  if minute - @last_flood_minute > max_pause {
+    (@first_flood_minute, @reported_lines) = (minute, 0)
+  }
+
   @last_flood_minute = minute
   if @lines > factor * @reported_lines and @lines > (@unreported?.lines else 0) {
     @unreported = Flood { minute, lines: @lines, usual: @usual.level, example }
@@ -55,7 +60,7 @@ pub fn Rate.count(edit self, at: Moment, example: Str, is_learning: Bool, min_li
 
 pub fn Rate.take_flood(edit self) -> Flood? {
   flood = try @unreported.take()
-  @reported_lines = flood.lines
+  if flood.minute >= @first_flood_minute { @reported_lines = flood.lines }
   flood
 }
 
