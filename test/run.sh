@@ -54,3 +54,11 @@ test "$(stat -c %a linked)" = 700
 # A named pipe has no position to keep, so it's refused and not waited for.
 mkfifo pipe
 if "$PROGRAM" follow pipe --state piped --once; then echo "a pipe was accepted"; exit 1; fi
+
+# A file in sysfs is never as long as it says. It's refused, and not tried for ever.
+short=/sys/devices/system/cpu/online
+if test -r $short && test "$(stat -c %s $short)" -gt "$(cat $short | wc -c)"; then
+  status=0
+  timeout -s KILL 20 "$PROGRAM" follow $short --state short --once || status=$?
+  test $status = 1
+fi
