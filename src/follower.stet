@@ -15,6 +15,9 @@ const save_interval = 5s
 
 const retry_interval = 5s
 
+// How often in a row a file may turn out to have changed under us before that's a failure.
+const max_retries = 100
+
 pub type Follower {
   folder: Path,
   local_zone: Zone,
@@ -110,6 +113,9 @@ fn Follower.round(edit self, digest_interval: Duration) {
 
 // Counts every line that's in the log now.
 fn Follower.catch_up(edit self) {
+  claim Follower.count_new_lines.calls.size <= max_retries + 1
+  claim if succeeds { Follower.count_new_lines returned _ }
+
   loop {
     @count_new_lines() catch io.Error { reason: :changed, .. } { continue }
     return
