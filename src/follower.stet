@@ -116,10 +116,12 @@ fn Follower.catch_up(edit self) {
   claim Follower.count_new_lines.calls.size <= max_retries + 1
   claim if succeeds { Follower.count_new_lines returned _ }
 
-  loop {
+  for _ in 0..max_retries {
     @count_new_lines() catch io.Error { reason: :changed, .. } { continue }
     return
   }
+
+  @count_new_lines()
 }
 
 fn Follower.count_new_lines(edit self) {
