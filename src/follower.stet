@@ -101,6 +101,9 @@ pub fn Follower.run(edit self, digest_interval: Duration) {
 }
 
 fn Follower.round(edit self, digest_interval: Duration) {
+  // Partway through a backlog, a message would seem to have stopped.
+  claim before Follower.report(_) { Follower.catch_up returned _ }
+
   @catch_up()
   if @reported_at is none
       or (@reported_at is some(last) and Clock.monotonic() - last >= digest_interval) {
@@ -214,7 +217,12 @@ fn Follower.send_outbox(edit self) {
         and written == old @state.outbox)
   }
 
-  claim before io.write_stdout(_) { store.save_digest returned _ }
+  claim before io.write_stdout(text) {
+    store.save_digest returned _
+      and (last Digest.summary(printed, _) returned summary
+        and summary.bytes == text
+        and printed == old @state.outbox)
+  }
 
   digest = copy @state.outbox else return
   @save()

@@ -185,6 +185,16 @@ pub fn LogFiles.sync(edit self) {
 }
 
 pub fn LogFiles.bookmarks(self) -> List<Bookmark> {
+  // No position is left out, or its file would be counted again after a restart.
+  claim every stray in @strays { result.has(stray) }
+  claim every source in @sources {
+    if source.position.offset > 0 {
+      any saved in result {
+        saved.position == source.position and saved.inode == source.stat.inode
+      }
+    }
+  }
+
   var all = copy @strays
   for source in @sources {
     if source.position.offset > 0 { all.push(source.bookmark(source.stat.inode)) }

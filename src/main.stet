@@ -20,6 +20,7 @@ claim never uses files except [files.read, io.File.sync, store.lock, store.save,
 claim never uses position.Position.advance except [log_files.LogFiles.read]
 claim never uses store.save except [follower.Follower.save]
 claim never uses tally.Tally.take_findings except [follower.Follower.report]
+claim never uses follower.Follower.report except [follower.Follower.round]
 claim never uses store.save_digest except [follower.Follower.send_outbox]
 claim never uses io.write_stdout except [follower.Follower.send_outbox]
 
