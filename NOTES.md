@@ -5,6 +5,23 @@
   such lines can't be judged by its own times, so they're counted and can be new, and nothing more.
 - **Should one follower read several logs?** The spec has one reading position, so today it reads one
   log and its rotated files. Run a follower, with its own state folder, for each log.
+- **Should compressed files, and names such as app.2027-01-06.log, be read?** Today they aren't. A file
+  that's written and rotated to such a name between two runs is missed, maybe with no warning.
+- **Should lines that are put back in the log be skipped?** Today a log that's cut partway, or a new one
+  that begins with a copy of a rotated file, is read from its start, so those lines count twice. Skipping
+  them would lose lines in a log that really does repeat itself.
+- **Should one odd time be believed?** Today it is, if it's in the past. An old first line, as in a forgotten
+  LOG.old, ends the learning period at once. In a backlog, a line that's dated days ahead of its neighbors
+  makes a false silence, and hides its template's floods for those days. A time could be ignored until a
+  second line bears it out, at the cost of judging sparse logs later.
+- **Should late lines count toward a flood?** Today they don't, so a writer that's minutes behind can flood
+  unnoticed if another writes the same message on time. It would take a count for each recent minute.
+- **Should a widening be reported?** Today "nightly backup has aborted" silently joins "nightly backup has
+  finished", since "aborted" isn't one of the alarm words. Reporting widenings would also report names.
+- **Should 1,000 be masked as one number?** Today it's two, so "sent 1,000 bytes" is new after "sent 999
+  bytes". Changing that would make saved templates with such numbers look new once.
+- **Should templates be indexed or limited?** Today they're neither, so a log of free text gets ever slower.
+  A limit would break rule 2 or 4, and an index would be a new design for matching.
 
 ## Rules that must always hold
 1. Every complete line that's read is counted once, toward one template, through rotations,
@@ -72,6 +89,7 @@
 - A rotated file that's shorter than what was read of a lost one is an early copy, and isn't read, if its
   first 1,024 bytes are the same and it wasn't written over 5 seconds later.
 - A new log is read from its start, even if it repeats a rotated file.
+- A file that changes under the follower over 100 times in a row, or is shorter than it says, is a failure.
 - The log has to exist on the first run. After its first pass, a running follower warns of a failure
   and keeps trying, unless its output was closed.
 - The state is saved about every 5 seconds while lines arrive, and at SIGINT, SIGTERM or SIGHUP. The

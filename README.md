@@ -35,20 +35,22 @@ Set TZ if they have no offset and aren't in the machine's zone. It follows rotat
 copytruncate, but doesn't read compressed files, so use logrotate's `delaycompress`. It exits with 1
 for a failure and 2 for a wrong option. NOTES.md has the finer rules.
 
-A backlog goes by at about 400,000 lines a second, in a few MB. Templates are never dropped, and a
-line with a new shape is compared with all those of its length, so free text is much slower: 10,000
-unrelated lines take 4 seconds, and four times as many take 16 times as long.
+A backlog goes by at about 400,000 lines a second, in a few MB. Templates are never dropped, and
+each line is compared with those of its length until one fits, so free text is much slower: 10,000
+unrelated lines take 4 seconds, four times as many take 16 times as long, and later lines of that length
+stay slow. Every rotated file is kept open, so `ulimit -Hn` has to allow for them all.
 
 ## What's proved
 **Counting**
 - However a file's bytes are cut into reads, its complete lines come out once each, in order and byte
   for byte, apart from leading zeros and anything past 16 KB. Half a line doesn't come out.
-- A position only moves over bytes that were read from that place, and only if their lines are returned.
-- At every save, each line that has been returned is in the counts once. The counts and the positions
+- Reading only moves a position over bytes that came from that place, and only if their lines are returned.
+- At every save, each line that has been returned is in the counts once. The counts and all the positions
   are saved in one file, which reads back as it was.
 - Counting a line adds one to its template and to no other, and the counts add up to the total.
 
-Choosing which file a position belongs to after a rotation or a restart is only tested.
+Choosing which file a position belongs to after a rotation or a restart is only tested. So are skipping
+a file as a copy, and the order in which files are read.
 
 **New shapes and the learning period**
 - A line's words depend only on its bytes. Once they have a template, they keep it however any template
@@ -67,16 +69,17 @@ Choosing which file a position belongs to after a rotation or a restart is only 
 - A line's time is the one in the stamp that was found in it, and not the time of reading, which only
   supplies a missing year or rules out a time in the future.
 - A message isn't said to be still quiet unless the log's clock is over `--quiet` and over 3 usual gaps
-  past the latest time of any of its lines.
+  past the latest time of any of its lines, and past where it stood when the last of them was read.
 - A finding's example is one of its own template's lines: the first for a new shape, and one from that
   minute for a flood. It's the line's text, without colors or trailing spaces, or the start of it.
 
 These are proved from an empty state folder on, and not for a state that an earlier version saved.
-Finding a stamp and removing colors are only tested.
+Finding a stamp, telling it from a time that the message mentions, and removing colors are only tested.
 
 **Digests**
 - Findings go straight into a digest, which is saved with the state before its file is written, and is
-  only printed after that. It stays in every save until it has been printed.
+  only printed after that. It stays in every save until its summary has been printed.
+- No digest is made after a pass over the log that failed. That a pass reaches the end is only tested.
 
 The proofs say nothing of a call that panics or never ends.
 

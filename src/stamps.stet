@@ -8,8 +8,8 @@ pub type Stamp =
   | local(LocalTime)
   | yearless(month: Int, day: Int, time: time.TimeOfDay)
 
-// `stamp` is the line's own time. `start..end` is the first time in the line, which is usually
-// that.
+// `stamp` is the line's own time. `start..end` is the first one that might have been, which is the
+// one to mask: saved templates depend on that.
 pub data Found { start: Size, end: Size, stamp: Stamp }
 
 // How far the log's clock may be ahead of ours. A later time can't be when the line was written.
