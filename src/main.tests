@@ -17,10 +17,12 @@ fn with_log(contents: Str, scene: fn()) {
 
 fn append(path: Str, text: Str) { write_file(path, "{read_file(path) else ""}{text}") }
 
+fn listing() -> Text { run_command("templates --state state").stdout }
+
 // Each template and its count, as in "x2 one, x1 two".
 fn counts() -> Text {
-  listing = run_command("templates --state state").stdout
-  listing.lines()
+  listing()
+    .lines()
     .filter(line => line.starts_with("#"))
     .map(line => line.cut(' ').1 else "")
     .join(", ")
@@ -438,5 +440,70 @@ test "through rotations and crashes, each line is counted once and each shape is
     reported = saved_digests().join("")
     expect reported.count("NEW ") == shapes.size
     for at, shape in shapes { expect reported.contains("NEW   #{at + 1} <#> {shape}\n") }
+  })
+}
+
+test "dated files are read with the log, and other files beside it aren't" {
+  with_log("2026-03-02T00:03:00Z INFO job 4 done\n", () => {
+    for (name, contents) in [
+      (
+        "app.2026-03-01.log",
+        "2026-03-01T23:50:00Z INFO job 1 done\n2026-03-01T23:55:00Z FATAL disk corrupt\n",
+      ),
+      ("app-2026-03-02.0.log", "2026-03-02T00:01:00Z INFO job 2 done\n"),
+      (
+        "app_20260302T0002.log",
+        "2026-03-02T00:02:00Z INFO job 3 done\n2026-03-02T00:02:30Z cache warmed\n",
+      ),
+      ("app-2.log", "2026-03-02T00:00:01Z second worker ready\n"),
+      ("app.error.log", "2026-03-02T00:00:02Z ERROR in another log\n"),
+      ("app-20261340.log", "2026-03-02T00:00:03Z no such date\n"),
+      ("app.2026-02-28.log.gz", "2026-03-02T00:00:04Z compressed\n"),
+      ("apple.2026-03-01.log", "2026-03-02T00:00:05Z another program entirely\n"),
+    ] {
+      write_file("logs/{name}", contents)
+    }
+
+    others = """
+      #2 x1 <#> FATAL disk corrupt
+          2026-03-01T23:55:00Z FATAL disk corrupt
+      #3 x1 <#> cache warmed
+          2026-03-02T00:02:30Z cache warmed\n
+      """
+
+    expect run_command(once) == CommandResult {}
+    expect listing() == """
+      6 lines, 3 templates
+      #1 x4 <#> INFO job <#> done
+          2026-03-02T00:03:00Z INFO job 4 done
+      {others}
+      """
+
+    write_file("logs/app.2026-03-02.log", "2026-03-02T00:04:00Z INFO job 5 done\n")
+    expect run_command(once) == CommandResult {}
+    expect listing() == """
+      7 lines, 3 templates
+      #1 x5 <#> INFO job <#> done
+          2026-03-02T00:04:00Z INFO job 5 done
+      {others}
+      """
+  })
+}
+
+fn heartbeats(from: Duration, minutes: Size) -> Text {
+  List.filled_by(minutes, minute => "{stamp(from + 1m * minute)} heartbeat\n").join("")
+}
+
+test "a file that was written and rotated to a dated name between two runs isn't missed" {
+  with_log(heartbeats(0h, 120), () => {
+    expect run_command("{once} --learn 1h") == CommandResult {}
+    main_host().run_function(() => io.rename("logs/app.log", "logs/app.2027-01-04.0.log"))
+    write_file(
+      "logs/app.2027-01-04.1.log",
+      heartbeats(2h, 120) + "{stamp(4h)} FATAL disk corrupt\n",
+    )
+    write_file("logs/app.log", heartbeats(4h, 120))
+    expect run_command("{once} --learn 1h").stdout.contains(": 1 new\nNEW   #2 <#> FATAL disk")
+    expect counts() == "x360 <#> heartbeat, x1 <#> FATAL disk corrupt"
   })
 }
