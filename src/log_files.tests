@@ -428,3 +428,64 @@ test "every line is read once, however files come and go" (rounds: List<Round>, 
 
   expect (found + log.new_numbers()).sorted() == List.filled_by(written, at => at + 1)
 }
+
+table Separator | text: Str {
+  dot           | "."
+  dash          | "-"
+  underscore    | "_"
+}
+
+table Detail | text: Str {
+  nothing    | ""
+  hour       | "23"
+  index      | ".0"
+  time       | "T23-59-59"
+  serial     | "_001"
+}
+
+type DayOfCentury = Int where 0 <= it < 36_525
+
+data Dating { separator: Separator, day: DayOfCentury, has_dashes: Bool, detail: Detail }
+
+// `number` keeps two rotations on one day apart.
+fn Dating.name(self, stem: Str, number: Int) -> Text {
+  day = Moment.from_seconds(946_684_800) + 24h * @day
+  date = zone.format(if @has_dashes { "%F" } else { "%Y%m%d" }, day)
+  "{stem}{@separator.text}{date}{@detail.text}{".".repeat(number)}.log"
+}
+
+type Turn = add | look | restart | pause | rename(Dating) | copy_and_truncate(Dating)
+type Turns = List<Turn> where it.size <= 40
+
+test "every line is read once, through rotations to any dated names" (
+  turns: Turns,
+  has_dots: Bool,
+) {
+  stem = if has_dots { "app.v2" } else { "app" }
+  name = "{stem}.log"
+  path: Path = if has_dots { "logs/app.v2.log" } else { "logs/app.log" }
+  write(name, "")
+  var log = LogFiles.open(path, []), written = 0, found = List<Int>()
+  for number, turn in turns + [:add, :look] {
+    match turn {
+      :add => {
+        written += 1
+        write(name, "{written}:\n")
+      }
+      :look =>
+        found.append(log.new_lines().words().filter_map(word => word.trim_suffix(":").to_int()))
+      :restart => log = LogFiles.open(path, log.bookmarks())
+      :pause => _ = tasks.sleep(6m)
+      :rename(dating) => {
+        rename(name, dating.name(stem, number))
+        write(name, "")
+      }
+      :copy_and_truncate(dating) => {
+        write(dating.name(stem, number), io.read_text(path))
+        io.open_to_write(path).resize(0)
+      }
+    }
+  }
+
+  expect found == List.filled_by(written, at => at + 1) and Log.lines.is_empty()
+}
