@@ -5,8 +5,7 @@
   such lines can't be judged by its own times, so they're counted and can be new, and nothing more.
 - **Should one follower read several logs?** The spec has one reading position, so today it reads one
   log and its rotated files. Run a follower, with its own state folder, for each log.
-- **Should compressed files, and names such as app.2027-01-06.log, be read?** Today they aren't. A file
-  that's written and rotated to such a name between two runs is missed, maybe with no warning.
+- **Should compressed files be read?** Today they aren't.
 - **Should lines that are put back in the log be skipped?** Today a log that's cut partway, or a new one
   that begins with a copy of a rotated file, is read from its start, so those lines count twice. Skipping
   them would lose lines in a log that really does repeat itself.
@@ -77,9 +76,13 @@
 - After a crash a digest may be printed and saved again, under the same number. None is ever removed.
 
 **Files**
-- Rotated files are those beside the log with names like LOG.1, LOG-20270106 and LOG.old. They're read
-  oldest first, even on the first run, going by the first time in their first 16 KB, or else by when they
-  were written. The file that was being read is found under any name there.
+- Rotated files are those beside the log with names like LOG.1, LOG-20270106 and LOG.old, or with dated
+  names. They're read oldest first, even on the first run, going by the first time in their first 16 KB,
+  or else by when they were written. The file that was being read is found under any name there.
+- A dated name is the log's name up to its last dot; `.`, `-` or `_`; a real date from 2000 on, as
+  2027-01-06 or 20270106; any digits, dots, dashes, underscores and `T`s; and the rest of the log's name.
+- With a state from a version that didn't read dated files, one that was last written before that state's
+  file is only read from its present end on, unless it's the very file that the state has a position in.
 - A file that's removed or moved away is still read until it has been idle for 5 minutes. If it
   comes back later, it goes on where it was. The last 32 are remembered, or all while the log is missing.
 - If the file that was being read is gone or truncated and there's no copy, a warning says that lines

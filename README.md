@@ -32,8 +32,9 @@ up in the log that's being followed, or they'll be new shapes too.
 
 It reads times in ISO 8601, syslog and web server formats, and Unix times under a key such as `ts`.
 Set TZ if they have no offset and aren't in the machine's zone. It follows rotation by renaming and by
-copytruncate, but doesn't read compressed files, so use logrotate's `delaycompress`. It exits with 1
-for a failure and 2 for a wrong option. NOTES.md has the finer rules.
+copytruncate, to names such as app.log.1 and app.2027-01-06.log. It doesn't read compressed files, so use
+logrotate's `delaycompress`. It exits with 1 for a failure and 2 for a wrong option. NOTES.md has the
+finer rules.
 
 A backlog goes by at about 400,000 lines a second, in a few MB. Templates are never dropped, and
 each line is compared with those of its length until one fits, so free text is much slower: 10,000

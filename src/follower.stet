@@ -57,8 +57,12 @@ pub fn Follower.open(
   take local_zone: Zone,
   rules: Rules,
 ) -> Follower {
-  state = store.load(folder) else State {}
-  log = LogFiles.open(log_path, state.bookmarks)
+  var state = store.load(folder) else State { dated_since: Moment.epoch() }
+
+  // It's kept, since a dated file may be out of reach until after the next save.
+  dated_since = state.dated_since else store.saved_at(folder)
+  state.dated_since = dated_since
+  log = LogFiles.open(log_path, state.bookmarks, dated_since)
   loaded: ProofOnly<Tally> = proof_only(state.tally)
   Follower { folder, local_zone, rules, log, state, loaded, save_tried_at: Clock.monotonic() }
 }

@@ -6,6 +6,7 @@ import bytes { Bytes }
 import file_details
 import io
 import system
+import time
 import zone { Zone }
 import ./lines
 import ./position { Position }
@@ -46,6 +47,8 @@ type Source {
   is_current: Bool = false,
   // Whether the last survey found it under the log's name or a rotated one.
   is_listed: Bool = false,
+  // Whether it has been found under a dated name.
+  is_dated: Bool = false,
   // Whether another source has all of its bytes, as while logrotate is copying the log.
   is_copy: Bool = false,
   needs_sync: Bool = true,
@@ -57,6 +60,8 @@ pub type LogFiles {
   path: Path,
   pub readonly folder: Path,
   pub readonly name: Text,
+  // Dated files that were last written before this are left unread, unless they have a bookmark.
+  dated_since: Moment,
   // In the order to read them.
   sources: List<Source> = [],
   // The positions that have lost their files, oldest first.
@@ -67,12 +72,16 @@ pub type LogFiles {
   pub readonly lines_read: ProofOnly<List<List<u8>>> = proof_only([]),
 }
 
-pub fn LogFiles.open(take path: Path, bookmarks: [Bookmark]) -> LogFiles {
+pub fn LogFiles.open(
+  take path: Path,
+  bookmarks: [Bookmark],
+  dated_since: Moment = Moment.epoch(),
+) -> LogFiles {
   claim if succeeds { result.lines_read.size == 0 }
 
   name = system.decode_file_name((path.name() else fail io.error(path, :is_folder)).bytes)
   folder = path.parent() else "."
-  var log = LogFiles { path, folder, name }
+  var log = LogFiles { path, folder, name, dated_since }
 
   // Whatever a file has been renamed to, it's still ours if it has the same inode and bytes.
   var candidates = io.list(log.folder).map(entry => (log.sibling(entry.name), entry.stat))
@@ -229,7 +238,9 @@ fn LogFiles.open_listed(edit self) {
   rotated = io.list_names(@folder).filter(name => is_rotated_name(name, @name))
   for edit source in @sources { source.is_listed = false }
   for name in rotated {
-    if @open_rotated(@sibling(name)) is some(file) { @sources[@add(file)].is_listed = true }
+    at = @add(@open_rotated(@sibling(name)) else continue)
+    @sources[at].is_listed = true
+    if is_dated_name(name, @name) { @sources[at].is_dated = true }
   }
 
   at = @add(take current else return)
@@ -288,6 +299,13 @@ fn LogFiles.adopt_strays(edit self) {
       if source.position_from(stray) is some(found) and found.offset > source.position.offset {
         (source.position, source.modified, furthest) = (found, stray.modified, at)
       }
+    }
+
+    // An earlier version may have counted it as the log, and then dropped its stray. Starting at
+    // its end gives it a bookmark, so that only what's added is read, whatever happens to its time.
+    last_write = source.stat.modified.moment()
+    if source.is_dated and not source.is_current and last_write < @dated_since {
+      (source.position, source.modified) = (source.end(), last_write)
     }
 
     // The stray is kept if its original may come back, or a fuller copy may need it. An early copy
@@ -371,12 +389,30 @@ fn LogFiles.sibling(self, name: Str) -> Path { "{@folder}/{name}" }
 
 const date_bytes = ascii_set("0123456789.-_T")
 
-// Matches app.log.1, app.log-20270106 and app.log.old, but not app.log.2.gz.
+// Matches app.log.1, app.log-20270106, app.log.old and dated names, but not app.log.2.gz.
 fn is_rotated_name(name: Str, log_name: Str) -> Bool {
+  if is_dated_name(name, log_name) { return true }
   suffix = name.strip_prefix(log_name) else return false
   if suffix == ".old" { return true }
   suffix.bytes is ['.' | '-' | '_', '0'..='9', ..]
     and suffix.bytes.skip(0, date_bytes) == suffix.size
+}
+
+// Matches app.2027-01-06.log and app-20270106T12.0.log, but not app-2.log, which is another log.
+pub fn is_dated_name(name: [u8], log_name: [u8]) -> Bool {
+  dot = log_name.find_last('.') else return false
+  middle = name.strip_prefix(log_name[..dot])?.strip_suffix(log_name[dot..]) else return false
+  middle is ['.' | '-' | '_', ..]
+    and middle.skip(0, date_bytes) == middle.size
+    and leading_date(middle[1..]) is some(date)
+    and date.year >= 2000
+}
+
+// Reads 2027-01-06 or 20270106, whatever follows it.
+fn leading_date(text: [u8]) -> time.Date? {
+  if text.get(4) == '-' { return time.Date.parse(text.first_items(10)) }
+  digits = try text.slice(0, 8)?.parse_digits(10)
+  time.Date.of(digits / 10_000, digits / 100 % 100, digits % 100)
 }
 
 // Whether an unread rotated file is only the start of another. Of two equal ones, the first is

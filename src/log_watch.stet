@@ -3,6 +3,7 @@
 import system
 import tasks
 import unix
+import ./log_files
 
 const poll_interval = 5s
 
@@ -31,12 +32,16 @@ fn watch(folder: Path) -> unix.Watcher? {
   watcher
 }
 
+fn LogWatch.may_be_log(self, name: [u8]) -> Bool {
+  name.is_empty() or name.starts_with(@name) or log_files.is_dated_name(name, @name)
+}
+
 // Returns when it's time to look at the log again, or the task is canceled.
 pub fn LogWatch.wait(self) {
   tasks.limit_waits(poll_interval, () => {
     _ = tasks.sleep(rest)
     while @watcher is some(watcher) and Watch.read(watcher) is :ok(changes) {
-      if changes.any(change => change.name.is_empty() or change.name.starts_with(@name)) { return }
+      if changes.any(change => @may_be_log(change.name)) { return }
     }
 
     _ = tasks.sleep(forever)

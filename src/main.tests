@@ -507,3 +507,52 @@ test "a file that was written and rotated to a dated name between two runs isn't
     expect counts() == "x360 <#> heartbeat, x1 <#> FATAL disk corrupt"
   })
 }
+
+test "a running follower sees a late line in a dated file at once" {
+  with_log("", () => {
+    process = start_command("{following} --learn 0s --every 0s")
+    wait(1s)
+    main_host().run_function(() => io.append_lines("logs/app.2027-03-01.log", "late\n"))
+    expect becomes_true(1s, () => process.stdout().contains("NEW   #1 late"))
+  })
+}
+
+// A version that didn't read dated files saved this. It had counted "job 10" to "job 50", each of
+// which was the whole log in its turn, and it only remembers the last 33.
+const rotated_state: [u8] = embed "golden/rotated.state"
+
+// Appends as an application does, so that the file has the machine's time.
+fn append_now(name: Str, text: Str) {
+  wait(1s)
+  main_host().run_function(() => io.append_lines("logs/{name}", text))
+}
+
+test "no dated file that an earlier version counted is counted again, and later ones are read" {
+  with_log("job 50\n", () => {
+    for job in 10..50 { append_now("app.2027-01-04.{job}.log", "job {job}\n") }
+    wait(1s)
+    main_host().run_function(() => {
+      io.make_private_folders("state")
+      io.save("state/state", rotated_state)
+    })
+
+    append_now("app.2027-01-04.49.log", "late\n")
+    append_now("app.2027-01-05.log", "between\n")
+    wait(1s)
+    match each("plain", "faults", "out of reach") {
+      "faults" => _ = simulate(() => run_command(once))
+      "out of reach" => {
+        main_host().run_function(() => io.rename("logs/app.2027-01-04.10.log", "away"))
+        expect run_command(once).exit_code == 0
+        main_host().run_function(() => io.rename("away", "logs/app.2027-01-04.10.log"))
+      }
+      else => {}
+    }
+
+    expect run_command(once).exit_code == 0
+    expect counts() == "x41 job <#>, x1 late, x1 between"
+    append_now("app.2027-01-04.10.log", "late\n")
+    expect run_command(once).exit_code == 0
+    expect counts() == "x41 job <#>, x2 late, x1 between"
+  })
+}

@@ -11,6 +11,9 @@ import ./tally { Tally }
 pub data State {
   tally: Tally = Tally.new(),
   bookmarks: List<Bookmark> = [],
+  // Dated files have been read as rotated files since this time. It's none in the state of a
+  // version that didn't read them.
+  dated_since: Moment? = none,
   digests_made: Size = 0,
   // A digest stays here until it has been written and printed.
   outbox: Digest? = none,
@@ -31,6 +34,8 @@ pub fn load(folder: Path) -> State? {
   saved = io.read("{folder}/state") catch io.Error { reason: :missing, .. } { return none }
   decode(saved) else fail error.other("the state in {folder.display()} is damaged")
 }
+
+pub fn saved_at(folder: Path) -> Moment { io.open("{folder}/state").stat().modified.moment() }
 
 pub fn save(folder: Path, state: State) {
   // It's written whole and durably, or this fails.

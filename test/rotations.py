@@ -1,6 +1,6 @@
 #!/usr/bin/env python3
-# Writes to a real log while it's rotated in both of logrotate's ways, and kills and
-# restarts the follower, $PROGRAM, meanwhile. Every line has to be counted exactly once.
+# Writes to a real log while it's rotated in both of logrotate's ways and to dated names, and kills
+# and restarts the follower, $PROGRAM, meanwhile. Every line has to be counted exactly once.
 import collections, datetime, os, random, re, shutil, signal, subprocess, time
 
 PROGRAM = os.environ["PROGRAM"]
@@ -46,10 +46,10 @@ errors = open("errors", "a")
 follower = start()
 try:
     rotations = 0
-    for _ in range(150):
+    for turn in range(150):
         write(log, random.randrange(300))
         time.sleep(random.random() / 10)
-        action = random.choice(["none"] * 4 + ["rename", "copytruncate", "restart"])
+        action = random.choice(["none"] * 4 + ["rename", "date", "copytruncate", "restart"])
         if action == "rename":
             shift_old_logs(rotations)
             os.rename("logs/app.log", "logs/app.log.1")
@@ -58,6 +58,10 @@ try:
             write(old, 5)  # The application hasn't reopened its log yet.
             old.close()
             rotations += 1
+        elif action == "date":
+            os.rename("logs/app.log", f"logs/app-2027-01-06.{turn}.log")
+            log.close()
+            log = open_log()
         elif action == "copytruncate":
             shift_old_logs(rotations)
             shutil.copyfile("logs/app.log", "logs/app.log.1")
