@@ -556,3 +556,66 @@ test "no dated file that an earlier version counted is counted again, and later 
     expect counts() == "x41 job <#>, x2 late, x1 between"
   })
 }
+
+const once_for_floods = "{once} --learn 5m --flood 5 --quiet 24h"
+
+// Lines of one template, with these times past midnight.
+fn retries(times: [Duration]) -> Text {
+  List.filled_by(times.size, at => "{stamp(times[at])} WARN retrying query {at + 1}\n").join("")
+}
+
+fn each_second(from: Duration, seconds: Size) -> List<Duration> {
+  List.filled_by(seconds, second => from + 1s * second)
+}
+
+test "late lines are a flood if they're at most 10 minutes behind, even after a restart" {
+  with_log(retries([0m, 30m]), () => {
+    late = retries(each_second(20m, 6))
+    before_restart = late.lines()[..each(0, 3)].map(line => "{line}\n").join("")
+    append("logs/app.log", before_restart)
+    expect run_command(once_for_floods) == CommandResult {}
+    append("logs/app.log", late[before_restart.size..])
+    expect run_command(once_for_floods).stdout == """
+      Digest 1, 2027-03-01 09:00 +0000: 1 flooding
+      FLOOD #1 <#> WARN retrying query <#>
+            6 lines in the minute from 2027-01-04 00:20, usually up to 1
+            > 2027-01-04 00:20:05 WARN retrying query 6\n\n
+      """
+  })
+}
+
+test "lines that are further behind, or spread over several minutes, are counted but no flood" {
+  interleaved = List.filled_by(12, at => 27m + 1m * (at % 3) + 1s * (at / 3))
+  late = if each(false, true) { interleaved } else { each_second(19m + 50s, 6) }
+  with_log(retries([0m, 30m] + late), () => {
+    expect run_command(once_for_floods) == CommandResult {}
+    expect counts() == "x{2 + late.size} <#> WARN retrying query <#>"
+  })
+}
+
+test "late lines count toward the usual rate" {
+  with_log(retries([0m, 2m, 10s, 20s, 30s, 40s] + each_second(30m, 6)), () => {
+    expect run_command(once_for_floods) == CommandResult {}
+  })
+}
+
+test "a flood from a writer that's two minutes behind is reported, once" {
+  with_log(retries(List.filled_by(60, at => 30s * at)), () => {
+    var digests = ""
+    for minute in 30..40 {
+      now = 1m * minute
+      append("logs/app.log", retries([now, now + 30s] + List.filled(1200, now - 2m)))
+      digests.add(run_command("{once} --learn 10m").stdout)
+    }
+
+    expect digests.count("FLOOD") == 1
+      and digests.contains("1,202 lines in the minute from 2027-01-04 00:28, usually up to 2\n")
+  })
+}
+
+test "one line that's stamped ahead doesn't hide the flood after it" {
+  with_log(retries([0m, 34m] + List.filled_by(3000, at => 30m + 50ms * at)), () => {
+    expect run_command(once_for_floods).stdout
+      .contains("1,200 lines in the minute from 2027-01-04 00:30, usually up to 1\n")
+  })
+}
