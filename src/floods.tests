@@ -120,3 +120,89 @@ test "a digest has a flood exactly if one has gone on that wasn't reported, or i
     waiting.clear()
   }
 }
+
+// A plain model of the rules, which remembers everything. Minutes are numbered from Monday.
+type Model {
+  counts: Map<Int, Int> = Map(),
+  learned: Set<Int> = Set(),
+  flooded: Set<Int> = Set(),
+  waiting: List<Flood> = [],
+  reported: List<Flood> = [],
+}
+
+fn Model.count(edit self, minute: Int, is_learning: Bool, min_lines: Int) {
+  if @counts.any((other, _) => other > minute + 10) { return }
+  if is_learning and not @counts.has(minute) { @learned.add(minute) }
+  @counts.increment(minute)
+  (lines, usual) = (@counts.get(minute) else panic("it was just counted"), @usual_before(minute))
+  if is_learning or @learned.has(minute) or lines < min_lines or lines <= 5 * usual { return }
+
+  @flooded.add(minute)
+  @waiting.push(Flood { minute: monday + 1m * minute, lines, usual, example: "" })
+}
+
+fn Model.usual_before(self, minute: Int) -> Int {
+  var usual = 0
+  for first, lines in @counts {
+    if @learned.has(first) { usual = max(usual, lines) }
+    for second, others in @counts {
+      if second < minute and second / 1440 > first / 1440 + 1 {
+        usual = max(usual, min(lines, others))
+      }
+    }
+  }
+
+  usual
+}
+
+// The first minute of the flood that this is part of.
+fn Model.start_of(self, flood: Flood) -> Int {
+  var start = (flood.minute - monday).seconds() / 60
+  while @flooded.keys().first_where(other => start - 10 <= other < start) is some(earlier) {
+    start = earlier
+  }
+
+  start
+}
+
+fn Model.take_flood(edit self) -> Flood? {
+  news = replace(edit @waiting, []).filter(flood => {
+    @reported.all(told => flood.lines > 5 * told.lines or @start_of(told) != @start_of(flood))
+  })
+
+  worst = copy try news.sorted_by(flood => -flood.lines).first()
+  @reported.push(worst)
+  worst
+}
+
+// A writer's lines in one minute, which is given from the latest minute so far.
+data Batch { when: When, lines: Lines, has_digest: Bool }
+type When = behind(Gap) | ahead(Gap) | days_later
+type Gap = Int where 0 <= it <= 13
+type Batches = List<Batch> where it.size <= 14  // So no day is forgotten.
+type Few = Int where 0 <= it <= 3
+
+test "whatever order minutes come in, each digest has the flood that the plain model has" (
+  batches: Batches,
+  learned_batches: Few,
+) {
+  // It starts just before midnight, and two days on it's the same time again.
+  var rate = Rate.new(), model = Model {}, latest = 1435
+  for number, batch in batches {
+    minute = match batch.when {
+      :behind(gap) => latest - gap
+      :ahead(gap) => latest + gap
+      :days_later => latest + 2 * 1440
+    }
+
+    latest = max(latest, minute)
+    for line in 0..batch.lines {
+      rate.count(monday + 1m * minute + 1s * line, "", number < learned_batches, min_lines: 3)
+      model.count(minute, number < learned_batches, min_lines: 3)
+    }
+
+    if batch.has_digest { expect rate.take_flood() == model.take_flood() }
+  }
+
+  expect rate.take_flood() == model.take_flood()
+}
