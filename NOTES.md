@@ -13,8 +13,6 @@
   LOG.old, ends the learning period at once. In a backlog, a line that's dated days ahead of its neighbors
   makes a false silence, and hides its template's floods for those days. A time could be ignored until a
   second line bears it out, at the cost of judging sparse logs later.
-- **Should late lines count toward a flood?** Today they don't, so a writer that's minutes behind can flood
-  unnoticed if another writes the same message on time. It would take a count for each recent minute.
 - **Should a widening be reported?** Today "nightly backup has aborted" silently joins "nightly backup has
   finished", since "aborted" isn't one of the alarm words. Reporting widenings would also report names.
 - **Should 1,000 be masked as one number?** Today it's two, so "sent 1,000 bytes" is new after "sent 999
@@ -50,7 +48,9 @@
 - A written date before 2000, or a time over 5 minutes ahead of our clock, isn't believed.
 - The log's clock is its latest line's time, plus how long ago that was written. So a fresh copy of an
   old log hasn't gone quiet. A log with no times goes by our clock.
-- A line that's from an earlier minute than its template's latest is counted, but not toward a flood.
+- A line counts toward its own minute, for floods and the usual rate, if that's at most 10 minutes before
+  its template's latest. One that's further behind is counted, but toward neither. In a state from a version
+  that only kept the latest minute, the minutes before that one start again from no lines.
 
 **The learning period**
 - Once it's over it doesn't begin again, even if a late line sets the log's clock back.
@@ -61,7 +61,10 @@
 **Floods and silences**
 - A rate or a gap is usual if it came up in the learning period, or on two days (in UTC) with a day
   between them. Each template remembers the last 15 days on which it appeared.
-- A flood is reported once, and again if it gets 5 times worse or comes back after 10 minutes.
+- A minute is judged by the minutes before it and by the learning period, and never by itself. One whose
+  first line came in the learning period is usual, with any late lines that are added to it.
+- A flood is reported once, in whatever order its minutes come, and again if it gets 5 times worse or comes
+  back after 10 minutes. A late minute that fills such a pause makes the two floods one.
 - A template is routine once it has kept coming for half the learning period and 8 of its usual gaps.
   After the learning period, a gap that's long enough to be a silence starts that again, until it's routine.
 - A message whose times are behind the log's clock isn't quiet while its lines keep coming. Once they stop,

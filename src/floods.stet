@@ -10,63 +10,172 @@ const factor = 5
 // A flood that pauses for no longer than this is still the same one.
 const max_pause = 10m
 
+// How far a minute may be behind its template's latest, and still be added to.
+const max_lateness = 10m
+
 // The worst minute since the last digest.
 pub data Flood { minute: Moment, lines: Size, usual: Size, example: Text }
 
+// `is_learning` is whether its first line came in the learning period.
+data Minute { start: Moment, lines: Size = 0, is_learning: Bool }
+
+// The first and the last minute of one flood.
+data Spell {
+  first: Moment,
+  last: Moment,
+  // How bad it was said to be. It's only reported again if it gets much worse.
+  reported_lines: Size = 0,
+}
+
 pub type Rate {
-  // The start of the latest minute that has a line, and how many it has.
+  // The minutes that may still be added to, oldest first.
+  recent: List<Minute> = [],
+  // What was usual in the minutes before those.
+  usual: Usual = Usual.new(),
+  // The latest flood, and the one before it, which a late minute may yet show to be the same.
+  spell: Spell? = none,
+  previous_spell: Spell? = none,
+  pub readonly unreported: Flood? = none,
+}
+
+pub Rate is Bytes {
+  version = 2
+
+  fn upgrade(take old: RateV1) -> Rate {
+    latest = Minute { start: old.minute, lines: old.lines, is_learning: old.is_learning }
+    spell = Spell {
+      first: old.first_flood_minute,
+      last: old.last_flood_minute,
+      reported_lines: old.reported_lines,
+    }
+
+    Rate {
+      recent: if old.lines > 0 { [latest] } else { [] },
+      usual: old.usual,
+      spell: if spell.last > Moment.epoch() { spell } else { none },
+      unreported: old.unreported,
+    }
+  }
+}
+
+// A Rate as earlier versions saved it, with only the latest minute.
+data RateV1 {
   minute: Moment = Moment.epoch(),
   lines: Size = 0,
   is_learning: Bool = true,
   usual: Usual = Usual.new(),
-  // The first and the latest minute of the current flood.
   first_flood_minute: Moment = Moment.epoch(),
   last_flood_minute: Moment = Moment.epoch(),
-  // How bad the current flood was said to be. It's only reported again if it gets much worse.
   reported_lines: Size = 0,
-  pub readonly unreported: Flood? = none,
+  unreported: Flood? = none,
 }
 
-pub Rate is Bytes
+pub RateV1 is Bytes
 
 pub fn Rate.new() -> Rate { Rate {} }
 
 pub fn Rate.count(edit self, at: Moment, example: Str, is_learning: Bool, min_lines: Int) {
   claim if is_learning { @unreported == old @unreported }
-  claim @unreported == old @unreported or (@unreported is some(flood) and flood.lines >= min_lines)
-
-  minute = Moment.from_seconds(at.seconds().floor_div(60) * 60)
-
-  // Adding a late line to the current minute would let a replay pass for a flood.
-  if minute < @minute { return }
-  if minute > @minute {
-    if @lines > 0 { @usual.record(@minute, @lines, @is_learning) }
-    (@minute, @lines, @is_learning) = (minute, 0, is_learning)
+  claim if @unreported is some(flood) { flood == old @unreported or flood.lines >= min_lines }
+  claim every seen: List<Line> {
+    every line: Line {
+      if (old self).is_true_of(seen) and line.at == at and line.example == example {
+        @is_true_of(seen + [line])
+      }
+    }
   }
 
-  @lines += 1
-  if is_learning or @is_learning { return }
-  if @lines < min_lines or @lines <= factor * @usual.level { return }
+  start = Moment.from_seconds(at.seconds().floor_div(60) * 60)
+  if @recent.last() is some(latest) and latest.start - start > max_lateness { return }
 
-  if minute - @last_flood_minute > max_pause {
-    (@first_flood_minute, @reported_lines) = (minute, 0)
+  minute = @add_line(start, is_learning)
+  if is_learning or minute.is_learning or minute.lines < min_lines { return }
+
+  usual = @usual_for(start)
+  if minute.lines <= factor * usual { return }
+
+  reported_lines = @join_spell(start)
+  if minute.lines > factor * reported_lines and minute.lines > (@unreported?.lines else 0) {
+    @unreported = Flood { minute: start, lines: minute.lines, usual, example }
+  }
+}
+
+// Returns the minute as it is with that line.
+fn Rate.add_line(edit self, start: Moment, is_learning: Bool) -> Minute {
+  claim result.start == start and @recent.has(result)
+  claim every minute in @recent {
+    (old @recent).has(minute)
+      or (minute.start == start
+        and (minute.lines == 1 or any before in old @recent {
+          before.start == start and before.lines + 1 == minute.lines
+        }))
   }
 
-  @last_flood_minute = minute
-  if @lines > factor * @reported_lines and @lines > (@unreported?.lines else 0) {
-    @unreported = Flood { minute, lines: @lines, usual: @usual.level, example }
+  while @recent.first() is some(oldest) and start - oldest.start > max_lateness {
+    invariant every minute in @recent { (old @recent).has(minute) }
+
+    @usual.record(oldest.start, oldest.lines, oldest.is_learning)
+    _ = @recent.remove(0)
   }
+
+  var at = @recent.size
+  while at > 0 and @recent[at - 1].start >= start { at -= 1 }
+  if @recent.get(at)?.start != start { @recent.insert(at, Minute { start, is_learning }) }
+  @recent[at].lines += 1
+  @recent[at]
+}
+
+// A minute is judged by those before it, and by the learning period. If later ones counted too, the
+// minutes of one flood could make each other usual.
+fn Rate.usual_for(self, start: Moment) -> Size {
+  var usual = copy @usual
+  for other in @recent {
+    if other.start < start or other.is_learning {
+      usual.record(other.start, other.lines, other.is_learning)
+    }
+  }
+
+  usual.level
+}
+
+// Makes this minute part of a flood, and returns how bad that flood has been said to be.
+fn Rate.join_spell(edit self, minute: Moment) -> Size {
+  // No minute is late enough to be over a pause before the latest flood.
+  var spell = @spell else Spell { first: minute, last: minute }
+  if minute - spell.last > max_pause {
+    @previous_spell = replace(edit spell, Spell { first: minute, last: minute })
+  }
+
+  (spell.first, spell.last) = (min(spell.first, minute), max(spell.last, minute))
+
+  // If it fills the pause between two floods, they were one, and the second may be no news.
+  if @previous_spell is some(previous) and minute - previous.last <= max_pause {
+    spell.first = previous.first
+    spell.reported_lines = max(spell.reported_lines, previous.reported_lines)
+    @previous_spell = none
+    if @unreported is some(flood) and flood.lines <= factor * spell.reported_lines {
+      @unreported = none
+    }
+  }
+
+  @spell = spell
+  spell.reported_lines
 }
 
 pub fn Rate.take_flood(edit self) -> Flood? {
   flood = try @unreported.take()
-  if flood.minute >= @first_flood_minute { @reported_lines = flood.lines }
+  if edit @spell is some(spell) { spell.note_report(flood) }
+  if edit @previous_spell is some(spell) { spell.note_report(flood) }
   flood
+}
+
+fn Spell.note_report(edit self, flood: Flood) {
+  if @first <= flood.minute <= @last { @reported_lines = flood.lines }
 }
 
 // Whether all that it has noted is true of these lines, which are all of its template's.
 pub spec fn Rate.is_true_of(self, seen: [Line]) -> Bool {
-  @lines <= lines_in(@minute, seen)
+  (every minute in @recent { minute.lines <= lines_in(minute.start, seen) })
     and if @unreported is some(flood) {
       is_real(flood.minute, flood.lines, flood.usual, seen)
         and is_example(flood.minute, flood.example, seen)

@@ -74,26 +74,31 @@ test "a minute that began in the learning period is usual to its end" {
   expect reported_floods(steps, 60).is_empty()
 }
 
-type Minute = Int where 0 <= it < 6
+type Offset = Int where 0 <= it < 14
 
-test "a digest has the worst minute since the last, counting the lines that weren't late" (
-  minutes: List<Minute>,
+test "a digest has the worst minute since the last, counting the lines that weren't too late" (
+  minutes: List<Offset>,
   is_sorted: Bool,
 ) {
   order = if is_sorted { minutes.sorted() } else { copy minutes }
-  var rate = Rate.new(), on_time = List<Minute>()
+  var rate = Rate.new(), on_time = List<Offset>()
   for minute in order {
     rate.count(monday + 1m * minute + 59s, "", is_learning: false, min_lines: 3)
-    if on_time.all(earlier => earlier <= minute) { on_time.push(minute) }
+    if on_time.all(earlier => earlier <= minute + 10) { on_time.push(minute) }
   }
 
-  sizes = List.filled_by(6, minute => on_time.count(other => other == minute))
-  worst = sizes.max() else panic("there are six")
+  sizes = List.filled_by(14, minute => on_time.count(other => other == minute))
+  worst = sizes.max() else panic("there are 14")
   flood = rate.take_flood()
   if worst < 3 {
     expect flood is none
   } else {
-    expect flood?.lines == worst and flood?.minute == sizes.find(worst).map(at => monday + 1m * at)
+    // Of equal minutes, it's the first to get that many.
+    first = List
+      .filled_by(on_time.size, at => on_time[..at + 1])
+      .first_where(so_far => so_far.count(other => other == so_far.last()) == worst)
+      ?.last()
+    expect flood?.lines == worst and flood?.minute == first.map(at => monday + 1m * at)
   }
 }
 
@@ -205,4 +210,28 @@ test "whatever order minutes come in, each digest has the flood that the plain m
   }
 
   expect rate.take_flood() == model.take_flood()
+}
+
+fn Rate.add(edit self, offset: Duration, lines: Size) {
+  for _ in 0..lines {
+    @count(monday + offset, "", is_learning: false, min_lines: 60)
+  }
+}
+
+test "two floods are one if a late minute fills the pause between them" {
+  var rate = Rate.new()
+  rate.add(0m, 100)
+  expect rate.take_flood()?.lines == 100
+  second = each(500, 501)
+  rate.add(15m, second)
+  rate.add(8m, 100)
+  expect rate.take_flood()?.lines == if second > 500 { some(second) } else { none }
+}
+
+test "a flood's interleaved minutes don't make each other usual on its second day" {
+  var rate = Rate.new()
+  rate.add(0m, 100)
+  expect rate.take_flood()?.lines == 100
+  for line in 0..300 { rate.add(48h + 1m * (line % 3), 1) }
+  expect rate.take_flood() is some(flood) and flood.minute == monday + 48h and flood.lines == 100
 }

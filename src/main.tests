@@ -619,3 +619,28 @@ test "one line that's stamped ahead doesn't hide the flood after it" {
       .contains("1,200 lines in the minute from 2027-01-04 00:30, usually up to 1\n")
   })
 }
+
+// A version that only kept each template's latest minute saved this. It had read one line at 00:00,
+// reported a flood of 6 at 00:30, and read 4 lines at 00:45.
+const flooded_state: [u8] = embed "golden/flooded.state"
+
+fn retrying(at: Duration, lines: Size) -> Text { "{stamp(at)}Z retrying\n".repeat(lines) }
+
+test "an earlier version's latest minute, usual rate and reported flood are kept" {
+  (at, lines, flood) = each(
+    (45m, 1, ""),
+    (45m, 2, "6 lines in the minute from 2027-01-04 00:45, usually up to 1"),
+    (41m, 6, "6 lines in the minute from 2027-01-04 00:41, usually up to 1"),
+    (40m, 30, ""),
+  )
+
+  with_log(retrying(0m, 1) + retrying(30m, 6) + retrying(45m, 4) + retrying(at, lines), () => {
+    main_host().run_function(() => {
+      io.make_private_folders("state")
+      io.save("state/state", flooded_state)
+    })
+
+    expect (run_command(once_for_floods).stdout.lines().get(2) else "").trim() == flood
+    expect counts() == "x{11 + lines} <#> retrying"
+  })
+}
