@@ -1,0 +1,36 @@
+#!/usr/bin/env python3
+# Gives the built program, $PROGRAM, free text, in which nearly every line is a template of its own.
+# It goes by processor time, so that other work on the machine matters less.
+import datetime, os, random, resource, string, subprocess, tempfile
+
+PROGRAM = os.environ["PROGRAM"]
+random.seed(1)
+
+
+def word():
+    return "".join(random.choices(string.ascii_lowercase, k=7))
+
+
+def run(folder, *arguments):
+    command = [PROGRAM, *arguments, "--state", f"{folder}/state"]
+    return subprocess.run(command, check=True, capture_output=True, text=True, timeout=40).stdout
+
+
+def seconds_to_follow(folder, messages):
+    start = datetime.datetime(2024, 5, 1)
+    with open(f"{folder}/app.log", "a") as log:
+        for number, message in enumerate(messages):
+            log.write(f"{start + datetime.timedelta(seconds=number // 10)}Z {message}\n")
+
+    before = resource.getrusage(resource.RUSAGE_CHILDREN)
+    run(folder, "follow", f"{folder}/app.log", "--once")
+    after = resource.getrusage(resource.RUSAGE_CHILDREN)
+    return after.ru_utime + after.ru_stime - before.ru_utime - before.ru_stime
+
+
+with tempfile.TemporaryDirectory(dir=".") as folder:
+    searches = seconds_to_follow(folder, (f"INFO search for {word()} {word()} {word()}" for _ in range(100_000)))
+    assert searches < 10, searches
+    ordinary = seconds_to_follow(folder, ["INFO cache hit on key 7"] * 20_000)
+    assert ordinary < 2 * searches, (ordinary, searches)
+    assert run(folder, "templates").startswith("120,000 lines, 100,001 templates\n")
