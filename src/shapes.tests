@@ -1,3 +1,5 @@
+import random
+
 // The templates that these lines make, which have a ; between them.
 fn templates(lines: Str) -> Text {
   var shapes = Shapes.new()
@@ -54,4 +56,63 @@ test "every line keeps the template that it was first given" (lines: List<Line>)
       expect fits(shapes.patterns[template], texts[at])
     }
   }
+}
+
+// A plain model, which compares a line with every form that any template has had.
+type Model { patterns: List<Pattern> = [], forms: List<(Text, Form)> = [] }
+
+fn Model.place(edit self, line: [Text]) -> TemplateId {
+  alike = @forms.filter(((key, _)) => key == outline(line)).map(((_, form)) => form)
+  if alike.first_where(form => fits(form.pattern, line)) is some(form) { return form.template }
+
+  current = alike.filter(form => form.pattern == @patterns[form.template])
+  joins = current.filter_map(form => {
+    blanks_to_join(form.pattern, line).map(blanks => (blanks, form.template))
+  })
+
+  var template = joins.min()?.1
+  for at, form in current {
+    if template is none
+        and only_difference(form.pattern, line) is some(place)
+        and current[..at].count(other => only_difference(other.pattern, line) == place) == 7 {
+      template = form.template
+    }
+  }
+
+  if template is none { @patterns.push(line.map(word => some(copy word))) }
+  chosen = template else (@patterns.size - 1)
+  @patterns[chosen] = widened(@patterns[chosen], line)
+  @forms.push((outline(line), Form { pattern: @patterns[chosen], template: chosen }))
+  chosen
+}
+
+// What a place in a line can hold.
+table Slot | values: Int | prefix: Str {
+  fixed    | 1           | "same"
+  mask     | 1           | ""
+  symbol   | 3           | ""
+  pair     | 2           | "pair"
+  few      | 4           | "few"
+  many     | 12          | "many"
+  free     | 1000        | "free"
+}
+
+type Slots = List<Slot> where it.size <= 12
+
+test "every line gets the template that the plain model gives it" (slots: Slots, seed: u32) {
+  var shapes = Shapes.new(), model = Model {}, rng = random.new(seed), seen = List<List<Text>>()
+  for _ in 0..120 {
+    fresh = slots.map(slot => "{slot.prefix}{rng.below(slot.values)}")
+
+    // Half of the lines are an earlier one with a few changes.
+    earlier = if rng.below(2) == 0 { rng.choice(seen) } else { none }
+    line = List.filled_by(slots.size, at => {
+      if earlier is some(other) and rng.below(4) > 0 { other[at] } else { fresh[at] }
+    })
+
+    expect shapes.place(line) == model.place(line)
+    seen.push(line)
+  }
+
+  expect shapes.patterns == model.patterns
 }

@@ -1,7 +1,7 @@
 #!/usr/bin/env python3
 # Gives the built program, $PROGRAM, free text, in which nearly every line is a template of its own.
 # It goes by processor time, so that other work on the machine matters less.
-import datetime, os, random, resource, string, subprocess, tempfile
+import datetime, itertools, os, random, resource, string, subprocess, tempfile
 
 PROGRAM = os.environ["PROGRAM"]
 random.seed(1)
@@ -34,3 +34,31 @@ with tempfile.TemporaryDirectory(dir=".") as folder:
     ordinary = seconds_to_follow(folder, ["INFO cache hit on key 7"] * 20_000)
     assert ordinary < 2 * searches, (ordinary, searches)
     assert run(folder, "templates").startswith("120,000 lines, 100,001 templates\n")
+
+VOCABULARY = [word() for _ in range(50_000)]
+WEIGHTS = list(itertools.accumulate(1 / rank for rank in range(1, len(VOCABULARY) + 1)))
+
+
+def reworded():
+    words = [word() for _ in range(4)]
+    first = " ".join(words)
+    words[random.randrange(4)] = word()
+    return [f"INFO search for {first}", f"INFO search for {' '.join(words)}"]
+
+
+# Each makes a line or two. Some leave a blank in every template, or words that many templates share.
+KINDS = {
+    "one word": lambda: [f"INFO {word()}"],
+    "any length": lambda: [" ".join(word() for _ in range(random.randrange(1, 20)))],
+    "fields": lambda: [f"INFO user={word()} query={word()} page={word()} from={word()}"],
+    "reworded": reworded,
+    "prose": lambda: ["INFO said " + " ".join(random.choices(VOCABULARY, cum_weights=WEIGHTS, k=8))],
+}
+
+# If each line were compared with a fixed share of the templates, it would take 64 times as long.
+for name, make in KINDS.items():
+    times = []
+    for count in [5_000, 40_000]:
+        with tempfile.TemporaryDirectory(dir=".") as folder:
+            times.append(seconds_to_follow(folder, (line for _ in range(count) for line in make())))
+    assert times[1] < 24 * times[0], (name, times)
