@@ -17,8 +17,6 @@
   finished", since "aborted" isn't one of the alarm words. Reporting widenings would also report names.
 - **Should 1,000 be masked as one number?** Today it's two, so "sent 1,000 bytes" is new after "sent 999
   bytes". Changing that would make saved templates with such numbers look new once.
-- **Should templates be indexed or limited?** Today they're neither, so a log of free text gets ever slower.
-  A limit would break rule 2 or 4, and an index would be a new design for matching.
 
 ## Rules that must always hold
 1. Every complete line that's read is counted once, toward one template, through rotations,

@@ -36,10 +36,10 @@ copytruncate, to names such as app.log.1 and app.2027-01-06.log. It doesn't read
 logrotate's `delaycompress`. It exits with 1 for a failure and 2 for a wrong option. NOTES.md has the
 finer rules.
 
-A backlog goes by at about 400,000 lines a second, in a few MB. Templates are never dropped, and
-each line is compared with those of its length until one fits, so free text is much slower: 10,000
-unrelated lines take 4 seconds, four times as many take 16 times as long, and later lines of that length
-stay slow. Every rotated file is kept open, so `ulimit -Hn` has to allow for them all.
+A backlog goes by at about 400,000 lines a second, in a few MB. Templates are never dropped, but
+they're indexed by their rarer words: 100,000 unrelated lines take a second, 200 MB of memory and 26 MB of
+state, and later lines stay fast. Lines that have no rare words still get ever slower: 100,000 that are each
+six words out of the same hundred take over a minute. Every rotated file is kept open, so `ulimit -Hn` has to allow for them all.
 
 ## What's proved
 **Counting**
@@ -56,6 +56,8 @@ a file as a copy, and the order in which files are read.
 **New shapes and the learning period**
 - A line's words depend only on its bytes. Once they have a template, they keep it however any template
   is widened, and they never make a template or mark one as new.
+- If a line fits a template, the index gives the same one as trying them all would. That it finds the
+  right one to widen for a line that fits none is only tested.
 - Nothing is found while the log's clock is in the learning period, and a line that's counted as part of
   that period leaves no new shape, flood or ended silence for later.
 - A new template is marked exactly if its line is past the learning period. Once the clock is past it

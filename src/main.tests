@@ -521,6 +521,13 @@ test "a running follower sees a late line in a dated file at once" {
 // which was the whole log in its turn, and it only remembers the last 33.
 const rotated_state: [u8] = embed "golden/rotated.state"
 
+fn restore(state: [u8]) {
+  main_host().run_function(() => {
+    io.make_private_folders("state")
+    io.save("state/state", state)
+  })
+}
+
 // Appends as an application does, so that the file has the machine's time.
 fn append_now(name: Str, text: Str) {
   wait(1s)
@@ -531,11 +538,7 @@ test "no dated file that an earlier version counted is counted again, and later 
   with_log("job 50\n", () => {
     for job in 10..50 { append_now("app.2027-01-04.{job}.log", "job {job}\n") }
     wait(1s)
-    main_host().run_function(() => {
-      io.make_private_folders("state")
-      io.save("state/state", rotated_state)
-    })
-
+    restore(rotated_state)
     append_now("app.2027-01-04.49.log", "late\n")
     append_now("app.2027-01-05.log", "between\n")
     wait(1s)
@@ -635,12 +638,24 @@ test "an earlier version's latest minute, usual rate and reported flood are kept
   )
 
   with_log(retrying(0m, 1) + retrying(30m, 6) + retrying(45m, 4) + retrying(at, lines), () => {
-    main_host().run_function(() => {
-      io.make_private_folders("state")
-      io.save("state/state", flooded_state)
-    })
-
+    restore(flooded_state)
     expect (run_command(once_for_floods).stdout.lines().get(2) else "").trim() == flood
     expect counts() == "x{11 + lines} <#> retrying"
+  })
+}
+
+// A version with no index saved this, once it had read and reported these searches.
+const searched_state: [u8] = embed "golden/searched.state"
+
+test "an earlier version's templates are all found and widened, and none is new" {
+  letters = "a b c d e f g h i j k l m n o p q r s t".words().list()
+  searches =
+    letters.map(letter => "search for {letter} {letter} {letter}\n").join("") + "search for s s z\n"
+  with_log("{searches}{searches}search for t y t\n", () => {
+    restore(searched_state)
+    expect run_command("{once} --learn 0s") == CommandResult {}
+    expect counts()
+      == letters[..18].map(letter => "x2 search for {letter} {letter} {letter}, ").join("")
+        + "x4 search for s s <*>, x3 search for t <*> t"
   })
 }

@@ -3,6 +3,8 @@
 // A template that's widened may come to cover lines that another template has been counting. If
 // those lines moved, one template would seem to stop and the other to flood. So each form that a
 // template has had is kept, in order of age, and a line belongs to the oldest form that it fits.
+part shapes_index
+
 import bytes { Bytes }
 import ./words
 
@@ -17,21 +19,37 @@ data Form { pattern: Pattern, template: TemplateId }
 pub type Shapes {
   // The widest form of each template.
   patterns: List<Pattern> = [],
-  // The forms for each outline, oldest first.
-  forms: Map<Text, List<Form>> = Map(),
+  // The forms for each outline.
+  forms: Map<Text, Forms> = Map(),
 }
+  claim every _, forms in @forms {
+    every form in forms.all { form.template < @patterns.size }
+  }
+
+pub Shapes is Bytes {
+  version = 2
+
+  fn upgrade(take old: ShapesV1) -> Shapes {
+    var forms = Map<Text, Forms>()
+    for key, all in old.forms { forms[key] = Forms.of(all) }
+    Shapes { patterns: old.patterns, forms }
+  }
+}
+
+// Shapes as earlier versions saved them, with no index.
+type ShapesV1 { patterns: List<Pattern> = [], forms: Map<Text, List<Form>> = Map() }
   claim every _, forms in @forms {
     every form in forms { form.template < @patterns.size }
   }
 
-pub Shapes is Bytes
+pub ShapesV1 is Bytes
 
 pub fn Shapes.new() -> Shapes { Shapes {} }
 
 pub fn Shapes.size(self) -> Size { @patterns.size }
 
 pub fn Shapes.template_of(self, line: [Text]) -> TemplateId? {
-  oldest_fit(try @forms.get(outline(line)), line)
+  oldest_fit((try @forms.get(outline(line))).all, line)
 }
 
 // Returns the line's template, after widening one or adding one if the line fits none.
@@ -50,18 +68,18 @@ pub fn Shapes.place(edit self, line: [Text]) -> TemplateId {
     result == known and @size() == (old self).size()
   }
 
-  edit forms = @forms.get_or_insert(outline(line), [])
-  if oldest_fit(forms, line) is some(known) { return known }
+  edit forms = @forms.get_or_insert(outline(line), Forms {})
+  if forms.oldest_fit(line) is some(known) { return known }
 
-  if (closest(forms, @patterns, line) else one_of_many(forms, @patterns, line)) is some(template) {
+  if forms.to_widen(@patterns, line) is some(template) {
     @patterns[template] = widened(@patterns[template], line)
-    forms.push(Form { pattern: @patterns[template], template })
+    forms.add(Form { pattern: @patterns[template], template })
     return template
   }
 
   template = @patterns.size
   @patterns.push(line.map(word => some(copy word)))
-  forms.push(Form { pattern: @patterns[template], template })
+  forms.add(Form { pattern: @patterns[template], template })
   template
 }
 
@@ -106,16 +124,29 @@ fn widened(pattern: Pattern, line: [Text]) -> Pattern {
   List.filled_by(line.size, at => if accepts(pattern[at], line[at]) { pattern[at] } else { none })
 }
 
-// Returns the template that would have the fewest blanks with this line, if any is similar enough.
-fn closest(forms: [Form], patterns: [Pattern], line: [Text]) -> TemplateId? {
-  var best: TemplateId? = none, fewest = line.size
-  for form in forms {
-    if blanks_to_join(patterns[form.template], line) is some(blanks) and blanks < fewest {
-      (best, fewest) = (form.template, blanks)
-    }
-  }
+fn Forms.to_widen(self, patterns: [Pattern], line: [Text]) -> TemplateId? {
+  var similar = @candidates(line).filter(number => is_similar(@all[number].pattern, line))
+  similar.sort()
+  similar.dedup()
 
-  best
+  // The others have been widened since.
+  widest =
+    similar.map(number => @all[number]).filter(form => form.pattern == patterns[form.template])
+  closest(widest, line) else one_of_many(widest, line)
+}
+
+// Whether the line could widen this pattern. The index relies on there being no other way, and on a
+// line never becoming similar by differing in more words.
+fn is_similar(pattern: Pattern, line: [Text]) -> Bool {
+  blanks_to_join(pattern, line) is not none or only_difference(pattern, line) is not none
+}
+
+// Returns the oldest of the templates that would have the fewest blanks with this line, if any is
+// similar enough.
+fn closest(forms: [Form], line: [Text]) -> TemplateId? {
+  forms
+    .filter_map(form => blanks_to_join(form.pattern, line).map(blanks => (blanks, form.template)))
+    .min()?.1
 }
 
 // A line may join a template if more than two words are left for each blank. Two blanks in a row
@@ -138,12 +169,10 @@ fn blanks_to_join(pattern: Pattern, line: [Text]) -> Int? {
 // templates differ from it in just the same word, that word is taken for a name.
 const many_values = 8
 
-fn one_of_many(forms: [Form], patterns: [Pattern], line: [Text]) -> TemplateId? {
+fn one_of_many(forms: [Form], line: [Text]) -> TemplateId? {
   var values = List.filled(line.size, 0)
   for form in forms {
     at = only_difference(form.pattern, line) else continue
-    if form.pattern != patterns[form.template] { continue }  // It has been widened since.
-
     values[at] += 1
     if values[at] == many_values { return form.template }
   }
