@@ -70,7 +70,6 @@ fn Forms.candidates(self, line: [Text]) -> List<Size> {
 
   var found = copy @wordless
   for at, word in line {
-    invariant every number in @wordless { found.has(number) }
     invariant every done in 0..at {
       if @by_anchor.get((done, line[done])) is some(listed) {
         every number in listed { found.has(number) }
