@@ -1,22 +1,12 @@
 # Notes
 
 ## Open questions
-- **Should a log whose lines have no times get floods and silences?** Today it doesn't. A backlog of
-  such lines can't be judged by its own times, so they're counted and can be new, and nothing more.
-- **Should one follower read several logs?** The spec has one reading position, so today it reads one
-  log and its rotated files. Run a follower, with its own state folder, for each log.
-- **Should compressed files be read?** Today they aren't.
-- **Should lines that are put back in the log be skipped?** Today a log that's cut partway, or a new one
-  that begins with a copy of a rotated file, is read from its start, so those lines count twice. Skipping
-  them would lose lines in a log that really does repeat itself.
-- **Should one odd time be believed?** Today it is, if it's in the past. An old first line, as in a forgotten
-  LOG.old, ends the learning period at once. In a backlog, a line that's dated days ahead of its neighbors
-  makes a false silence, and hides its template's floods for those days. A time could be ignored until a
-  second line bears it out, at the cost of judging sparse logs later.
-- **Should a widening be reported?** Today "nightly backup has aborted" silently joins "nightly backup has
-  finished", since "aborted" isn't one of the alarm words. Reporting widenings would also report names.
-- **Should 1,000 be masked as one number?** Today it's two, so "sent 1,000 bytes" is new after "sent 999
-  bytes". Changing that would make saved templates with such numbers look new once.
+- **Should a rotated file that the follower has no permission to read be a failure too?** The owner settled
+  that one which can't be opened is a failure, "as today". But this kind has always been skipped with a
+  warning, so it still is. Failing would stop the whole log for one old file that belongs to root.
+- **What if a dated file that an earlier version counted and forgot is written to before the upgrade?**
+  That version only remembered the last 32. If an older one is written or touched after its last save, and
+  before this version first sees it, nothing tells it from a file that was missed. So it's counted again.
 
 ## Rules that must always hold
 1. Every complete line that's read is counted once, toward one template, through rotations,

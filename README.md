@@ -32,14 +32,29 @@ up in the log that's being followed, or they'll be new shapes too.
 
 It reads times in ISO 8601, syslog and web server formats, and Unix times under a key such as `ts`.
 Set TZ if they have no offset and aren't in the machine's zone. It follows rotation by renaming and by
-copytruncate, to names such as app.log.1 and app.2027-01-06.log. It doesn't read compressed files, so use
-logrotate's `delaycompress`. It exits with 1 for a failure and 2 for a wrong option. NOTES.md has the
-finer rules.
+copytruncate, to names such as app.log.1 and app.2027-01-06.log. It exits with 1 for a failure and 2 for a
+wrong option. NOTES.md has the finer rules.
 
 A backlog goes by at about 400,000 lines a second, in a few MB. Templates are never dropped, but
 they're indexed by their rarer words: 100,000 unrelated lines take a second, 200 MB of memory and 26 MB of
 state, and later lines stay fast. Lines that have no rare words still get ever slower: 100,000 that are each
-six words out of the same hundred take over a minute. Every rotated file is kept open, so `ulimit -Hn` has to allow for them all.
+six words out of the same hundred take over a minute. Every rotated file is kept open, so `ulimit -Hn` has
+to allow for them all.
+
+## Limits
+- A follower reads one log and its rotated files. Run one for each log, with its own state folder.
+- It doesn't read compressed files, so use logrotate's `delaycompress`.
+- A log with no times gets no floods or silences. A line with no time goes with the timed line before it
+  in a backlog, so it's learned, and not reported, if that one was in the learning period.
+- Lines that are put back in the log count again, as when it's cut partway or starts with a rotated file's.
+- One odd time in the past is believed. An old first line ends the learning period at once. A line that's
+  far ahead of its neighbors in a backlog makes a false silence, and hides its message's floods until then.
+- A line that's over 10 minutes behind its message's latest minute is counted, but not toward a flood.
+- A widening isn't reported, so "nightly backup has aborted" can join "nightly backup has finished".
+- 1,000 is two numbers, so "sent 1,000 bytes" is new after "sent 999 bytes".
+- A rotated file that can't be opened is a failure, unless permission is denied, which gets a warning.
+- After an upgrade from a version that didn't read dated files, those that were last written before its
+  last save may be left unread. That goes by the state file's own time, so keep it if you copy the folder.
 
 ## What's proved
 **Counting**
@@ -91,8 +106,10 @@ The proofs say nothing of a call that panics or never ends.
   a digest which was left in the state is sent by the next run. The tests use a simulated disk, and
   test/rotations.py uses a real one.
 - Masking, reading times, which lines are similar, what counts as usual or routine, that real floods
-  and silences are found, the length of a silence that has ended, and the text of a digest.
-- That state which an earlier version saved can still be read.
+  and silences are found, that a flood is reported once, the length of a silence that has ended, and the
+  text of a digest.
+- That state which an earlier version saved can still be read, and that no dated file which it counted is
+  counted again.
 
 ## What's checked in other ways
 The compiler checks that only src/store.stet changes files. That it can only write inside the state
