@@ -536,13 +536,21 @@ fn append_now(name: Str, text: Str) {
 
 test "no dated file that an earlier version counted is counted again, and later ones are read" {
   with_log("job 50\n", () => {
-    for job in 10..50 { append_now("app.2027-01-04.{job}.log", "job {job}\n") }
+    // Each file makes many more faults to try, so that run only has one of each kind.
+    trouble = each("nothing", "faults", "out of reach")
+    jobs: List<Int> = if trouble == "faults" {
+      [10, 48, 49]
+    } else {
+      List.filled_by(40, at => 10 + at)
+    }
+
+    for job in jobs { append_now("app.2027-01-04.{job}.log", "job {job}\n") }
     wait(1s)
     restore(rotated_state)
     append_now("app.2027-01-04.49.log", "late\n")
     append_now("app.2027-01-05.log", "between\n")
     wait(1s)
-    match each("plain", "faults", "out of reach") {
+    match trouble {
       "faults" => _ = simulate(() => run_command(once))
       "out of reach" => {
         main_host().run_function(() => io.rename("logs/app.2027-01-04.10.log", "away"))
