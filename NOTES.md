@@ -17,6 +17,10 @@
 4. Nothing is reported during the learning period. After it, every new shape is reported, in one digest.
 5. A crash doesn't lose a digest, and every example in one is a line that was really in the log.
 6. The follower never changes my logs.
+7. After the learning period, every word that's new to its blank and every status that's new to its template
+   is in one digest, through restarts and crashes, unless its blank is free by then. One that the blank or
+   template has had is never reported.
+8. A blank's counts add up to its template's count, until it's free.
 
 ## Other rules
 **Shapes**
@@ -26,8 +30,27 @@
 - Only a line's first 16 KB and 200 words decide its shape. Examples and shapes are cut at 400 bytes.
 - A line joins a template of as many words if that leaves over two words for each blank, with no two
   blanks in a row. It also does if 8 templates differ from it in just the same word, and two words are
-  left. A widening isn't reported.
+  left. A widening is never NEW, but its word may be a VALUE.
 - A word such as "error", "failed" or "not" never becomes a blank, or fits one.
+
+**Values**
+- A blank counts its words as they're masked, starting with the one from before it was a blank. They're
+  compared whole, and each is cut at 400 bytes when it's printed.
+- A ninth different word makes a blank free for good. One that's made because 8 templates differ in just that
+  word is free at once. Statuses never go free.
+- A line's status is the first three digits from 100 to 599 that follow `HTTP/1.1"` (any version), `status=` or
+  `"status":`, with only spaces or `"` between, and no letter or digit of any script after. It's looked for
+  in the first 16 KB, even past 200 words.
+- Whether a value is past the learning period is judged as for a new shape. A template's first line and its
+  first status give no VALUE. Later ones do, even in the digest that calls it NEW.
+- A VALUE has the time and text of the first line with that value, and their count up to the digest. It lists
+  every value that came before that line, even one that's in the same digest.
+- A blank that goes free drops the VALUEs that wait for it. After the learning period, one that says so takes
+  their place, and arrives with the line that freed it.
+- Blanks are numbered from the left, in the shape that's printed with them. So a widening can renumber them.
+- In a state from a version that didn't count values, the existing blanks are free, with no finding. Its
+  templates learn statuses silently until the log's clock is `--learn` past where that state had it. Their
+  later blanks, and later templates, get no such wait.
 
 **Times**
 - A line's own time comes before any lower-case text, after `[` or `| `, or under a key such as `time`.
@@ -64,6 +87,8 @@
 **Digests**
 - The first is made on catching up after a start. None is made during a backlog, or if it would be empty.
 - A printed digest has 10 findings of each kind, those with words such as "error" first. Its file has all.
+- VALUE comes just after NEW, and statuses from 500 up come first too. Otherwise VALUEs go by template, then
+  by arrival. Those of one line go from the left, with its status last.
 - After a crash a digest may be printed and saved again, under the same number. None is ever removed.
 
 **Files**
