@@ -1,12 +1,7 @@
 # Notes
 
 ## Open questions
-- **Should a rotated file that the follower has no permission to read be a failure too?** The owner settled
-  that one which can't be opened is a failure, "as today". But this kind has always been skipped with a
-  warning, so it still is. Failing would stop the whole log for one old file that belongs to root.
-- **What if a dated file that an earlier version counted and forgot is written to before the upgrade?**
-  That version only remembered the last 32. If an older one is written or touched after its last save, and
-  before this version first sees it, nothing tells it from a file that was missed. So it's counted again.
+None.
 
 ## Rules that must always hold
 1. Every complete line that's read is counted once, toward one template, through rotations,

@@ -52,9 +52,12 @@ to allow for them all.
 - A line that's over 10 minutes behind its message's latest minute is counted, but not toward a flood.
 - A widening isn't reported, so "nightly backup has aborted" can join "nightly backup has finished".
 - 1,000 is two numbers, so "sent 1,000 bytes" is new after "sent 999 bytes".
-- A rotated file that can't be opened is a failure, unless permission is denied, which gets a warning.
+- A rotated file that the follower has no permission to read is skipped with a warning, so its lines are
+  missed. One that can't be opened for any other reason is a failure.
 - After an upgrade from a version that didn't read dated files, those that were last written before its
   last save may be left unread. That goes by the state file's own time, so keep it if you copy the folder.
+- Such a version only remembered the last 32 files that it had lost. If an older dated one is written or
+  touched between its last save and the upgrade, that file is counted again.
 
 ## What's proved
 **Counting**
