@@ -72,11 +72,16 @@ data RateV1 {
 
 pub RateV1 is Bytes
 
-pub fn Rate.new() -> Rate { Rate {} }
+pub fn Rate.new() -> Rate {
+  claim result.remembers([])
+
+  Rate {}
+}
 
 pub fn Rate.count(edit self, at: Moment, example: Str, is_learning: Bool, min_lines: Int) {
   claim if is_learning { @unreported == old @unreported }
   claim if @unreported is some(flood) { flood == old @unreported or flood.lines >= min_lines }
+  claim @drops_no_news(old self)
   claim every seen: List<Line> {
     every line: Line {
       if (old self).is_true_of(seen) and line.at == at and line.example == example {
@@ -150,7 +155,7 @@ fn Rate.join_spell(edit self, minute: Moment) -> Size {
 
   // If it fills the pause between two floods, they were one, and the second may be no news.
   if @previous_spell is some(previous) and minute - previous.last <= max_pause {
-    spell.first = previous.first
+    spell.first = min(spell.first, previous.first)
     spell.reported_lines = max(spell.reported_lines, previous.reported_lines)
     @previous_spell = none
     if @unreported is some(flood) and flood.lines <= factor * spell.reported_lines {
@@ -163,6 +168,8 @@ fn Rate.join_spell(edit self, minute: Moment) -> Size {
 }
 
 pub fn Rate.take_flood(edit self) -> Flood? {
+  claim result == old @unreported and @has_reported(old self)
+
   flood = try @unreported.take()
   if edit @spell is some(spell) { spell.note_report(flood) }
   if edit @previous_spell is some(spell) { spell.note_report(flood) }
@@ -172,6 +179,58 @@ pub fn Rate.take_flood(edit self) -> Flood? {
 fn Spell.note_report(edit self, flood: Flood) {
   if @first <= flood.minute <= @last { @reported_lines = flood.lines }
 }
+
+// A flood that was waiting for a digest still is, unless a worse one has taken its place, or it has
+// turned out to be part of one that was reported, and isn't over 5 times as bad.
+pub spec fn Rate.drops_no_news(self, before: Rate) -> Bool {
+  every reported: List<Flood> {
+    if before.remembers(reported) {
+      @remembers(reported)
+        and if before.unreported is some(waiting) {
+          @unreported == waiting
+            or (@unreported is some(worse) and worse.lines > waiting.lines)
+            or (@spell is some(spell)
+              and spell.covers(waiting)
+              and any told in reported { spell.covers(told) and waiting.lines <= 5 * told.lines })
+        }
+    }
+  }
+}
+
+// The flood that was waiting has joined those that were reported.
+pub spec fn Rate.has_reported(self, before: Rate) -> Bool {
+  every reported: List<Flood> {
+    if before.remembers(reported) {
+      @remembers(if before.unreported is some(flood) { reported + [flood] } else { reported })
+    }
+  }
+}
+
+// Whether these could be all the floods that have been taken from it.
+pub spec fn Rate.remembers(self, reported: [Flood]) -> Bool {
+  spell = @spell else return @previous_spell is none and @unreported is none
+  spell.remembers(reported)
+    and (if @previous_spell is some(previous) {
+      previous.remembers(reported) and previous.last < spell.first
+    })
+    and if @unreported is some(waiting) {
+      // No flood that began after the one that's waiting can have been reported.
+      waiting.lines > 0
+        and (spell.covers(waiting)
+          or (spell.reported_lines == 0
+            and if @previous_spell is some(previous) {
+              previous.covers(waiting) or previous.reported_lines == 0
+            }))
+    }
+}
+
+spec fn Spell.remembers(self, reported: [Flood]) -> Bool {
+  @first <= @last
+    and (@reported_lines == 0
+      or any told in reported { @covers(told) and told.lines == @reported_lines })
+}
+
+spec fn Spell.covers(self, flood: Flood) -> Bool { @first <= flood.minute <= @last }
 
 // Whether all that it has noted is true of these lines, which are all of its template's.
 pub spec fn Rate.is_true_of(self, seen: [Line]) -> Bool {

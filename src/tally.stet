@@ -63,6 +63,11 @@ pub fn Tally.count(edit self, line: Line, read_at: Moment, rules: Rules) {
 
   claim if (old self).floods_reach(rules.min_flood_lines) { @floods_reach(rules.min_flood_lines) }
 
+  // No flood that waits for a digest is dropped.
+  claim every template in 0..@records.size {
+    @rate_of(template).drops_no_news((old self).rate_of(template))
+  }
+
   // A line that has been seen before makes nothing new, and no line makes anything less so.
   claim every template: Size {
     if template < old @records.size { @is_new(template) == (old self).is_new(template) }
@@ -176,6 +181,14 @@ pub fn Tally.take_findings(edit self, rules: Rules) -> List<Finding> {
     }
   }
 
+  // So is every flood that was waiting.
+  claim if (old @clock).elapsed() >= rules.learning_period {
+    every template in 0..@records.size {
+      @rate_of(template).has_reported((old self).rate_of(template))
+        and has_flood(result, template, (old self).rate_of(template).unreported)
+    }
+  }
+
   if @clock.elapsed() < rules.learning_period { return [] }
 
   var found = List<Finding>()
@@ -183,6 +196,9 @@ pub fn Tally.take_findings(edit self, rules: Rules) -> List<Finding> {
     // The findings so far are those of the templates before this one.
     invariant every finding in found { finding.template < template }
     invariant every done in 0..template { (old self).is_new(done) == calls_new(found, done) }
+    invariant every done in 0..template {
+      has_flood(found, done, (old self).rate_of(done).unreported)
+    }
 
     found.append(record.take_findings(template, @shapes, @clock.now, rules))
   }
@@ -201,6 +217,7 @@ fn Record.take_findings(
   claim @rate.unreported is none and @rhythm.ended is none
   claim @rhythm.heard_at == old @rhythm.heard_at
   claim (old @novelty is not none) == calls_new(result, template)
+  claim @rate.has_reported(old @rate) and has_flood(result, template, old @rate.unreported)
   claim every finding in result {
     finding.template == template
       and if finding.event is :flood(_, count, _) { old @rate.unreported?.lines == count }

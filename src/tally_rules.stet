@@ -9,6 +9,8 @@ spec fn Tally.is_new(self, template: Size) -> Bool {
 
 spec fn Tally.heard_at(self, template: Size) -> Moment? { @records.get(template)?.rhythm.heard_at }
 
+spec fn Tally.rate_of(self, template: Size) -> Rate { @records.get(template)?.rate else Rate.new() }
+
 // Whether a template has something waiting for the next digest.
 spec fn Tally.has_news(self, template: Size) -> Bool {
   @records.get(template) is some(record)
@@ -24,6 +26,13 @@ spec fn Tally.age_of(self, line: Line, read_at: Moment) -> Duration {
 
 spec fn calls_new(found: [Finding], template: Int) -> Bool {
   any finding in found { finding.template == template and finding.event is :new(_, _) }
+}
+
+spec fn has_flood(found: [Finding], template: Int, waiting: floods.Flood?) -> Bool {
+  flood = waiting else return true
+  any finding in found {
+    finding.template == template and finding.event == :flood(flood.minute, flood.lines, flood.usual)
+  }
 }
 
 // Whether the tally could have come from counting just these lines, in this order.
