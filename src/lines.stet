@@ -2,6 +2,7 @@
 import printf
 import zone { Zone }
 import ./stamps
+import ./statuses
 import ./words
 
 const max_example_bytes = 400
@@ -12,6 +13,8 @@ pub data Line {
   at: Moment?,
   // The start of the line, for a person to read.
   example: Text,
+  // Three digits, which are masked in the words.
+  status: Text? = none,
 }
 
 // `now` and `near` only help to read the line's time. Its words depend on nothing but its bytes.
@@ -23,13 +26,15 @@ pub fn parse(raw: [u8], local_zone: Zone, now: Moment, near: Moment?) -> Line {
 
   text = words.plain_text(raw)
   example = shortened(text.trim_end())
-  found = stamps.find(text) else return Line { words: words.split(text), at: none, example }
+  status = statuses.find(text)
+  found = stamps.find(text) else return Line { words: words.split(text), at: none, example, status }
 
   // The time is masked as one number, or each month's name would make new shapes.
   Line {
     words: words.split("{text[..found.start]}0{text[found.end..]}"),
     at: found.stamp.moment(local_zone, now, near),
     example,
+    status,
   }
 }
 

@@ -23,3 +23,9 @@ test "an example is short, and can't move the cursor" {
 test "any bytes make a line" (raw: List<u8>) {
   expect parse(raw, Zone.new_utc(), Moment.epoch(), none).example.size <= 400
 }
+
+test "a status is masked, and is found through colors and past the words that decide the shape" {
+  colored = line("status=\u{1b}[31m500\u{1b}[0m")
+  expect colored.status == "500" and colored.words == ["status=", "<#>"]
+  expect line("{"word ".repeat(300)}status=404").status == "404"
+}

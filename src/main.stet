@@ -1,5 +1,6 @@
 // unseen follow LOG --state FOLDER [--once]
 // unseen templates --state FOLDER
+// unseen values --state FOLDER
 import cli
 import error
 import io
@@ -11,7 +12,7 @@ import ./follower { Follower }
 import ./log_files
 import ./position
 import ./store
-import ./tally
+import ./tally { Tally }
 
 // The logs are only read and synced. Nothing else is done to any file, except by the store.
 claim never uses files except [files.read, io.File.sync, store.lock, store.save, store.save_digest]
@@ -27,7 +28,8 @@ claim never uses io.write_stdout except [follower.Follower.send_outbox]
 // Learns the usual shapes of a log's lines, and reports what's new, flooding or gone quiet.
 type Command =
   | follow(log: cli.File, Follow)  // read a log, and write digests
-  | templates(Templates)           // list every template, with its count and its last line
+  | templates(Listing)             // list every template, with its count and its last line
+  | values(Listing)                // list the words in each template's blanks, and its statuses
 
 data Follow {
   state: cli.File,         // where to keep the counts, the reading position and the digests
@@ -38,7 +40,7 @@ data Follow {
   once: Bool,              // read what's there, write a digest if there's anything to say, and exit
 }
 
-data Templates {
+data Listing {
   state: cli.File,  // the follower's folder
 }
 
@@ -55,7 +57,7 @@ Follow is cli.Cli {
   interval as "--every DURATION"
 }
 
-Templates is cli.Cli { state as "--state FOLDER" }
+Listing is cli.Cli { state as "--state FOLDER" }
 
 // How long the last save may take after a signal.
 const stop_grace = 10s
@@ -77,9 +79,9 @@ fn follow(log: Path, folder: Path, options: Follow) {
   if received is some(signal) { Signals.exit_with_signal(signal) }
 }
 
-fn print_templates(folder: Path) {
+fn print_listing(folder: Path, listing: fn(Tally) -> Text) {
   state = store.load(folder) else fail error.other("nothing has been saved in {folder.display()}")
-  io.with_stdout(add => add(state.tally.listing()))
+  io.with_stdout(add => add(listing(state.tally)))
 }
 
 fn main() -> u8 {
@@ -87,7 +89,8 @@ fn main() -> u8 {
   {
     match command {
       :follow(log, options) => follow(log.path(), options.state.path(), options)
-      :templates(options) => print_templates(options.state.path())
+      :templates(options) => print_listing(options.state.path(), counts => counts.listing())
+      :values(options) => print_listing(options.state.path(), counts => counts.value_listing())
     }
   } catch e {
     return io.report(1, "unseen: {e}")

@@ -667,3 +667,69 @@ test "an earlier version's templates are all found and widened, and none is new"
         + "x4 search for s s <*>, x3 search for t <*> t"
   })
 }
+
+const list_values = "values --state state"
+
+test "values fails as templates does, and changes nothing" {
+  with_log("one\n", () => {
+    expect run_command("values").exit_code == 2
+    expect run_command(list_values)
+      == CommandResult { exit_code: 1, stderr: "unseen: nothing has been saved in state\n" }
+    expect counts_after_run() == "x1 one"
+    saved = read_file_bytes("state/state")
+    expect run_command(list_values) == CommandResult {}
+    expect read_file_bytes("state/state") == saved
+    write_file("state/state", "damaged")
+    expect run_command(list_values)
+      == CommandResult { exit_code: 1, stderr: "unseen: the state in state is damaged\n" }
+  })
+}
+
+test "statuses are listed in the order that they came, however many there are" {
+  log = """
+    2026-03-01T00:00:00Z "GET /orders HTTP/1.1" 404 512
+    2026-03-01T00:00:01Z "GET /orders HTTP/2" 200 512
+    2026-03-01T00:00:02Z "GET /orders HTTP/1.1" 200 512
+    2026-03-01T00:00:03Z "GET /orders HTTP/1.1" 201 512
+    2026-03-01T00:00:04Z "GET /orders HTTP/1.1" 204 512
+    2026-03-01T00:00:05Z "GET /orders HTTP/1.1" 301 512
+    2026-03-01T00:00:06Z "GET /orders HTTP/1.1" 302 512
+    2026-03-01T00:00:07Z "GET /orders HTTP/1.1" 304 512
+    2026-03-01T00:00:08Z "GET /orders HTTP/1.1" 401 512
+    2026-03-01T00:00:09Z "GET /orders HTTP/1.0" 500 512
+    2026-03-01T00:01:00Z upload status=100
+    2026-03-01T00:01:01Z upload status=599
+    2026-03-01T00:01:02Z upload status=600
+    2026-03-01T00:01:03Z upload status=099
+    2026-03-01T00:01:04Z upload status=2000
+    2026-03-01T00:01:05Z upload status=200ms
+    2026-03-01T00:02:00Z \{"status": "503"}
+    2026-03-01T00:02:01Z \{"status":"200"}
+    2026-03-01T00:03:00Z proxied upstream_status=502 status=200
+    2026-03-01T00:04:00Z waited 500 seconds\n
+    """
+
+  with_log(log, () => {
+    expect run_command(once) == CommandResult {}
+    expect run_command(list_values).stdout == """
+      #1 <#> "GET /orders HTTP/<#>" <#> <#>
+          status x1 404
+          status x2 200
+          status x1 201
+          status x1 204
+          status x1 301
+          status x1 302
+          status x1 304
+          status x1 401
+          status x1 500
+      #2 <#> upload status=<#>
+          status x1 100
+          status x1 599
+      #3 <#> \{"status": "<#>"}
+          status x1 503
+          status x1 200
+      #4 <#> proxied upstream_status=<#> status=<#>
+          status x1 502\n
+      """
+  })
+}

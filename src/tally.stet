@@ -12,6 +12,7 @@ import ./lines { Line }
 import ./log_clock { LogClock }
 import ./shapes { Shapes }
 import ./silences { Rhythm }
+import ./values { Values }
 
 data Record {
   count: Size = 0,
@@ -21,6 +22,7 @@ data Record {
   novelty: Sighting? = none,
   rate: Rate = Rate.new(),
   rhythm: Rhythm = Rhythm.new(),
+  values: Values = Values.new(),
 }
 
 data Sighting { at: Moment?, example: Text }
@@ -139,6 +141,7 @@ fn Record.add(edit self, line: Line, log_time: Moment?, is_learning: Bool, rules
   }
 
   @rhythm.hear(log_time)
+  @values.count(line)
   @count += 1
   @example = line.example
 }
@@ -271,6 +274,19 @@ pub fn Tally.listing(self) -> Text {
   for template, record in @records {
     text.add("#{template + 1} x{record.count} {lines.printable(@shapes.text(template))}\n")
     text.add("    {lines.printable(record.example)}\n")
+  }
+
+  text
+}
+
+// Lists every template that has a status, with the counts of its values.
+pub fn Tally.value_listing(self) -> Text {
+  var text = ""
+  for template, record in @records {
+    rows = record.values.listing()
+    if rows.is_empty() { continue }
+
+    text.add("#{template + 1} {lines.printable(@shapes.text(template))}\n{rows}")
   }
 
   text
