@@ -733,3 +733,102 @@ test "statuses are listed in the order that they came, however many there are" {
       """
   })
 }
+
+test "each blank's words are counted as masked, from before it was a blank and across runs" {
+  log = """
+    2026-03-01T00:00:00Z replica database link is up
+    2026-03-01T00:00:30Z replica database link is up
+    2026-03-01T00:01:00Z cache warmed
+    2026-03-01T00:01:10Z sshd[4]: Accepted publickey for deploy from 10.0.0.1 port 22
+    2026-03-01T00:01:20Z replica database link is down\n
+    """
+
+  later = """
+    2026-03-01T00:02:00Z sshd[5]: Accepted publickey for root from 10.0.0.2 port 22
+    2026-03-01T00:02:10Z replica database link is up
+    2026-03-01T00:02:20Z sshd[6]: Accepted password for root from 203.0.113.9 port 22
+    2026-03-01T00:02:30Z sshd[7]: Accepted publickey for ci7 from 10.0.0.3 port 22
+    2026-03-01T00:02:40Z sshd[8]: Accepted publickey for ci8 from 10.0.0.3 port 22
+    2026-03-01T00:02:50Z replica database link is not\n
+    """
+
+  with_log(log, () => {
+    expect run_command(once) == CommandResult {}
+    write_file("logs/app.2026-03-01.log", later)
+    expect run_command(once) == CommandResult {}
+    expect run_command(list_values).stdout == """
+      #1 <#> replica database link is <*>
+          blank 1 x3 up
+          blank 1 x1 down
+      #3 <#> sshd[<#>]: Accepted <*> for <*> from <#> port <#>
+          blank 1 x4 publickey
+          blank 1 x1 password
+          blank 2 x1 deploy
+          blank 2 x2 root
+          blank 2 x2 <#>\n
+      """
+  })
+}
+
+test "a blank goes free at its ninth word or if it's one of many, and known values aren't news" {
+  log = """
+    2026-03-01T00:00:00Z session opened for user ann
+    2026-03-01T00:00:01Z session opened for user bob
+    2026-03-01T00:00:02Z session opened for user cyd
+    2026-03-01T00:00:03Z session opened for user dan
+    2026-03-01T00:00:04Z session opened for user eve
+    2026-03-01T00:00:05Z session opened for user fay
+    2026-03-01T00:00:06Z session opened for user gus
+    2026-03-01T00:00:07Z session opened for user hal
+    2026-03-01T00:00:08Z session opened for user ivy
+    2026-03-01T00:01:00Z the night shift belongs to ann
+    2026-03-01T00:01:01Z the night shift belongs to bob
+    2026-03-01T00:01:02Z the night shift belongs to cyd
+    2026-03-01T00:01:03Z the night shift belongs to dan
+    2026-03-01T00:01:04Z the night shift belongs to eve
+    2026-03-01T00:01:05Z the night shift belongs to fay
+    2026-03-01T00:01:06Z the night shift belongs to gus
+    2026-03-01T00:01:07Z the night shift belongs to hal
+    2026-03-01T00:02:00Z ann logged out
+    2026-03-01T00:02:01Z bob logged out
+    2026-03-01T00:02:02Z cyd logged out
+    2026-03-01T00:02:03Z dan logged out
+    2026-03-01T00:02:04Z eve logged out
+    2026-03-01T00:02:05Z fay logged out
+    2026-03-01T00:02:06Z gus logged out
+    2026-03-01T00:02:07Z hal logged out
+    2026-03-01T00:02:08Z ivy logged out
+    2026-03-01T00:03:00Z probe status=200
+    2026-03-01T00:03:01Z probe status=503
+    2026-03-01T00:03:02Z sync status=0
+    2026-03-01T00:30:00Z session opened for user zoe
+    2026-03-01T00:30:01Z the night shift belongs to bob
+    2026-03-01T00:30:02Z zoe logged out
+    2026-03-01T00:30:03Z probe status=503
+    2026-03-01T00:30:04Z sync status=200\n
+    """
+
+  with_log(log, () => {
+    expect run_command("{once} --learn 5m --quiet 24h") == CommandResult {}
+    expect run_command(list_values).stdout == """
+      #1 <#> session opened for user <*>
+          blank 1 free
+      #2 <#> the night shift belongs to <*>
+          blank 1 x1 ann
+          blank 1 x2 bob
+          blank 1 x1 cyd
+          blank 1 x1 dan
+          blank 1 x1 eve
+          blank 1 x1 fay
+          blank 1 x1 gus
+          blank 1 x1 hal
+      #10 <#> <*> logged out
+          blank 1 free
+      #11 <#> probe status=<#>
+          status x1 200
+          status x2 503
+      #12 <#> sync status=<#>
+          status x1 200\n
+      """
+  })
+}

@@ -16,6 +16,16 @@ pub type TemplateId = Size
 
 data Form { pattern: Pattern, template: TemplateId }
 
+// The blanks that a line has added to its template, if any.
+pub data Widening {
+  // Each one's place among the words, and the word that was there.
+  lost_words: List<(Size, Text)> = [],
+  // Whether it's because many templates differ in just that word.
+  is_one_of_many: Bool = false,
+}
+
+pub data Placement { template: TemplateId, widening: Widening = Widening {} }
+
 pub type Shapes {
   // The widest form of each template.
   patterns: List<Pattern> = [],
@@ -53,8 +63,8 @@ pub fn Shapes.template_of(self, line: [Text]) -> TemplateId? {
 }
 
 // Returns the line's template, after widening one or adding one if the line fits none.
-pub fn Shapes.place(edit self, line: [Text]) -> TemplateId {
-  claim @template_of(line) == result and result < @size()
+pub fn Shapes.place(edit self, line: [Text]) -> Placement {
+  claim @template_of(line) == result.template and result.template < @size()
 
   // No line that had a template loses it or moves to another.
   claim every other: List<Text> {
@@ -63,24 +73,25 @@ pub fn Shapes.place(edit self, line: [Text]) -> TemplateId {
 
   // A template is only added for this line, and only if it had none.
   claim @size() == (old self).size()
-    or (@size() == (old self).size() + 1 and result == (old self).size())
+    or (@size() == (old self).size() + 1 and result.template == (old self).size())
   claim if (old self).template_of(line) is some(known) {
-    result == known and @size() == (old self).size()
+    result.template == known and @size() == (old self).size()
   }
 
   edit forms = @forms.get_or_insert(outline(line), Forms {})
-  if forms.oldest_fit(line) is some(known) { return known }
+  if forms.oldest_fit(line) is some(known) { return Placement { template: known } }
 
-  if forms.to_widen(@patterns, line) is some(template) {
+  if forms.to_widen(@patterns, line) is some((template, is_one_of_many)) {
+    lost_words = misfits(@patterns[template], line)
     @patterns[template] = widened(@patterns[template], line)
     forms.add(Form { pattern: @patterns[template], template })
-    return template
+    return Placement { template, widening: Widening { lost_words, is_one_of_many } }
   }
 
   template = @patterns.size
   @patterns.push(line.map(word => some(copy word)))
   forms.add(Form { pattern: @patterns[template], template })
-  template
+  Placement { template }
 }
 
 pub fn Shapes.text(self, template: TemplateId) -> Text {
@@ -91,6 +102,16 @@ pub fn Shapes.text(self, template: TemplateId) -> Text {
   }
 
   text
+}
+
+// Returns the places of the template's blanks, from the left.
+pub fn Shapes.blanks(self, template: TemplateId) -> List<Size> {
+  var places = List<Size>()
+  for at, slot in @patterns[template] {
+    if slot is none { places.push(at) }
+  }
+
+  places
 }
 
 pub fn Shapes.is_alarming(self, template: TemplateId) -> Bool {
@@ -124,7 +145,18 @@ fn widened(pattern: Pattern, line: [Text]) -> Pattern {
   List.filled_by(line.size, at => if accepts(pattern[at], line[at]) { pattern[at] } else { none })
 }
 
-fn Forms.to_widen(self, patterns: [Pattern], line: [Text]) -> TemplateId? {
+// Returns the pattern's words that the line doesn't have, with their places.
+fn misfits(pattern: Pattern, line: [Text]) -> List<(Size, Text)> {
+  var found = List<(Size, Text)>()
+  for at, slot in pattern {
+    if slot is some(word) and word != line[at] { found.push((at, word)) }
+  }
+
+  found
+}
+
+// Returns the template, and whether the line only joins it by being one of many.
+fn Forms.to_widen(self, patterns: [Pattern], line: [Text]) -> (TemplateId, Bool)? {
   var similar = @candidates(line).filter(number => is_similar(@all[number].pattern, line))
   similar.sort()
   similar.dedup()
@@ -132,7 +164,8 @@ fn Forms.to_widen(self, patterns: [Pattern], line: [Text]) -> TemplateId? {
   // The others have been widened since.
   widest =
     similar.map(number => @all[number]).filter(form => form.pattern == patterns[form.template])
-  closest(widest, line) else one_of_many(widest, line)
+  if closest(widest, line) is some(template) { return (template, false) }
+  (try one_of_many(widest, line), true)
 }
 
 // Whether the line could widen this pattern. The index relies on there being no other way, and on a

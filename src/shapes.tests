@@ -32,15 +32,15 @@ test "a blank doesn't hide a failure" {
 
 test "a line stays with its template when an older one grows to cover it" {
   var shapes = Shapes.new()
-  expect shapes.place(words.split("a b c d e f g h i j")) == 0
-  expect shapes.place(words.split("a b c d e f L h i j")) == 0
-  expect shapes.place(words.split("X Y c d e f g h i j")) == 1
+  expect shapes.place(words.split("a b c d e f g h i j")).template == 0
+  expect shapes.place(words.split("a b c d e f L h i j")).template == 0
+  expect shapes.place(words.split("X Y c d e f g h i j")).template == 1
 
   line = words.split("a Y c d e f g h i j")
-  expect shapes.place(line) == 1
-  expect shapes.place(words.split("a Z c d e f M h i j")) == 0
+  expect shapes.place(line).template == 1
+  expect shapes.place(words.split("a Z c d e f M h i j")).template == 0
   expect fits(shapes.patterns[0], line)
-  expect shapes.place(line) == 1
+  expect shapes.place(line).template == 1
 }
 
 type Word = red | green | error
@@ -50,7 +50,7 @@ test "every line keeps the template that it was first given" (lines: List<Line>)
   texts = lines.map(line => words.split(line.map(word => word.name).join(" and so ")))
   var shapes = Shapes.new(), given = List<TemplateId>()
   for line in texts {
-    given.push(shapes.place(line))
+    given.push(shapes.place(line).template)
     for at, template in given {
       expect shapes.template_of(texts[at]) == template
       expect fits(shapes.patterns[template], texts[at])
@@ -110,7 +110,7 @@ test "every line gets the template that the plain model gives it" (slots: Slots,
       if earlier is some(other) and rng.below(4) > 0 { other[at] } else { fresh[at] }
     })
 
-    expect shapes.place(line) == model.place(line)
+    expect shapes.place(line).template == model.place(line)
     seen.push(line)
   }
 

@@ -10,7 +10,7 @@ import ./findings { Event, Finding, Rules }
 import ./floods { Rate }
 import ./lines { Line }
 import ./log_clock { LogClock }
-import ./shapes { Shapes }
+import ./shapes { Placement, Shapes, Widening }
 import ./silences { Rhythm }
 import ./values { Values }
 
@@ -106,10 +106,10 @@ pub fn Tally.count(edit self, line: Line, read_at: Moment, rules: Rules) {
   elapsed = if line.at is none { @clock.elapsed_when_read(read_at) } else { @clock.elapsed() }
   is_learning = elapsed < rules.learning_period
   spec (shapes_before, records_before) = (@shapes, @records)
-  template = @shapes.place(line.words)
+  Placement { template, widening } = @shapes.place(line.words)
   is_first_line = template == @records.size
   if is_first_line { @records.push(Record {}) }
-  @records[template].add(line, @clock.time_when_read(read_at), is_learning, rules)
+  @records[template].add(line, widening, @clock.time_when_read(read_at), is_learning, rules)
   if is_first_line and not is_learning {
     @records[template].novelty = Sighting { at: line.at, example: line.example }
   }
@@ -127,7 +127,14 @@ pub fn Tally.count(edit self, line: Line, read_at: Moment, rules: Rules) {
   }
 }
 
-fn Record.add(edit self, line: Line, log_time: Moment?, is_learning: Bool, rules: Rules) {
+fn Record.add(
+  edit self,
+  line: Line,
+  widening: Widening,
+  log_time: Moment?,
+  is_learning: Bool,
+  rules: Rules,
+) {
   claim every own: List<Line> {
     if (old self).is_true_of(own) { @is_true_of(own + [line]) }
   }
@@ -141,6 +148,7 @@ fn Record.add(edit self, line: Line, log_time: Moment?, is_learning: Bool, rules
   }
 
   @rhythm.hear(log_time)
+  @values.widen(widening, @count)
   @values.count(line)
   @count += 1
   @example = line.example
@@ -279,11 +287,11 @@ pub fn Tally.listing(self) -> Text {
   text
 }
 
-// Lists every template that has a status, with the counts of its values.
+// Lists every template that has a blank or a status, with the counts of its values.
 pub fn Tally.value_listing(self) -> Text {
   var text = ""
   for template, record in @records {
-    rows = record.values.listing()
+    rows = record.values.listing(@shapes.blanks(template))
     if rows.is_empty() { continue }
 
     text.add("#{template + 1} {lines.printable(@shapes.text(template))}\n{rows}")

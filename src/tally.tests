@@ -181,3 +181,26 @@ test "a message is called quiet once if it stops, and never while it comes, what
     if last is not none { expect reported.count(other => other == template) == 1 }
   }
 }
+
+test "blanks are listed from the left, and their words are printed as shapes are" {
+  var tally = Tally.new()
+  long = "z".repeat(400)
+  for (user, reply) in [
+    ("ann", "\u{7f}"),
+    ("ann", "{long}a"),
+    ("bo", "{long}b"),
+    ("ann", "\u{7f}"),
+  ] {
+    tally.add(line("the user {user} got reply {reply} with status=200"))
+  }
+
+  expect tally.value_listing() == """
+    #1 the user <*> got reply <*> with status=<#>
+        blank 1 x3 ann
+        blank 1 x1 bo
+        blank 2 x2 \u{fffd}
+        blank 2 x1 {long[..397]}...
+        blank 2 x1 {long[..397]}...
+        status x4 200\n
+    """
+}
