@@ -13,6 +13,7 @@ pub Digest is Bytes
 
 table Kind | label: Str | word: Str {
   new      | "NEW"      | "new"
+  value    | "VALUE"    | "changed"
   flood    | "FLOOD"    | "flooding"
   quiet    | "QUIET"    | "quiet"
 }
@@ -20,9 +21,16 @@ table Kind | label: Str | word: Str {
 fn kind_of(event: Event) -> Kind {
   match event {
     :new(_, _) => :new
+    :changed(_) | :freed(_) => :value
     :flood(_, _, _) => :flood
     :quiet(_, _, _, _) => :quiet
   }
+}
+
+fn is_urgent(finding: Finding) -> Bool {
+  // A status has three digits, so it compares as its number does.
+  finding.is_alarming
+    or (finding.event is :changed(change) and change.source is :status and change.value >= "500")
 }
 
 // The names sort by time.
@@ -39,7 +47,7 @@ fn Digest.text(self, local_zone: Zone, max_rows: Size) -> Text {
     if rows.is_empty() { continue }
 
     totals.push("{rows.size} {kind.word}")
-    rows.sort_by(finding => not finding.is_alarming)
+    rows.sort_by(finding => not is_urgent(finding))
     for finding in rows.first_items(max_rows) {
       body.add("{kind.label.pad_end(6)}#{finding.template + 1} {printable(finding.shape)}\n")
       body.add("      {describe(finding.event, local_zone)}\n")
@@ -56,10 +64,14 @@ fn Digest.text(self, local_zone: Zone, max_rows: Size) -> Text {
 
 fn describe(event: Event, local_zone: Zone) -> Text {
   match event {
-    :new(first_at, count) => {
-      since = if first_at is some(at) { " since {minute(at, local_zone)}" } else { "" }
-      "{count.with_noun("line", "lines")}{since}"
+    :new(first_at, count) => lines_since(count, first_at, local_zone)
+    :changed(change) => {
+      label = if change.source is :status { "status " } else { "" }
+      earlier = change.earlier.map(value => printable(value)).join(" ")
+      counted = lines_since(change.count, change.first_at, local_zone)
+      "{counted} with {label}{printable(change.value)}, before only {earlier}"
     }
+    :freed(blank) => "blank {blank} is now free"
     :flood(at, count, usual) => {
       normally = if usual == 0 { "with no usual rate yet" } else { "usually up to {usual}" }
       "{count.with_noun("line", "lines")} in the minute from {minute(at, local_zone)}, {normally}"
@@ -70,6 +82,11 @@ fn describe(event: Event, local_zone: Zone) -> Text {
       "{gap}, usually at least every {length(usual_gap)}"
     }
   }
+}
+
+fn lines_since(count: Size, first_at: Moment?, local_zone: Zone) -> Text {
+  since = if first_at is some(at) { " since {minute(at, local_zone)}" } else { "" }
+  "{count.with_noun("line", "lines")}{since}"
 }
 
 fn minute(at: Moment, local_zone: Zone) -> Text { local_zone.format("%F %R", at) }

@@ -50,6 +50,7 @@ test "the full text has each finding once, with its own example" (events: List<(
   for at, (event, _) in events {
     label = match event {
       :new(_, _) => "NEW  "
+      :changed(_) | :freed(_) => "VALUE"
       :flood(_, _, _) => "FLOOD"
       :quiet(_, _, _, _) => "QUIET"
     }
@@ -57,4 +58,43 @@ test "the full text has each finding once, with its own example" (events: List<(
     expect rows.find("{label} #{at + 1} shape {at}") is some(row)
       and rows[row + 2] == "      > line {at}\u{fffd}NEW"
   }
+}
+
+fn changed(template: Size, source: findings.Source, value: Str, is_alarming: Bool) -> Finding {
+  change = findings.Change { source, value, first_at: none, count: 1, earlier: ["200"] }
+  Finding { ..novelty(template, is_alarming), event: :changed(change) }
+}
+
+test "VALUE comes after NEW, and its ten begin with server errors and alarming templates" {
+  flood = Finding { ..novelty(0, false), event: :flood(monday, 60, 1) }
+  plain = List.filled_by(9, at => changed(at, :blank(0), "word", false))
+  last = [
+    changed(9, :status, "499", false),
+    changed(10, :blank(0), "word", true),
+    changed(11, :status, "500", false),
+    novelty(12, false),
+  ]
+
+  digest = Digest { number: 1, at: monday, findings: [flood] + plain + last }
+  summary = digest.summary(Zone.new_utc())
+  expect summary.starts_with("Digest 1, 2027-01-04 00:00 +0000: 1 new, 12 changed, 1 flooding\n")
+  expect summary.lines().filter_map(row => row.strip_suffix(" shape")).join(",")
+    == "NEW   #13,VALUE #11,VALUE #12,"
+      + List.filled_by(8, at => "VALUE #{at + 1},").join("")
+      + "FLOOD #1"
+  expect summary.contains("      and 2 more in digests/")
+  expect digest.full_text(Zone.new_utc()).count("VALUE") == 12
+}
+
+test "each of a VALUE's words is cut by itself, and can't move the cursor" {
+  change = findings.Change {
+    source: :blank(0),
+    value: "a".repeat(401),
+    first_at: none,
+    count: 1000,
+    earlier: ["b".repeat(401), "\u{9b}2J"],
+  }
+
+  expect describe(:changed(change), Zone.new_utc())
+    == "1,000 lines with {"a".repeat(397)}..., before only {"b".repeat(397)}... \u{fffd}2J"
 }

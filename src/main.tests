@@ -661,7 +661,14 @@ test "an earlier version's templates are all found and widened, and none is new"
     letters.map(letter => "search for {letter} {letter} {letter}\n").join("") + "search for s s z\n"
   with_log("{searches}{searches}search for t y t\n", () => {
     restore(searched_state)
-    expect run_command("{once} --learn 0s") == CommandResult {}
+    digest = """
+      Digest 2, 2027-03-01 09:00 +0000: 1 changed
+      VALUE #20 search for t <*> t
+            1 line with y, before only t
+            > search for t y t\n\n
+      """
+
+    expect run_command("{once} --learn 0s") == CommandResult { stdout: digest }
     expect counts()
       == letters[..18].map(letter => "x2 search for {letter} {letter} {letter}, ").join("")
         + "x4 search for s s <*>, x3 search for t <*> t"
@@ -829,6 +836,104 @@ test "a blank goes free at its ninth word or if it's one of many, and known valu
           status x2 503
       #12 <#> sync status=<#>
           status x1 200\n
+      """
+  })
+}
+
+const link_and_orders = """
+  2027-01-05T09:00:00Z replica database link is up
+  2027-01-05T09:00:01Z GET /orders status=200
+  2027-01-05T09:00:02Z GET /orders status=404
+  2027-01-07T09:12:40Z replica database link is down
+  2027-01-07T09:14:02Z GET /orders status=500
+  2027-01-07T09:15:02Z GET /orders status=500\n
+  """
+
+const changed_digest = """
+  Digest 1, 2027-03-01 09:00 +0000: 2 changed
+  VALUE #2 <#> GET /orders status=<#>
+        2 lines since 2027-01-07 09:14 with status 500, before only 200 404
+        > 2027-01-07T09:14:02Z GET /orders status=500
+  VALUE #1 <#> replica database link is <*>
+        1 line since 2027-01-07 09:12 with down, before only up
+        > 2027-01-07T09:12:40Z replica database link is down\n\n
+  """
+
+test "a new word and a new status are printed and saved, once" {
+  with_log(link_and_orders, () => {
+    expect run_command(once) == CommandResult { stdout: changed_digest }
+    append("logs/app.log", link_and_orders)
+    expect run_command(once) == CommandResult {}
+    expect saved_digests() == [changed_digest]
+  })
+}
+
+test "whatever fails, each new value is in one digest" {
+  with_log(link_and_orders, () => {
+    _ = simulate(() => run_command(once))
+
+    expect run_command(once).exit_code == 0
+    expect saved_digests() is [digest] and digest.lines()[1..] == changed_digest.lines()[1..]
+    expect run_command(list_values).stdout == """
+      #1 <#> replica database link is <*>
+          blank 1 x1 up
+          blank 1 x1 down
+      #2 <#> GET /orders status=<#>
+          status x1 200
+          status x1 404
+          status x2 500\n
+      """
+  })
+}
+
+test "a new template's later values are in the digest that calls it new, by arrival" {
+  log = """
+    the user ann got reply cached with status=200
+    the user ann got reply cached with status=404
+    the user ann got reply fresh with status=200
+    the user bo got reply stale with status=301\n
+    """
+
+  with_log(log, () => {
+    digest = run_command("{once} --learn 0s").stdout
+    expect digest.contains(": 1 new, 5 changed\n")
+    expect digest.lines().filter_map(row => row.strip_prefix("      1 line with ")) == [
+      "status 404, before only 200",
+      "fresh, before only cached",
+      "bo, before only ann",
+      "stale, before only cached fresh",
+      "status 301, before only 200 404",
+    ]
+  })
+}
+
+test "a blank that goes free is reported in place of its words, by its number in the digest" {
+  names = "a b c d e f g h i j".words().list()
+  log = names.map(name => "the day shift now belongs to {name}\n").join("")
+    + "the night shift now belongs to k\n"
+  with_log("{stamp(0s)} began\n{log.lines()[0]}\n{stamp(25h)} began\n{log}", () => {
+    expect run_command(once).stdout == """
+      Digest 1, 2027-03-01 09:00 +0000: 2 changed
+      VALUE #2 the <*> shift now belongs to <*>
+            blank 2 is now free
+            > the day shift now belongs to i
+      VALUE #2 the <*> shift now belongs to <*>
+            1 line with night, before only day
+            > the night shift now belongs to k\n\n
+      """
+    append("logs/app.log", "the day shift now belongs to z\n")
+    expect run_command(once) == CommandResult {}
+  })
+}
+
+test "a blank that's made for one of many is reported as free, and its word isn't" {
+  learned = "a b c d e f g h".words().map(name => "{stamp(0s)} {name} logged out\n").join("")
+  with_log("{learned}{stamp(25h)} i logged out\n{stamp(25h)} j logged out\n", () => {
+    expect run_command(once).stdout == """
+      Digest 1, 2027-03-01 09:00 +0000: 1 changed
+      VALUE #8 <#> <*> logged out
+            blank 1 is now free
+            > 2027-01-05 01:00:00 i logged out\n\n
       """
   })
 }

@@ -148,8 +148,7 @@ fn Record.add(
   }
 
   @rhythm.hear(log_time)
-  @values.widen(widening, @count)
-  @values.count(line)
+  @values.count(line, @count, widening, is_learning)
   @count += 1
   @example = line.example
 }
@@ -242,7 +241,8 @@ fn Record.take_findings(
     }
   }
 
-  @take_events(now, rules).map(((event, example)) => Finding {
+  events = @take_events(now, rules) + @values.take_events(shapes, template)
+  events.map(((event, example)) => Finding {
     template,
     shape: shapes.text(template),
     is_alarming: shapes.is_alarming(template),

@@ -30,6 +30,19 @@ test "a shape is new once, and only after the learning period" {
   tally.add(line_at(27h, "user ann logged in"))
   expect tally.take_findings(Rules {}) == [
     Finding {
+      template: 1,
+      shape: "<#> user <*> logged in",
+      is_alarming: false,
+      event: :changed(findings.Change {
+        source: :blank(2),
+        value: "bo",
+        first_at: monday + 26h,
+        count: 1,
+        earlier: ["ann"],
+      }),
+      example: "2027-01-05 02:00:00 user bo logged in",
+    },
+    Finding {
       template: 2,
       shape: "<#> disk <#> failed",
       is_alarming: true,

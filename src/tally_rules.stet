@@ -81,6 +81,7 @@ spec fn did_happen(finding: Finding, own: [Line]) -> Bool {
       floods.is_real(minute, count, usual, own) and floods.is_example(minute, finding.example, own)
     }
     :quiet(from, to, has_ended, _) => silences.is_real(from, to, has_ended, finding.example, own)
+    :changed(_) | :freed(_) => any line in own { line.example == finding.example }
   }
 }
 
