@@ -937,3 +937,71 @@ test "a blank that's made for one of many is reported as free, and its word isn'
       """
   })
 }
+
+// A version that didn't count values saved this, once it had read these lines.
+const widened_state: [u8] = embed "golden/widened.state"
+
+const widened_log = """
+  2027-01-04 00:00:00Z replica database link is up
+  2027-01-04 00:00:00Z replica database link is down
+  2027-01-04 00:00:00Z probe status=200
+  2027-01-04 00:00:00Z the night shift belongs to ann
+  2027-01-04 01:00:00Z the night shift belongs to ann\n
+  """
+
+// Returns what the digest says of each finding.
+fn details(digest: Str) -> List<Text> {
+  digest.lines()
+    .filter(row => row.starts_with(" ") and not row.trim().starts_with(">"))
+    .map(row => copy row.trim())
+}
+
+test "an earlier version's blanks are free, and its templates learn statuses for one more period" {
+  later = """
+    2027-01-04 01:01:00Z replica database link is slow
+    2027-01-04 01:02:00Z probe status=404
+    2027-01-04 01:03:00Z the night shift belongs to bob
+    2027-01-04 01:04:00Z sync status=200
+    2027-01-04 01:05:00Z sync status=409
+    2027-01-04 01:09:59Z probe status=503
+    2027-01-04 01:10:01Z probe status=500
+    2027-01-04 01:10:02Z probe status=503\n
+    """
+
+  with_log(widened_log, () => {
+    restore(widened_state)
+    expect run_command(list_values).stdout
+      == "#1 <#> replica database link is <*>\n    blank 1 free\n"
+    expect read_file_bytes("state/state") == widened_state
+
+    // A restart neither ends that period nor begins it again.
+    before_restart = later.lines()[..each(0, 2, 6)].map(line => "{line}\n").join("")
+    var said = List<Text>()
+    for text in [before_restart[..], later[before_restart.size..]] {
+      if text.is_empty() { continue }
+      append("logs/app.log", text)
+      said.append(details(run_command("{once} --learn 10m").stdout))
+    }
+
+    expect said.sorted() == [
+      "1 line since 2027-01-04 01:03 with bob, before only ann",
+      "1 line since 2027-01-04 01:05 with status 409, before only 200",
+      "1 line since 2027-01-04 01:10 with status 500, before only 404 503",
+      "2 lines since 2027-01-04 01:04",
+    ]
+    expect run_command(list_values).stdout == """
+      #1 <#> replica database link is <*>
+          blank 1 free
+      #2 <#> probe status=<#>
+          status x1 404
+          status x2 503
+          status x1 500
+      #3 <#> the night shift belongs to <*>
+          blank 1 x2 ann
+          blank 1 x1 bob
+      #4 <#> sync status=<#>
+          status x1 200
+          status x1 409\n
+      """
+  })
+}

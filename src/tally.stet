@@ -34,6 +34,10 @@ pub type Tally {
   shapes: Shapes = Shapes.new(),
   // There's one for each template, in the same order.
   records: List<Record> = [],
+  // How many templates came from a version that didn't count statuses, and what had elapsed on the
+  // log's clock by then.
+  inherited_templates: Size = 0,
+  inherited_at: Duration = 0s,
 }
   claim @records.size == @shapes.size()
   claim @lines == @records.sum(record => record.count)
@@ -41,7 +45,34 @@ pub type Tally {
   // The learning period never begins again.
   claim every method { @clock.elapsed() >= (old @clock).elapsed() }
 
-pub Tally is Bytes
+pub Tally is Bytes {
+  version = 2
+
+  fn upgrade(take old: TallyV1) -> Tally {
+    Tally {
+      inherited_templates: old.records.size,
+      inherited_at: old.clock.elapsed(),
+      lines: old.lines,
+      untimed_lines: old.untimed_lines,
+      clock: old.clock,
+      shapes: old.shapes,
+      records: old.records,
+    }
+  }
+}
+
+// A Tally as earlier versions saved it, whose records have no values.
+type TallyV1 {
+  lines: Size = 0,
+  untimed_lines: Size = 0,
+  clock: LogClock = LogClock.new(),
+  shapes: Shapes = Shapes.new(),
+  records: List<Record> = [],
+}
+  claim @records.size == @shapes.size()
+  claim @lines == @records.sum(record => record.count)
+
+pub TallyV1 is Bytes
 
 pub fn Tally.new() -> Tally {
   claim result.is_true_of([]) and result.clock.now is none
@@ -109,7 +140,10 @@ pub fn Tally.count(edit self, line: Line, read_at: Moment, rules: Rules) {
   Placement { template, widening } = @shapes.place(line.words)
   is_first_line = template == @records.size
   if is_first_line { @records.push(Record {}) }
-  @records[template].add(line, widening, @clock.time_when_read(read_at), is_learning, rules)
+  is_learning_statuses = is_learning
+    or (template < @inherited_templates and elapsed - @inherited_at < rules.learning_period)
+  log_time = @clock.time_when_read(read_at)
+  @records[template].add(line, widening, log_time, is_learning, is_learning_statuses, rules)
   if is_first_line and not is_learning {
     @records[template].novelty = Sighting { at: line.at, example: line.example }
   }
@@ -133,6 +167,7 @@ fn Record.add(
   widening: Widening,
   log_time: Moment?,
   is_learning: Bool,
+  is_learning_statuses: Bool,
   rules: Rules,
 ) {
   claim every own: List<Line> {
@@ -148,7 +183,8 @@ fn Record.add(
   }
 
   @rhythm.hear(log_time)
-  @values.count(line, @count, widening, is_learning)
+  @values.count_words(line, @count, widening, is_learning)
+  @values.count_status(line, @count, is_learning_statuses)
   @count += 1
   @example = line.example
 }

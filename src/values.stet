@@ -42,7 +42,7 @@ pub Values is Bytes
 pub fn Values.new() -> Values { Values {} }
 
 // `earlier_lines` is how many its template had before it, and `widening` is what it did to that.
-pub fn Values.count(
+pub fn Values.count_words(
   edit self,
   line: Line,
   earlier_lines: Size,
@@ -58,10 +58,11 @@ pub fn Values.count(
   for place, edit blank in @blanks {
     blank.count(line.words[place], line, earlier_lines, is_learning)
   }
+}
 
-  if line.status is some(status) {
-    count_value(edit @statuses, status, line, earlier_lines, is_learning)
-  }
+pub fn Values.count_status(edit self, line: Line, earlier_lines: Size, is_learning: Bool) {
+  status = line.status else return
+  count_value(edit @statuses, status, line, earlier_lines, is_learning)
 }
 
 // Until now, all of the template's lines have had this word.
