@@ -1005,3 +1005,52 @@ test "an earlier version's blanks are free, and its templates learn statuses for
       """
   })
 }
+
+type Turn = new_status | old_status | new_word | pause | crash | stop
+type Turns = List<Turn> where it.size <= 12
+
+test "through stops and crashes, each new value is in one digest, and its lines are counted once" (
+  turns: Turns,
+) {
+  with_log("", () => {
+    command = "{following} --learn 0s --every 3s"
+    var process = start_command(command), statuses = 1, names = 1, written = 1
+    log_line("the reply to x had status=200")
+    for turn in turns {
+      match turn {
+        :new_status | :old_status | :new_word => {
+          statuses += Int(turn is :new_status)
+          names += Int(turn is :new_word)
+          log_line("the reply to {"x".repeat(names)} had status={199 + statuses}")
+          written += 1
+        }
+        :pause => wait(4s)
+        :crash | :stop => {
+          process.signal(if turn is :crash { :kill } else { :term })
+          _ = process.wait_for_exit(1m)
+          process = start_command(command)
+        }
+      }
+
+      wait(300ms)
+    }
+
+    wait(20s)
+    reported = saved_digests().join("")
+    expect reported.count("with status ") == statuses - 1
+    for later in 1..statuses { expect reported.count("with status {200 + later},") == 1 }
+    expect reported.count("is now free") == Int(names > 8)
+    if names > 8 { return }
+
+    expect reported.count("with x") == names - 1
+    for size in 2..=names { expect reported.count("with {"x".repeat(size)},") == 1 }
+    rows = run_command(list_values).stdout
+    expect total(rows, "    status x") == written
+    expect total(rows, "    blank 1 x") == if names > 1 { written } else { 0 }
+  })
+}
+
+// Adds up the counts in the rows that begin so.
+fn total(rows: Str, start: Str) -> Int {
+  rows.lines().filter_map(row => (try row.strip_prefix(start)).cut(' ').0.to_int()).sum()
+}

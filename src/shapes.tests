@@ -61,9 +61,11 @@ test "every line keeps the template that it was first given" (lines: List<Line>)
 // A plain model, which compares a line with every form that any template has had.
 type Model { patterns: List<Pattern> = [], forms: List<(Text, Form)> = [] }
 
-fn Model.place(edit self, line: [Text]) -> TemplateId {
+fn Model.place(edit self, line: [Text]) -> Placement {
   alike = @forms.filter(((key, _)) => key == outline(line)).map(((_, form)) => form)
-  if alike.first_where(form => fits(form.pattern, line)) is some(form) { return form.template }
+  if alike.first_where(form => fits(form.pattern, line)) is some(form) {
+    return Placement { template: form.template }
+  }
 
   current = alike.filter(form => form.pattern == @patterns[form.template])
   joins = current.filter_map(form => {
@@ -81,9 +83,15 @@ fn Model.place(edit self, line: [Text]) -> TemplateId {
 
   if template is none { @patterns.push(line.map(word => some(copy word))) }
   chosen = template else (@patterns.size - 1)
+  lost_words = List.filled_by(line.size, at => at).filter_map(at => {
+    word = try @patterns[chosen][at]
+    if word == line[at] { none } else { some((Size(at), copy word)) }
+  })
+
+  is_one_of_many = template is not none and joins.is_empty()
   @patterns[chosen] = widened(@patterns[chosen], line)
   @forms.push((outline(line), Form { pattern: @patterns[chosen], template: chosen }))
-  chosen
+  Placement { template: chosen, widening: Widening { lost_words, is_one_of_many } }
 }
 
 // What a place in a line can hold.
@@ -110,7 +118,7 @@ test "every line gets the template that the plain model gives it" (slots: Slots,
       if earlier is some(other) and rng.below(4) > 0 { other[at] } else { fresh[at] }
     })
 
-    expect shapes.place(line).template == model.place(line)
+    expect shapes.place(line) == model.place(line)
     seen.push(line)
   }
 
