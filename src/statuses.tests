@@ -31,6 +31,9 @@ test status {
   "upstream_status=502 status=200"    => "502"
   "status=2000 status=700 status=404" => "404"
   `status=301 "GET / HTTP/1.1" 200`   => "301"
+  `"GET / HTTP/1.1" 200 status=301`   => "200"
+  `status":200`                       => ""
+  "status status=status=201"          => "201"
   "waited 500 seconds"                => ""
 }
 
