@@ -118,6 +118,9 @@ test "through restarts, the findings and the counts are those of the plain model
       words.append(List.filled(padding, "and"))
     }
 
+    // These lines are too short to join, until one of them is one of many.
+    if rng.below(3) == 0 { words = ["name{rng.below(12)}", "logged", "out"] }
+
     // A line with no time goes with the one before it.
     at = if number > 0 and rng.below(5) == 0 { none } else { some(monday + 1s * number) }
     status = if rng.below(3) == 0 { none } else { some("{495 + rng.below(11)}") }
