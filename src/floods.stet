@@ -183,6 +183,8 @@ fn Spell.note_report(edit self, flood: Flood) {
 // A flood that was waiting for a digest still is, unless a worse one has taken its place, or it has
 // turned out to be part of one that was reported, and isn't over 5 times as bad.
 pub spec fn Rate.drops_no_news(self, before: Rate) -> Bool {
+  opaque
+
   every reported: List<Flood> {
     if before.remembers(reported) {
       @remembers(reported)

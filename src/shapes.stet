@@ -18,8 +18,8 @@ data Form { pattern: Pattern, template: TemplateId }
 
 // The blanks that a line has added to its template, if any.
 pub data Widening {
-  // Each one's place among the words, and the word that was there.
-  lost_words: List<(Size, Text)> = [],
+  // The word that was in each one's place.
+  lost_words: Map<Size, Text> = Map(),
   // Whether it's because many templates differ in just that word.
   is_one_of_many: Bool = false,
 }
@@ -54,7 +54,11 @@ type ShapesV1 { patterns: List<Pattern> = [], forms: Map<Text, List<Form>> = Map
 
 pub ShapesV1 is Bytes
 
-pub fn Shapes.new() -> Shapes { Shapes {} }
+pub fn Shapes.new() -> Shapes {
+  claim result.fits_its_lines() and result.size() == 0
+
+  Shapes {}
+}
 
 pub fn Shapes.size(self) -> Size { @patterns.size }
 
@@ -78,6 +82,8 @@ pub fn Shapes.place(edit self, line: [Text]) -> Placement {
     result.template == known and @size() == (old self).size()
   }
 
+  claim @is_widened_as(result, old self, line)
+
   edit forms = @forms.get_or_insert(outline(line), Forms {})
   if forms.oldest_fit(line) is some(known) { return Placement { template: known } }
 
@@ -92,6 +98,56 @@ pub fn Shapes.place(edit self, line: [Text]) -> Placement {
   @patterns.push(line.map(word => some(copy word)))
   forms.add(Form { pattern: @patterns[template], template })
   Placement { template }
+}
+
+// It has just the new blanks that the placement says. They're wherever the line differs from its
+// template's others, and there was no blank yet.
+pub spec fn Shapes.is_widened_as(self, placed: Placement, before: Shapes, line: [Text]) -> Bool {
+  opaque
+
+  lost_words = placed.widening.lost_words
+  (every template: Size {
+    every at: Size {
+      @has_blank(template, at)
+        == (before.has_blank(template, at) or (template == placed.template and lost_words.has(at)))
+    }
+  })
+    and (if placed.template == before.size() { lost_words.is_empty() })
+    and if before.fits_its_lines() {
+      @fits_its_lines() and every other: List<Text> {
+        if before.template_of(other) == placed.template {
+          other.size == line.size and every at: Size {
+            lost_words.get(at)
+              == if before.has_blank(placed.template, at) {
+                none
+              } else {
+                lost_word(other, line, at)
+              }
+          }
+        }
+      }
+    }
+}
+
+// Each template's widest form fits all the lines that its older ones do.
+pub spec fn Shapes.fits_its_lines(self) -> Bool {
+  opaque
+
+  every _, forms in @forms {
+    every form in forms.all { covers(@patterns[form.template], form.pattern) }
+  }
+}
+
+spec fn covers(wide: Pattern, narrow: Pattern) -> Bool {
+  wide.size == narrow.size and every at, slot in wide { slot is none or slot == narrow[at] }
+}
+
+pub spec fn Shapes.has_blank(self, template: Size, at: Size) -> Bool {
+  template < @patterns.size and at < @patterns[template].size and @patterns[template][at] is none
+}
+
+pub spec fn lost_word(earlier: [Text], line: [Text], at: Size) -> Text? {
+  if earlier.get(at) == line.get(at) { none } else { earlier.get(at) }
 }
 
 pub fn Shapes.text(self, template: TemplateId) -> Text {
@@ -145,11 +201,16 @@ fn widened(pattern: Pattern, line: [Text]) -> Pattern {
   List.filled_by(line.size, at => if accepts(pattern[at], line[at]) { pattern[at] } else { none })
 }
 
-// Returns the pattern's words that the line doesn't have, with their places.
-fn misfits(pattern: Pattern, line: [Text]) -> List<(Size, Text)> {
-  var found = List<(Size, Text)>()
+// Returns the pattern's words that the line doesn't have, by their places.
+fn misfits(pattern: Pattern, line: [Text]) -> Map<Size, Text> {
+  claim every at: Size {
+    result.get(at)
+      == if at < pattern.size and pattern[at] != line.get(at) { pattern[at] } else { none }
+  }
+
+  var found = Map<Size, Text>()
   for at, slot in pattern {
-    if slot is some(word) and word != line[at] { found.push((at, word)) }
+    if slot is some(word) and word != line[at] { found[at] = word }
   }
 
   found

@@ -83,10 +83,10 @@ fn Model.place(edit self, line: [Text]) -> Placement {
 
   if template is none { @patterns.push(line.map(word => some(copy word))) }
   chosen = template else (@patterns.size - 1)
-  lost_words = List.filled_by(line.size, at => at).filter_map(at => {
-    word = try @patterns[chosen][at]
-    if word == line[at] { none } else { some((Size(at), copy word)) }
-  })
+  var lost_words = Map<Size, Text>()
+  for at, word in line {
+    if @patterns[chosen][at] is some(before) and before != word { lost_words[at] = before }
+  }
 
   is_one_of_many = template is not none and joins.is_empty()
   @patterns[chosen] = widened(@patterns[chosen], line)

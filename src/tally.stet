@@ -3,10 +3,10 @@
 // The lines themselves aren't kept, so the claims speak of any list of them that a tally is true
 // of. A new tally is true of no lines, counting a line adds it to the list, and findings are true
 // of it.
-part tally_rules
+part tally_rules, proofs/tally
 
 import bytes { Bytes }
-import ./findings { Event, Finding, Rules }
+import ./findings { Event, Finding, Rules, Source }
 import ./floods { Rate }
 import ./lines { Line }
 import ./log_clock { LogClock }
@@ -133,10 +133,28 @@ pub fn Tally.count(edit self, line: Line, read_at: Moment, rules: Rules) {
     every template: Size { @has_news(template) == (old self).has_news(template) }
   }
 
+  // After it, a value waits for a digest if its template's earlier lines never had it there.
+  claim every seen: List<Line> {
+    if (old self).is_true_of(seen) and @shapes.template_of(line.words) is some(template) {
+      @values_of(template).follows_line(
+        (old self).values_of(template),
+        line,
+        lines_of(old @shapes, template, seen),
+        @age_of(line, read_at) < rules.learning_period,
+      )
+    }
+  }
+
+  claim every template in 0..@records.size {
+    if @shapes.template_of(line.words) != template {
+      identical(@values_of(template), (old self).values_of(template))
+    }
+  }
+
   if line.at is some(at) { @clock.see_line(at) } else { @untimed_lines += 1 }
   elapsed = if line.at is none { @clock.elapsed_when_read(read_at) } else { @clock.elapsed() }
   is_learning = elapsed < rules.learning_period
-  spec (shapes_before, records_before) = (@shapes, @records)
+  spec records_before = @records
   Placement { template, widening } = @shapes.place(line.words)
   is_first_line = template == @records.size
   if is_first_line { @records.push(Record {}) }
@@ -144,20 +162,33 @@ pub fn Tally.count(edit self, line: Line, read_at: Moment, rules: Rules) {
     or (template < @inherited_templates and elapsed - @inherited_at < rules.learning_period)
   log_time = @clock.time_when_read(read_at)
   @records[template].add(line, widening, log_time, is_learning, is_learning_statuses, rules)
+  spec added = @records[template]
   if is_first_line and not is_learning {
     @records[template].novelty = Sighting { at: line.at, example: line.example }
   }
 
   @lines += 1
 
+  prove every other in 0..@records.size {
+    other == template or identical(@records[other], records_before[other])
+  }
+
+  prove is_learning == (@age_of(line, read_at) < rules.learning_period)
+  prove @records[template].rhythm.heard_at == @clock.time_when_read(read_at)
+  prove if is_learning { @has_news(template) == (old self).has_news(template) }
   prove every seen: List<Line> {
-    if are_true_of(shapes_before, records_before, seen) {
-      are_true_of(@shapes, @records, seen + [line])
+    if (old self).is_true_of(seen) {
+      @is_true_of(seen + [line])
+        and @values_of(template).follows_line(
+          (old self).values_of(template),
+          line,
+          lines_of(old @shapes, template, seen),
+          is_learning,
+        )
     }
   } by {
-    only_own_lines_grow(shapes_before, @shapes, seen, line)
-    prove if template == records_before.size { lines_of(shapes_before, template, seen).size == 0 }
-    prove @records[template].is_true_of(lines_of(shapes_before, template, seen) + [line])
+    prove is_learning_statuses == is_learning
+    stays_true(old self, self, seen, line, Placement { template, widening }, added, is_learning)
   }
 }
 
@@ -170,9 +201,13 @@ fn Record.add(
   is_learning_statuses: Bool,
   rules: Rules,
 ) {
-  claim every own: List<Line> {
-    if (old self).is_true_of(own) { @is_true_of(own + [line]) }
+  claim @count == old @count + 1 and @novelty == old @novelty and @rhythm.heard_at == log_time
+  claim @rate.drops_no_news(old @rate)
+  claim if is_learning {
+    @rate.unreported == old @rate.unreported and @rhythm.ended == old @rhythm.ended
   }
+
+  claim @follows_line(old self, line, widening, is_learning, is_learning_statuses)
 
   // The time of reading is no substitute for a line's own, since it may be in a backlog.
   if line.at is some(at) {
@@ -183,8 +218,7 @@ fn Record.add(
   }
 
   @rhythm.hear(log_time)
-  @values.count_words(line, @count, widening, is_learning)
-  @values.count_status(line, @count, is_learning_statuses)
+  @values.count(line, @count, widening, is_learning, is_learning_statuses)
   @count += 1
   @example = line.example
 }
@@ -235,6 +269,13 @@ pub fn Tally.take_findings(edit self, rules: Rules) -> List<Finding> {
     }
   }
 
+  // And so is every value that was waiting, and no other.
+  claim if (old @clock).elapsed() >= rules.learning_period {
+    every template in 0..@records.size {
+      reports_values(result, template, (old self).values_of(template), @values_of(template))
+    }
+  }
+
   if @clock.elapsed() < rules.learning_period { return [] }
 
   var found = List<Finding>()
@@ -244,6 +285,10 @@ pub fn Tally.take_findings(edit self, rules: Rules) -> List<Finding> {
     invariant every done in 0..template { (old self).is_new(done) == calls_new(found, done) }
     invariant every done in 0..template {
       has_flood(found, done, (old self).rate_of(done).unreported)
+    }
+
+    invariant every done in 0..template {
+      reports_values(found, done, (old self).values_of(done), @values_of(done))
     }
 
     found.append(record.take_findings(template, @shapes, @clock.now, rules))
@@ -263,6 +308,8 @@ fn Record.take_findings(
   claim @rate.unreported is none and @rhythm.ended is none
   claim @rhythm.heard_at == old @rhythm.heard_at
   claim (old @novelty is not none) == calls_new(result, template)
+  claim reports_values(result, template, old @values, @values)
+  claim every place: Size { @values.has_blank(place) == (old @values).has_blank(place) }
   claim @rate.has_reported(old @rate) and has_flood(result, template, old @rate.unreported)
   claim every finding in result {
     finding.template == template

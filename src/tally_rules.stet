@@ -11,6 +11,10 @@ spec fn Tally.heard_at(self, template: Size) -> Moment? { @records.get(template)
 
 spec fn Tally.rate_of(self, template: Size) -> Rate { @records.get(template)?.rate else Rate.new() }
 
+spec fn Tally.values_of(self, template: Size) -> Values {
+  @records.get(template)?.values else Values.new()
+}
+
 // Whether a template has something waiting for the next digest.
 spec fn Tally.has_news(self, template: Size) -> Bool {
   @records.get(template) is some(record)
@@ -28,6 +32,21 @@ spec fn calls_new(found: [Finding], template: Int) -> Bool {
   any finding in found { finding.template == template and finding.event is :new(_, _) }
 }
 
+spec fn reports_values(found: [Finding], template: Int, before: Values, after: Values) -> Bool {
+  every source: Source {
+    after.is_free(source) == before.is_free(source) and every text: Text {
+      not after.awaits(source, text)
+        and before.awaits(source, text) == has_change(found, template, source, text)
+    }
+  }
+}
+
+spec fn has_change(found: [Finding], template: Int, source: Source, text: Text) -> Bool {
+  any finding in found {
+    finding.template == template and values.is_about(finding.event, source, text)
+  }
+}
+
 spec fn has_flood(found: [Finding], template: Int, waiting: floods.Flood?) -> Bool {
   flood = waiting else return true
   any finding in found {
@@ -39,12 +58,24 @@ spec fn has_flood(found: [Finding], template: Int, waiting: floods.Flood?) -> Bo
 pub spec fn Tally.is_true_of(self, seen: [Line]) -> Bool {
   opaque
 
-  are_true_of(@shapes, @records, seen)
+  @inherited_templates == 0
+    and are_true_of(@shapes, @records, seen)
+    and have_same_blanks(@shapes, @records)
 }
 
 spec fn are_true_of(shapes: Shapes, records: [Record], seen: [Line]) -> Bool {
   has_templates(shapes, seen)
     and every template, record in records { record.is_true_of(lines_of(shapes, template, seen)) }
+}
+
+spec fn have_same_blanks(shapes: Shapes, records: [Record]) -> Bool {
+  opaque
+
+  shapes.fits_its_lines() and every template, record in records {
+    record.count > 0 and every place: Size {
+      record.values.has_blank(place) == shapes.has_blank(template, place)
+    }
+  }
 }
 
 spec fn has_templates(shapes: Shapes, seen: [Line]) -> Bool {
@@ -64,6 +95,7 @@ spec fn Record.is_true_of(self, own: [Line]) -> Bool {
     and (if @novelty is some(first) { is_first(first.at, first.example, own) })
     and @rate.is_true_of(own)
     and @rhythm.is_true_of(own)
+    and @values.is_true_of(own)
 }
 
 spec fn is_first(at: Moment?, example: Str, own: [Line]) -> Bool {
@@ -81,7 +113,7 @@ spec fn did_happen(finding: Finding, own: [Line]) -> Bool {
       floods.is_real(minute, count, usual, own) and floods.is_example(minute, finding.example, own)
     }
     :quiet(from, to, has_ended, _) => silences.is_real(from, to, has_ended, finding.example, own)
-    :changed(_) | :freed(_) => any line in own { line.example == finding.example }
+    :changed(_) | :freed(_) => values.is_real(finding.event, finding.example, own)
   }
 }
 
@@ -100,17 +132,26 @@ spec fn Tally.floods_reach(self, least: Int) -> Bool {
   }
 }
 
-proof fn only_own_lines_grow(before: Shapes, after: Shapes, seen: [Line], line: Line) {
-  require has_templates(before, seen)
-  require every other in seen {
-    after.template_of(other.words) == before.template_of(other.words)
-  }
+// What adding a line does to its template's record.
+spec fn Record.follows_line(
+  self,
+  before: Record,
+  line: Line,
+  widening: Widening,
+  is_learning: Bool,
+  is_learning_statuses: Bool,
+) -> Bool {
+  opaque
 
-  claim every template: Size {
-    identical(
-      lines_of(after, template, seen + [line]),
-      lines_of(before, template, seen)
-        + if after.template_of(line.words) == template { [line] } else { [] },
-    )
-  }
+  (every place: Size {
+    @values.has_blank(place) == (before.values.has_blank(place) or widening.lost_words.has(place))
+  })
+    and every own: List<Line> {
+      if before.is_true_of(own) and before.values.is_widened_by(widening, line, own) {
+        @is_true_of(own + [line])
+          and if is_learning_statuses == is_learning {
+            @values.follows_line(before.values, line, own, is_learning)
+          }
+      }
+    }
 }
