@@ -282,6 +282,8 @@ pub fn Tally.take_findings(edit self, rules: Rules) -> List<Finding> {
   for template, edit record in @records {
     // The findings so far are those of the templates before this one.
     invariant every finding in found { finding.template < template }
+
+    // They have all that was waiting in those: new shapes, floods and values.
     invariant every done in 0..template { (old self).is_new(done) == calls_new(found, done) }
     invariant every done in 0..template {
       has_flood(found, done, (old self).rate_of(done).unreported)

@@ -110,18 +110,7 @@ fn Values.add_blanks(edit self, widening: Widening, earlier_lines: Size) {
     @has_added(old self, place, widening.lost_words.get(place), earlier_lines)
   }
 
-  for place, word in widening.lost_words {
-    invariant every other: Size {
-      @has_added(
-        old self,
-        other,
-        if _rest.has(other) { none } else { widening.lost_words.get(other) },
-        earlier_lines,
-      )
-    }
-
-    @blanks[place] = Blank.new(word, earlier_lines)
-  }
+  for place, word in widening.lost_words { @blanks[place] = Blank.new(word, earlier_lines) }
 }
 
 fn Values.count_words(edit self, line: Line, number: Size, widening: Widening, is_learning: Bool) {
@@ -228,7 +217,6 @@ fn Values.take_blank_news(edit self, shapes: Shapes, template: Size) -> List<New
 
   var found = List<News>()
   for place, edit blank in @blanks {
-    invariant every news in found { (old self).accounts_for(news) }
     invariant every done, before in old @blanks {
       _rest.has(done) or before.is_told_in(found, done)
     }

@@ -68,7 +68,6 @@ proof fn stays_true(
     record.values.has_blank(place) == before.shapes.has_blank(template, place)
   }
 
-  prove every earlier in own { before.shapes.template_of(earlier.words) == template }
   prove record.values.is_widened_by(placed.widening, line, own)
   prove added.is_true_of(own + [line])
   prove after.records[template].is_true_of(own + [line])

@@ -43,16 +43,8 @@ proof fn each_blank_follows(
 
   claim after.blank_follows(before, place, line, own, is_learning)
 
-  unfold before.is_widened_by(widening, line, own)
   if widening.lost_words.get(place) is some(word) {
-    prove own.size > 0 and not before.has_blank(place)
     prove every earlier in own { earlier.words.get(place) == word }
-    prove widened.blanks[place].is_true_of(place, own)
-  } else if before.has_blank(place) {
-    prove widened.blanks[place].is_true_of(place, own)
-  } else {
-    prove every earlier in own { earlier.words.get(place) == line.words.get(place) }
-    prove every text: Text { not is_news(line, :blank(place), text, own) }
   }
 }
 
