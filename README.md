@@ -1,18 +1,23 @@
 # unseen
 
-Follows a log, learns the usual shapes of its lines, and then reports only new shapes, sudden floods
-and routine messages that have stopped. It runs on Linux. `stet build -o unseen` builds it.
+Follows a log, learns the usual shapes of its lines, and then reports only new shapes, known messages
+that say something new, sudden floods and routine messages that have stopped. It runs on Linux.
+`stet build -o unseen` builds it.
 
     ./unseen follow app.log --state seen           # until it's stopped by a signal
     ./unseen follow app.log --state seen --once    # to the end of the log, as from cron
     ./unseen templates --state seen                # every template, its count and its last line
+    ./unseen values --state seen                   # the words in their blanks, and their statuses
 
 A digest is printed, and saved in seen/digests, whenever there's something to say:
 
-    Digest 1, 2027-01-06 09:26 +0000: 1 new, 1 flooding, 1 quiet
+    Digest 1, 2027-01-06 09:26 +0000: 1 new, 1 changed, 1 flooding, 1 quiet
     NEW   #9 <#> ERROR payment <#> declined
           1 line since 2027-01-05 19:46
           > 2027-01-05 19:46:09 ERROR payment 7 declined
+    VALUE #2 <#> GET /orders status=<#>
+          9 lines since 2027-01-06 09:14 with status 500, before only 200 404
+          > 2027-01-06 09:14:02 GET /orders status=500
     FLOOD #3 <#> WARN retrying query <#>
           1,806 lines in the minute from 2027-01-05 17:00, usually up to 6
           > 2027-01-05 17:00:59 WARN retrying query 200090
@@ -41,6 +46,25 @@ state, and later lines stay fast. Lines that have no rare words still get ever s
 six words out of the same hundred take over a minute. Every rotated file is kept open, so `ulimit -Hn` has
 to allow for them all.
 
+## Values
+A blank or a mask could hide that "link is up" has turned to "link is down", or 200 to 500. So each template
+counts the words in each of its blanks, and its lines' statuses. A status is three digits from 100 to 599
+after `HTTP/1.1"` (any version), `status=` or `"status":`. After the learning period, a word that's new to
+its blank or a status that's new to its template is a VALUE. A template's first status isn't one.
+
+A blank that has had nine different words is taken to hold names, and is free for good: its words are no
+longer kept or reported. So is one that's made because 8 templates differ in just that word. If that happens
+after the learning period, one VALUE says "blank 1 is now free". Statuses never go free.
+
+`unseen values` lists each template that has a blank or a status. Blanks are numbered from the left, and
+values are in the order that they were first seen:
+
+    #3 <#> user <*> got reply <*> with status=<#>
+        blank 1 free
+        blank 2 x40 cached
+        blank 2 x2 fresh
+        status x42 200
+
 ## Limits
 - A follower reads one log and its rotated files. Run one for each log, with its own state folder.
 - It doesn't read compressed files, so use logrotate's `delaycompress`.
@@ -50,7 +74,9 @@ to allow for them all.
 - One odd time in the past is believed. An old first line ends the learning period at once. A line that's
   far ahead of its neighbors in a backlog makes a false silence, and hides its message's floods until then.
 - A line that's over 10 minutes behind its message's latest minute is counted, but not toward a flood.
-- A widening isn't reported, so "nightly backup has aborted" can join "nightly backup has finished".
+- A value is only reported the first time. A link that has been down before can go down again unreported.
+- A free blank hides any word but one such as "error". Words that are masked, such as "ci7" and "ci8", are
+  one value.
 - 1,000 is two numbers, so "sent 1,000 bytes" is new after "sent 999 bytes".
 - A rotated file that the follower has no permission to read is skipped with a warning, so its lines are
   missed. One that can't be opened for any other reason is a failure.
@@ -58,6 +84,10 @@ to allow for them all.
   last save may be left unread. That goes by the state file's own time, so keep it if you copy the folder.
 - Such a version only remembered the last 32 files that it had lost. If an older dated one is written or
   touched between its last save and the upgrade, that file is counted again.
+- In a state from a version that didn't count values, the existing blanks are free, with no finding. Its
+  templates learn statuses silently for one more `--learn` of the log's clock, from where that state had it.
+  So a status that's new in that time isn't reported, and one that only came before the upgrade can be.
+- An earlier version can't read the state once this one has saved it.
 
 ## What's proved
 **Counting**
@@ -83,10 +113,27 @@ a file as a copy, and the order in which files are read.
 - The clock follows the rules in NOTES.md, with or without times in the log, and what has elapsed never
   goes down. That it's given the right time of reading and of writing, and is saved in time, is only tested.
 
+**Values**
+- Each value's count is the number of its template's lines that had it. A blank's counts add up to its
+  template's count until it's free, including the word from before it was a blank.
+- A value starts to wait for a digest exactly if its line is past the learning period, its blank isn't free,
+  and its template's earlier lines have had other values there, but never this one. It only stops waiting
+  if its blank goes free, or it's reported.
+- Once the clock is past the learning period, the next batch of findings has every value that's waiting and
+  no other, with the count of its lines and the time and text of the first. It leaves none waiting.
+- A blank that isn't free as soon as it's made goes free exactly at its ninth word. It never stops being free.
+
+These are proved from an empty state folder on. Finding a line's status, which blanks are free as soon as
+they're made, that a blank's going free is reported, and that a batch has no value twice are only tested. So
+are a VALUE's earlier values, the order of findings, and what `unseen values` prints.
+
 **Floods, silences and examples**
 - Whatever order lines come in and whenever they're read, a flood never has more lines than its template
   had with their own times in that minute. It has over 5 times the usual number that it states, and at
   least `--flood` lines unless that was raised while it waited.
+- A flood that waits for a digest is in the next batch of findings after the learning period, unless a worse
+  one of its template takes its place, or it turns out to be part of one that was reported, and at most 5
+  times as bad. Which minutes make up one flood is only tested.
 - A line's time is the one in the stamp that was found in it, and not the time of reading, which only
   supplies a missing year or rules out a time in the future.
 - A message isn't said to be still quiet unless the log's clock is over `--quiet` and over 3 usual gaps
@@ -111,8 +158,8 @@ The proofs say nothing of a call that panics or never ends.
 - Masking, reading times, which lines are similar, what counts as usual or routine, that real floods
   and silences are found, that a flood is reported once, the length of a silence that has ended, and the
   text of a digest.
-- That state which an earlier version saved can still be read, and that no dated file which it counted is
-  counted again.
+- That state which an earlier version saved can still be read, that no dated file which it counted is
+  counted again, and what becomes of its blanks and statuses.
 
 ## What's checked in other ways
 The compiler checks that only src/store.stet changes files. That it can only write inside the state
