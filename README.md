@@ -125,7 +125,8 @@ a file as a copy, and the order in which files are read.
 
 These are proved from an empty state folder on. Finding a line's status, which blanks are free as soon as
 they're made, that a blank's going free is reported, and that a batch has no value twice are only tested. So
-are a VALUE's earlier values, the order of findings, and what `unseen values` prints.
+are a VALUE's earlier values, the order of findings and of values, even across a restart, and what
+`unseen values` prints.
 
 **Floods, silences and examples**
 - Whatever order lines come in and whenever they're read, a flood never has more lines than its template
