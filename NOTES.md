@@ -1,7 +1,10 @@
 # Notes
 
 ## Open questions
-None.
+- Should a dropped template be listed again if its lines come back, or a new line widens it? The ticket doesn't
+  say, so it stays dropped, and nothing undoes a drop. It can't be forgotten, or rule 2 would break.
+- Should a dropped template still get a NEW, a VALUE or a FLOOD? It does, since the ticket only stops its QUIET,
+  and rules 4 and 7 call for the first two. So a digest can have a number that `templates` doesn't list.
 
 ## Rules that must always hold
 1. Every complete line that's read is counted once, toward one template, through rotations,
@@ -16,6 +19,9 @@ None.
    is in one digest, through restarts and crashes, unless its blank is free by then. One that the blank or
    template has had is never reported.
 8. A blank's counts add up to its template's count, until it's free.
+9. A drop leaves the other templates' numbers, counts and values as they were. A number is never given to a
+   different template.
+10. A drop is all or nothing, even in a crash, and it lasts through restarts.
 
 ## Other rules
 **Shapes**
@@ -85,6 +91,14 @@ None.
 - VALUE comes just after NEW, and statuses from 500 up come first too. Otherwise VALUEs go by template, then
   by arrival. Those of one line go from the left, with its status last.
 - After a crash a digest may be printed and saved again, under the same number. None is ever removed.
+
+**Dropping**
+- A dropped template gets no QUIET, even for a silence that ended before the drop and was waiting for a digest.
+  A digest that was made before the drop, and that a crash kept from being sent, is sent as it was.
+- The lines with no usable time include those in dropped templates.
+- A number is only digits, and may have leading zeros. One that's too large for any template is "no template".
+- A drop holds the folder as a follower does, so a follower or another drop that starts meanwhile is refused.
+  A folder that's in use is reported as that, even if nothing has been saved in it yet.
 
 **Files**
 - Rotated files are those beside the log with names like LOG.1, LOG-20270106 and LOG.old, or with dated
