@@ -11,3 +11,18 @@ test "state that the first version saved is still read" {
     and untimed.tally.lines == 1
     and untimed.tally.clock.elapsed() == 0s
 }
+
+// The last version that couldn't drop a template saved this.
+const valued_state: [u8] = embed "golden/valued.state"
+
+test "state from before there were drops has nothing dropped" {
+  state = decode(valued_state) else panic("it isn't damaged")
+  expect state.tally.listing().starts_with("4 lines, 3 templates\n1 with no usable time\n#1 x2 ")
+  expect state.tally.value_listing() == """
+    #1 <#> link to replica is <*>
+        blank 1 x1 up
+        blank 1 x1 down
+    #2 <#> probe status=<#>
+        status x1 200\n
+    """
+}

@@ -23,6 +23,9 @@ data Record {
   rate: Rate = Rate.new(),
   rhythm: Rhythm = Rhythm.new(),
   values: Values = Values.new(),
+  // A dropped template isn't listed or called quiet. It's still kept and counted, so that its lines
+  // are never new again.
+  is_dropped: Bool = false,
 }
 
 data Sighting { at: Moment?, example: Text }
@@ -346,7 +349,7 @@ fn Record.take_events(edit self, now: Moment?, rules: Rules) -> List<(Event, Tex
 
   ongoing = if now is some(at) { @rhythm.take_ongoing(at, @example, rules) } else { none }
   for silence in [@rhythm.take_ended(), ongoing] {
-    if silence is some(gap) {
+    if silence is some(gap) and not @is_dropped {
       events.push((:quiet(gap.from, gap.to, gap.has_ended, gap.usual_gap), gap.example))
     }
   }
@@ -354,9 +357,21 @@ fn Record.take_events(edit self, now: Moment?, rules: Rules) -> List<(Event, Tex
   events
 }
 
-// Lists every template with its number, its count and its last line.
+pub fn Tally.is_listed(self, template: Size) -> Bool {
+  template < @records.size and not @records[template].is_dropped
+}
+
+pub fn Tally.drop(edit self, templates: Set<Size>) {
+  for template, edit record in @records {
+    if templates.has(template) { record.is_dropped = true }
+  }
+}
+
+// Lists every template that isn't dropped, with its number, its count and its last line.
 pub fn Tally.listing(self) -> Text {
-  templates = @records.size.with_noun("template", "templates")
+  dropped_counts =
+    @records.filter_map(record => if record.is_dropped { record.count } else { none })
+  templates = (@records.size - dropped_counts.size).with_noun("template", "templates")
   var text = "{@lines.with_noun("line", "lines")}, {templates}\n"
 
   // If that's all of them, the log's format or the time zone isn't what the follower expects.
@@ -364,7 +379,13 @@ pub fn Tally.listing(self) -> Text {
     text.add("{@untimed_lines.with_commas()} with no usable time\n")
   }
 
+  if not dropped_counts.is_empty() {
+    text.add("{dropped_counts.sum().with_commas()} in dropped templates\n")
+  }
+
   for template, record in @records {
+    if record.is_dropped { continue }
+
     text.add("#{template + 1} x{record.count} {lines.printable(@shapes.text(template))}\n")
     text.add("    {lines.printable(record.example)}\n")
   }
@@ -372,12 +393,12 @@ pub fn Tally.listing(self) -> Text {
   text
 }
 
-// Lists every template that has a blank or a status, with the counts of its values.
+// Lists every template that has a blank or a status and isn't dropped, with its values' counts.
 pub fn Tally.value_listing(self) -> Text {
   var text = ""
   for template, record in @records {
     rows = record.values.listing(@shapes.blanks(template))
-    if rows.is_empty() { continue }
+    if record.is_dropped or rows.is_empty() { continue }
 
     text.add("#{template + 1} {lines.printable(@shapes.text(template))}\n{rows}")
   }

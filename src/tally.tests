@@ -217,3 +217,101 @@ test "blanks are listed from the left, and their words are printed as shapes are
         status x4 200\n
     """
 }
+
+test "a dropped template isn't listed, and its lines are still counted" {
+  var tally = Tally.new()
+  for _ in 0..1200 { tally.add(line_at(0s, "export status=200")) }
+  tally.add(line("probe status=200"))
+  tally.add(line("legacy poller"))
+  tally.drop(Set.of([0, 2]))
+  tally.add(line_at(1s, "export status=200"))
+  tally.add(line_at(2s, "mail sent"))
+  expect tally.listing() == """
+    1,204 lines, 2 templates
+    2 with no usable time
+    1,202 in dropped templates
+    #2 x1 probe status=<#>
+        probe status=200
+    #4 x1 <#> mail sent
+        2027-01-04 00:00:02 mail sent\n
+    """
+  expect tally.value_listing() == "#2 probe status=<#>\n    status x1 200\n"
+}
+
+test "a dropped template isn't called quiet, or new when it comes back" {
+  var tally = Tally.new()
+  tally.beat(0s, 25 * 60)
+  drop_at = each("before the silence", "after it has ended")
+  if drop_at == "before the silence" { tally.drop(Set.of([0])) }
+  tally.beat(27h, 60)
+  if drop_at == "after it has ended" { tally.drop(Set.of([0])) }
+  tally.catch_up(monday + 30h, written_at: monday + 28h)
+  expect tally.take_findings(Rules {}).is_empty()
+}
+
+type Topic = link_up | link_down | probe_ok | probe_failed | mail
+type Move = write(Topic) | routine(Topic) | flood(Topic) | pause | digest | drop(template: u8)
+type Moves = List<Move> where it.size <= 16
+
+table message(topic: Topic) -> Str {
+  :link_up      => "replica database link is up"
+  :link_down    => "replica database link is down"
+  :probe_ok     => "probe status=200"
+  :probe_failed => "probe status=500"
+  :mail         => "mail sent"
+}
+
+// Leaves out each dropped template's heading, and the rows below it.
+fn rows_without(listing: Str, dropped: Set<Size>) -> List<Text> {
+  var rows = List<Text>(), is_shown = false
+  for row in listing.lines() {
+    if row.starts_with("#") {
+      is_shown = not dropped.any(template => row.starts_with("#{template + 1} "))
+    }
+
+    if is_shown { rows.push(row) }
+  }
+
+  rows
+}
+
+test "a tally with drops is like one without, less those templates' rows and silences" (
+  moves: Moves,
+) {
+  rules = Rules { learning_period: 5m, min_flood_lines: 6 }
+  var tally = Tally.new(), plain = Tally.new(), dropped = Set<Size>(), now = 0s
+  for move in moves + [:pause, :digest] {
+    var written = List<Line>()
+    match move {
+      :write(topic) => written = [line_at(now, message(topic))]
+      :flood(topic) => written = List.filled(12, line_at(now, message(topic)))
+      :routine(topic) => {
+        written = List.filled_by(10, minute => line_at(now + 1m * minute, message(topic)))
+        now += 10m
+      }
+      :pause => now += 1h
+      :drop(drawn) => if plain.records.size > 0 {
+        template = Int(drawn) % plain.records.size
+        expect tally.is_listed(template) == not dropped.has(template)
+        tally.drop(Set.of([template]))
+        dropped.add(template)
+      }
+      :digest => {
+        tally.catch_up(monday + now, written_at: monday)
+        plain.catch_up(monday + now, written_at: monday)
+        expect tally.take_findings(rules) == plain.take_findings(rules).filter(finding => {
+          not (finding.event is :quiet(_, _, _, _) and dropped.has(finding.template))
+        })
+      }
+    }
+
+    for each_line in written {
+      tally.add(each_line, rules)
+      plain.add(each_line, rules)
+    }
+
+    expect rows_without(tally.listing(), Set()) == rows_without(plain.listing(), dropped)
+    expect rows_without(tally.value_listing(), Set())
+      == rows_without(plain.value_listing(), dropped)
+  }
+}
