@@ -57,11 +57,8 @@ pub fn Follower.open(
   take local_zone: Zone,
   rules: Rules,
 ) -> Follower {
-  var state = store.load(folder) else State { dated_since: Moment.epoch() }
-
-  // It's kept, since a dated file may be out of reach until after the next save.
-  dated_since = state.dated_since else store.saved_at(folder)
-  state.dated_since = dated_since
+  state = store.load(folder) else State { dated_since: Moment.epoch() }
+  dated_since = state.dated_since else panic("loading a state sets it")
   log = LogFiles.open(log_path, state.bookmarks, dated_since)
   loaded: ProofOnly<Tally> = proof_only(state.tally)
   Follower { folder, local_zone, rules, log, state, loaded, save_tried_at: Clock.monotonic() }

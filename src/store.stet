@@ -11,8 +11,8 @@ import ./tally { Tally }
 pub data State {
   tally: Tally = Tally.new(),
   bookmarks: List<Bookmark> = [],
-  // Dated files have been read as rotated files since this time. It's none in the state of a
-  // version that didn't read them.
+  // Dated files have been read as rotated files since this time. A version that didn't read them
+  // saved none, and `load` gives it the time of that save.
   dated_since: Moment? = none,
   digests_made: Size = 0,
   // A digest stays here until it has been written and printed.
@@ -32,10 +32,14 @@ pub fn lock(folder: Path) -> io.Lock {
 // Returns none if nothing has been saved yet.
 pub fn load(folder: Path) -> State? {
   saved = io.read("{folder}/state") catch io.Error { reason: :missing, .. } { return none }
-  decode(saved) else fail error.other("the state in {folder.display()} is damaged")
+  var state = decode(saved) else fail error.other("the state in {folder.display()} is damaged")
+
+  // It has to be noted now, since any save changes the file's time.
+  state.dated_since = state.dated_since else saved_at(folder)
+  state
 }
 
-pub fn saved_at(folder: Path) -> Moment { io.open("{folder}/state").stat().modified.moment() }
+fn saved_at(folder: Path) -> Moment { io.open("{folder}/state").stat().modified.moment() }
 
 pub fn save(folder: Path, state: State) {
   // It's written whole and durably, or this fails.
