@@ -1,6 +1,7 @@
 // unseen follow LOG --state FOLDER [--once]
 // unseen templates --state FOLDER
 // unseen values --state FOLDER
+// unseen drop --state FOLDER NUMBER...
 import cli
 import error
 import io
@@ -15,11 +16,18 @@ import ./store
 import ./tally { Tally }
 
 // The logs are only read and synced. Nothing else is done to any file, except by the store.
-claim never uses files except [files.read, io.File.sync, store.lock, store.save, store.save_digest]
+claim never uses files except [
+  files.read,
+  io.File.sync,
+  store.lock,
+  store.lock_if_present,
+  store.save,
+  store.save_digest,
+]
 
 // So the claims on these functions cover every line, every save and every digest.
 claim never uses position.Position.advance except [log_files.LogFiles.read]
-claim never uses store.save except [follower.Follower.save]
+claim never uses store.save except [follower.Follower.save, drop]
 claim never uses tally.Tally.take_findings except [follower.Follower.report]
 claim never uses follower.Follower.report except [follower.Follower.round]
 claim never uses store.save_digest except [follower.Follower.send_outbox]
@@ -28,8 +36,9 @@ claim never uses io.write_stdout except [follower.Follower.send_outbox]
 // Learns the usual shapes of a log's lines, and reports what's new, flooding or gone quiet.
 type Command =
   | follow(log: cli.File, Follow)  // read a log, and write digests
-  | templates(Listing)             // list every template, with its count and its last line
-  | values(Listing)                // list the words in each template's blanks, and its statuses
+  | templates(Saved)               // list every template, with its count and its last line
+  | values(Saved)                  // list the words in each template's blanks, and its statuses
+  | drop(numbers: Numbers, Saved)  // stop listing these templates, and calling them quiet
 
 data Follow {
   state: cli.File,         // where to keep the counts, the reading position and the digests
@@ -40,12 +49,20 @@ data Follow {
   once: Bool,              // read what's there, write a digest if there's anything to say, and exit
 }
 
-data Listing {
+data Saved {
   state: cli.File,  // the follower's folder
 }
 
 type Positive = Int where it > 0
+type Numbers = List<Number> where it.size > 0
 type Period = Duration where it >= 0s, "can't be negative"
+
+// It's kept as text, since one that's too large for an Int is still a number.
+type Number = Text where is_whole_from_one(it), "has to be a whole number from 1 up"
+
+fn is_whole_from_one(text: Str) -> Bool {
+  text.bytes.all(byte => byte.is_digit()) and text.bytes.any(byte => byte != '0')
+}
 
 Command is cli.Cli
 
@@ -57,7 +74,7 @@ Follow is cli.Cli {
   interval as "--every DURATION"
 }
 
-Listing is cli.Cli { state as "--state FOLDER" }
+Saved is cli.Cli { state as "--state FOLDER" }
 
 // How long the last save may take after a signal.
 const stop_grace = 10s
@@ -79,9 +96,32 @@ fn follow(log: Path, folder: Path, options: Follow) {
   if received is some(signal) { Signals.exit_with_signal(signal) }
 }
 
+fn nothing_saved(folder: Path) -> error.Error {
+  error.other("nothing has been saved in {folder.display()}")
+}
+
 fn print_listing(folder: Path, listing: fn(Tally) -> Text) {
-  state = store.load(folder) else fail error.other("nothing has been saved in {folder.display()}")
+  state = store.load(folder) else fail nothing_saved(folder)
   io.with_stdout(add => add(listing(state.tally)))
+}
+
+fn drop(folder: Path, numbers: [Number]) {
+  _lock = store.lock_if_present(folder) else fail nothing_saved(folder)
+  var state = store.load(folder) else fail nothing_saved(folder)
+  var templates = Set<Size>()
+  for number in numbers {
+    templates.add(listed_as(state.tally, number) else fail error.other("no template #{number}"))
+  }
+
+  state.tally.drop(templates)
+  store.save(folder, state)
+  io.with_stdout(add => add("dropped {templates.size.with_noun("template", "templates")}\n"))
+}
+
+// Templates are printed with numbers from 1.
+fn listed_as(counts: Tally, number: Str) -> Size? {
+  template = try Size.of((try number.parse_digits(10)) - 1)
+  if counts.is_listed(template) { template } else { none }
 }
 
 fn main() -> u8 {
@@ -91,6 +131,7 @@ fn main() -> u8 {
       :follow(log, options) => follow(log.path(), options.state.path(), options)
       :templates(options) => print_listing(options.state.path(), counts => counts.listing())
       :values(options) => print_listing(options.state.path(), counts => counts.value_listing())
+      :drop(numbers, options) => drop(options.state.path(), numbers)
     }
   } catch e {
     return io.report(1, "unseen: {e}")

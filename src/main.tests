@@ -1054,3 +1054,102 @@ test "through stops and crashes, each new value is in one digest, and its lines 
 fn total(rows: Str, start: Str) -> Int {
   rows.lines().filter_map(row => (try row.strip_prefix(start)).cut(' ').0.to_int()).sum()
 }
+
+fn run_drop(numbers: Str) -> CommandResult { run_command("drop --state state {numbers}".trim()) }
+
+fn failure(message: Str) -> CommandResult {
+  CommandResult { exit_code: 1, stderr: "unseen: {message}\n" }
+}
+
+const several_releases = """
+  2026-03-01T10:00:00Z legacy poller heartbeat
+  2026-03-01T10:01:00Z replica database link is up
+  2026-03-01T10:02:00Z replica database link is down
+  2026-03-01T10:03:00Z GET /orders status=200
+  2026-03-01T10:04:00Z GET /orders status=404
+  2026-03-01T10:05:00Z legacy poller heartbeat
+  2026-03-01T10:06:00Z old export job ended with status=200
+  2026-03-01T10:07:00Z replica database link is up
+  2026-03-01T10:10:00Z legacy poller heartbeat
+  2026-03-01T10:15:00Z legacy poller heartbeat
+  2026-03-01T10:20:00Z legacy poller heartbeat
+  2026-03-01T10:25:00Z legacy poller heartbeat
+  2026-03-01T10:30:00Z legacy poller heartbeat
+  2026-03-01T10:35:00Z legacy poller heartbeat
+  2026-03-01T10:40:00Z legacy poller heartbeat
+  2026-03-01T10:45:00Z legacy poller heartbeat
+  cache warmed\n
+  """
+
+test "dropped templates aren't listed or called quiet, and the others keep their numbers" {
+  with_log(several_releases, () => {
+    expect run_command("{once} --learn 1h") == CommandResult {}
+    expect run_drop("4 1 4") == CommandResult { stdout: "dropped 2 templates\n" }
+    expect run_drop("2 4 9") == failure("no template #4")
+    expect run_drop("3 0").exit_code == 2
+    expect run_command(list_values).stdout == """
+      #2 <#> replica database link is <*>
+          blank 1 x2 up
+          blank 1 x1 down
+      #3 <#> GET /orders status=<#>
+          status x1 200
+          status x1 404\n
+      """
+
+    write_file(
+      "logs/app.2026-03-01.log",
+      "2026-03-01T10:50:00Z mail queue flushed\n2026-03-01T11:30:00Z GET /orders status=200\n",
+    )
+    expect run_command("{once} --learn 1h") == CommandResult {}
+    expect listing() == """
+      19 lines, 4 templates
+      1 with no usable time
+      11 in dropped templates
+      #2 x3 <#> replica database link is <*>
+          2026-03-01T10:07:00Z replica database link is up
+      #3 x3 <#> GET /orders status=<#>
+          2026-03-01T11:30:00Z GET /orders status=200
+      #5 x1 cache warmed
+          cache warmed
+      #6 x1 <#> mail queue flushed
+          2026-03-01T10:50:00Z mail queue flushed\n
+      """
+  })
+}
+
+test "a drop with a wrong number changes nothing" {
+  with_log("one\ntwo\n", () => {
+    expect counts_after_run() == "x1 one, x1 two"
+    saved = read_file_bytes("state/state")
+    for numbers in ["", "0", "00", "1 -1", "1 +2", "1 1.5", "1 two", "9 #1"] {
+      expect run_drop(numbers) is CommandResult { exit_code: 2, stdout: "", .. }
+    }
+
+    for number in ["3", "9223372036854775807", "18446744073709551617"] {
+      expect run_drop("1 {number} 7") == failure("no template #{number}")
+    }
+
+    expect read_file_bytes("state/state") == saved
+    expect run_drop("2 02") == CommandResult { stdout: "dropped 1 template\n" }
+    expect run_drop("1") == CommandResult { stdout: "dropped 1 template\n" }
+    expect listing() == "2 lines, 0 templates\n2 with no usable time\n2 in dropped templates\n"
+  })
+}
+
+test "a drop needs a saved state that no follower is using, and makes no folder" {
+  with_log("one\n", () => {
+    expect run_drop("1") == failure("nothing has been saved in state")
+    expect not main_host().run_function(() => io.exists("state"))
+    main_host().run_function(() => io.make_folders("state"))
+    expect run_drop("1") == failure("nothing has been saved in state")
+
+    process = start_command(following)
+    wait(10s)
+    expect run_drop("1") == failure("another follower is using state")
+    process.signal(:term)
+    expect process.wait_for_exit(1s) == 143 and counts() == "x1 one"
+
+    write_file("state/state", "damaged")
+    expect run_drop("1") == failure("the state in state is damaged")
+  })
+}

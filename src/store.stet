@@ -24,9 +24,18 @@ pub State is Bytes { is_saved = true }
 // Creates the folder if it's missing, and keeps other followers out until the lock is dropped.
 pub fn lock(folder: Path) -> io.Lock {
   io.make_private_folders(folder)
+  lock_existing(folder)
+}
+
+fn lock_existing(folder: Path) -> io.Lock {
   io.lock("{folder}/", 0s) catch io.Error { reason: :busy, .. } {
     fail error.other("another follower is using {folder.display()}")
   }
+}
+
+// Like `lock`, but returns none if there's no folder.
+pub fn lock_if_present(folder: Path) -> io.Lock? {
+  lock_existing(folder) catch io.Error { reason: :missing, .. } { return none }
 }
 
 // Returns none if nothing has been saved yet.
