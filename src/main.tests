@@ -1,8 +1,8 @@
 // These tests run the real main on a simulated machine.
 import sim
 import server/scenarios {
-  CommandResult, becomes_true, consistently, main_host, read_file, read_file_bytes, run_command,
-  start_command, wait, write_file,
+  CommandResult, becomes_true, check_all_or_nothing, check_concurrent, consistently, main_host,
+  read_file, read_file_bytes, run_command, start_command, wait, write_file,
 }
 import ./helpers { monday, stamp }
 
@@ -1151,5 +1151,69 @@ test "a drop needs a saved state that no follower is using, and makes no folder"
 
     write_file("state/state", "damaged")
     expect run_drop("1") == failure("the state in state is damaged")
+  })
+}
+
+const list_templates = "templates --state state"
+
+test "a drop is all or nothing, whatever fails" {
+  with_log(several_releases, () => {
+    expect run_command(once) == CommandResult {}
+    check_all_or_nothing("drop --state state 1 4", reads: [list_templates, list_values])
+  })
+}
+
+test "a drop and another run at the same time don't undo each other" {
+  with_log(several_releases, () => {
+    expect run_command(once) == CommandResult {}
+    append("logs/app.log", "cache warmed\n")
+    dropping = "drop --state state 1 4"
+    (first, second) = each((dropping, "drop --state state 2"), (dropping, once), (once, dropping))
+    check_concurrent(first, second, reads: [list_templates], busy: ["another follower"])
+  })
+}
+
+test "a drop doesn't read the log, or touch a digest that's written or still to be printed" {
+  with_log(usual + unusual, () => {
+    process = start_command(once)
+    process.close_output()
+    expect process.wait_for_exit(1m) == 1
+    append("logs/app.log", unusual)
+    expect run_drop("2") == CommandResult { stdout: "dropped 1 template\n" }
+    expect listing().starts_with("2 lines, 1 template\n1 in dropped templates\n")
+    expect saved_digests() == [first_digest]
+    expect run_command(once) == CommandResult { stdout: first_digest }
+    expect listing().starts_with("3 lines, 1 template\n2 in dropped templates\n")
+  })
+}
+
+test "a dropped template's news is reported, whether it was waiting or comes later" {
+  with_log("", () => {
+    process = start_command("{following} --learn 0s --every 1h")
+    wait(1s)
+    append("logs/app.log", "the probe of ann had status=200\nthe probe of ann had status=404\n")
+    wait(1s)
+    process.signal(:term)
+    expect process.wait_for_exit(1s) == 143
+    expect run_drop("1").exit_code == 0
+    expect details(run_command("{once} --learn 0s").stdout)
+      == ["2 lines", "1 line with status 404, before only 200"]
+
+    append("logs/app.log", "the probe of ann had status=404\nthe probe of bo had status=200\n")
+    expect details(run_command("{once} --learn 0s").stdout) == ["1 line with bo, before only ann"]
+    expect listing() == "4 lines, 0 templates\n4 with no usable time\n4 in dropped templates\n"
+  })
+}
+
+test "a drop in an earlier version's state doesn't hide a dated file that was written since" {
+  with_log("job 50\n", () => {
+    append_now("app.2027-01-04.10.log", "job 10\n")
+    wait(1s)
+    restore(rotated_state)
+    append_now("app.2027-01-05.log", "between\n")
+    wait(1s)
+    expect run_drop("1").exit_code == 0
+    expect run_command(once).exit_code == 0
+    expect counts() == "x1 between" and listing().contains("\n41 in dropped templates\n")
   })
 }

@@ -34,6 +34,8 @@ with tempfile.TemporaryDirectory(dir=".") as folder:
     ordinary = seconds_to_follow(folder, ["INFO cache hit on key 7"] * 20_000)
     assert ordinary < 2 * searches, (ordinary, searches)
     assert run(folder, "templates").startswith("120,000 lines, 100,001 templates\n")
+    assert run(folder, "drop", *(str(number) for number in range(1, 100_001))) == "dropped 100,000 templates\n"
+    assert run(folder, "templates").startswith("120,000 lines, 1 template\n100,000 in dropped templates\n#100001 ")
 
 VOCABULARY = [word() for _ in range(50_000)]
 WEIGHTS = list(itertools.accumulate(1 / rank for rank in range(1, len(VOCABULARY) + 1)))

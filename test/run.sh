@@ -18,6 +18,9 @@ printf 'took 1ms\ntook 25ms\nhalf a li' > app.log
 grep -qxF '2 lines, 1 template' out
 grep -qxF '#1 x2 took <#>' out
 
+if "$PROGRAM" drop --state missing 1; then echo "a drop needed no state"; exit 1; fi
+test ! -e missing
+
 # The hour that repeats in autumn isn't taken for one hour with twice the lines.
 printf '2024-10-27 02:%s tick\n' 10:00 59:00 00:00 10:00 10:01 > autumn.log
 TZ=CET-1CEST,M3.5.0,M10.5.0/3 "$PROGRAM" follow autumn.log --state autumn --once --learn 0s --flood 2 > out
@@ -41,6 +44,7 @@ wait_for grep -q '> third' digests
 grep -q '> second' digests
 
 if "$PROGRAM" follow logs/current --state linked --once; then echo "two followers ran"; exit 1; fi
+if "$PROGRAM" drop --state linked 1; then echo "a drop ran beside a follower"; exit 1; fi
 
 kill -TERM $follower
 status=0
