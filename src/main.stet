@@ -106,22 +106,65 @@ fn print_listing(folder: Path, listing: fn(Tally) -> Text) {
 }
 
 fn drop(folder: Path, numbers: [Number]) {
-  _lock = store.lock_if_present(folder) else fail nothing_saved(folder)
-  var state = store.load(folder) else fail nothing_saved(folder)
-  var templates = Set<Size>()
-  for number in numbers {
-    templates.add(listed_as(state.tally, number) else fail error.other("no template #{number}"))
+  // It saves once, with the lock, and only if every number was listed. Just those templates are
+  // dropped, and nothing else changes.
+  claim store.save.calls.size <= 1
+  claim if succeeds { store.save returned _ }
+  claim before store.load(_) { store.lock_if_present returned some(_) }
+  claim before store.save(_, saved) {
+    last store.load returned some(loaded)
+      and identical(saved, store.State { ..loaded, tally: saved.tally })
+      and saved.tally.is_same_but_for_drops(loaded.tally)
+      and are_listed(loaded.tally, numbers)
+      and every template: Size {
+        saved.tally.is_listed(template)
+          == (loaded.tally.is_listed(template) and not is_named(template, numbers))
+      }
   }
 
+  _lock = store.lock_if_present(folder) else fail nothing_saved(folder)
+  var state = store.load(folder) else fail nothing_saved(folder)
+  templates = listed_templates(state.tally, numbers)
   state.tally.drop(templates)
   store.save(folder, state)
   io.with_stdout(add => add("dropped {templates.size.with_noun("template", "templates")}\n"))
 }
 
+// Fails at the first number that isn't listed.
+fn listed_templates(counts: Tally, numbers: [Number]) -> Set<Size> {
+  claim succeeds == are_listed(counts, numbers)
+  claim if succeeds {
+    every template: Size { result.has(template) == is_named(template, numbers) }
+  }
+
+  var templates = Set<Size>()
+  for at, number in numbers {
+    invariant are_listed(counts, numbers[..at])
+    invariant every template: Size { templates.has(template) == is_named(template, numbers[..at]) }
+
+    if number.parse_digits(10) is some(value)
+        and Size.of(value - 1) is some(template)
+        and counts.is_listed(template) {
+      templates.add(template)
+    } else {
+      fail error.other("no template #{number}")
+    }
+  }
+
+  templates
+}
+
+spec fn are_listed(counts: Tally, numbers: [Number]) -> Bool {
+  every number in numbers {
+    number.parse_digits(10) is some(value)
+      and Size.of(value - 1) is some(template)
+      and counts.is_listed(template)
+  }
+}
+
 // Templates are printed with numbers from 1.
-fn listed_as(counts: Tally, number: Str) -> Size? {
-  template = try Size.of((try number.parse_digits(10)) - 1)
-  if counts.is_listed(template) { template } else { none }
+spec fn is_named(template: Size, numbers: [Number]) -> Bool {
+  any number in numbers { number.parse_digits(10) == template + 1 }
 }
 
 fn main() -> u8 {

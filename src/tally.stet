@@ -48,6 +48,11 @@ pub type Tally {
   // The learning period never begins again.
   claim every method { @clock.elapsed() >= (old @clock).elapsed() }
 
+  // Only a drop drops a template, and nothing brings it back.
+  claim every method except [drop] {
+    every template: Size { @is_dropped(template) == (old self).is_dropped(template) }
+  }
+
 pub Tally is Bytes {
   version = 2
 
@@ -205,7 +210,7 @@ fn Record.add(
   rules: Rules,
 ) {
   claim @count == old @count + 1 and @novelty == old @novelty and @rhythm.heard_at == log_time
-  claim @rate.drops_no_news(old @rate)
+  claim @rate.drops_no_news(old @rate) and @is_dropped == old @is_dropped
   claim if is_learning {
     @rate.unreported == old @rate.unreported and @rhythm.ended == old @rhythm.ended
   }
@@ -279,6 +284,11 @@ pub fn Tally.take_findings(edit self, rules: Rules) -> List<Finding> {
     }
   }
 
+  // A dropped template is never called quiet.
+  claim every finding in result {
+    if finding.event is :quiet(_, _, _, _) { not (old self).is_dropped(finding.template) }
+  }
+
   if @clock.elapsed() < rules.learning_period { return [] }
 
   var found = List<Finding>()
@@ -311,7 +321,11 @@ fn Record.take_findings(
 ) -> List<Finding> {
   claim @count == old @count and @novelty is none
   claim @rate.unreported is none and @rhythm.ended is none
-  claim @rhythm.heard_at == old @rhythm.heard_at
+  claim @rhythm.heard_at == old @rhythm.heard_at and @is_dropped == old @is_dropped
+  claim if @is_dropped {
+    every finding in result { finding.event is not :quiet(_, _, _, _) }
+  }
+
   claim (old @novelty is not none) == calls_new(result, template)
   claim reports_values(result, template, old @values, @values)
   claim every place: Size { @values.has_blank(place) == (old @values).has_blank(place) }
@@ -362,6 +376,16 @@ pub fn Tally.is_listed(self, template: Size) -> Bool {
 }
 
 pub fn Tally.drop(edit self, templates: Set<Size>) {
+  claim @is_same_but_for_drops(old self)
+  claim every template: Size {
+    @is_listed(template) == ((old self).is_listed(template) and not templates.has(template))
+  }
+
+  // So all that's claimed of counting and of findings still holds after a drop.
+  claim every seen: List<Line> {
+    if (old self).is_true_of(seen) { @is_true_of(seen) }
+  }
+
   for template, edit record in @records {
     if templates.has(template) { record.is_dropped = true }
   }

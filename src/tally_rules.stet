@@ -7,6 +7,23 @@ spec fn Tally.is_new(self, template: Size) -> Bool {
   template < @records.size and @records[template].novelty is not none
 }
 
+spec fn Tally.is_dropped(self, template: Size) -> Bool {
+  template < @records.size and @records[template].is_dropped
+}
+
+// Every number has the same template, with the same counts, values and waiting news.
+pub spec fn Tally.is_same_but_for_drops(self, before: Tally) -> Bool {
+  @lines == before.lines
+    and @untimed_lines == before.untimed_lines
+    and identical(@clock, before.clock)
+    and identical(@shapes, before.shapes)
+    and @inherited_templates == before.inherited_templates
+    and @inherited_at == before.inherited_at
+    and every template, record in before.records {
+      identical(@records[template], Record { ..record, is_dropped: @is_dropped(template) })
+    }
+}
+
 spec fn Tally.heard_at(self, template: Size) -> Moment? { @records.get(template)?.rhythm.heard_at }
 
 spec fn Tally.rate_of(self, template: Size) -> Rate { @records.get(template)?.rate else Rate.new() }
