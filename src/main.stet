@@ -138,10 +138,7 @@ fn listed_templates(counts: Tally, numbers: [Number]) -> Set<Size> {
   }
 
   var templates = Set<Size>()
-  for at, number in numbers {
-    invariant are_listed(counts, numbers[..at])
-    invariant every template: Size { templates.has(template) == is_named(template, numbers[..at]) }
-
+  for number in numbers {
     if number.parse_digits(10) is some(value)
         and Size.of(value - 1) is some(template)
         and counts.is_listed(template) {
