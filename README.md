@@ -8,6 +8,7 @@ that say something new, sudden floods and routine messages that have stopped. It
     ./unseen follow app.log --state seen --once    # to the end of the log, as from cron
     ./unseen templates --state seen                # every template, its count and its last line
     ./unseen values --state seen                   # the words in their blanks, and their statuses
+    ./unseen drop --state seen 4 7                 # stop listing #4 and #7, and calling them quiet
 
 A digest is printed, and saved in seen/digests, whenever there's something to say:
 
@@ -40,7 +41,7 @@ Set TZ if they have no offset and aren't in the machine's zone. It follows rotat
 copytruncate, to names such as app.log.1 and app.2027-01-06.log. It exits with 1 for a failure and 2 for a
 wrong option. NOTES.md has the finer rules.
 
-A backlog goes by at about 400,000 lines a second, in a few MB. Templates are never dropped, but
+A backlog goes by at about 400,000 lines a second, in a few MB. Templates are never forgotten, but
 they're indexed by their rarer words: 100,000 unrelated lines take a second, 200 MB of memory and 26 MB of
 state, and later lines stay fast. Lines that have no rare words still get ever slower: 100,000 that are each
 six words out of the same hundred take over a minute. Every rotated file is kept open, so `ulimit -Hn` has
@@ -65,6 +66,21 @@ values are in the order that they were first seen:
         blank 2 x2 fresh
         status x42 200
 
+## Dropping templates
+When the application no longer writes a message, stop the follower and give `unseen drop` the template's
+number. `templates` and `values` then leave it out, and it gets no QUIET. The others keep their numbers, and
+its number is never given to another. Its lines stay in the total:
+
+    1,204 lines, 3 templates
+    12 in dropped templates
+
+If any number isn't one that `templates` lists, nothing is dropped. The command doesn't read the log, or make
+or change a digest.
+
+A dropped template is still remembered, so if its message comes back, that isn't NEW. Those lines count as
+"in dropped templates", as do similar ones that widen it. It can still get a VALUE or a FLOOD under its old
+number, and a NEW that was waiting for a digest is still reported.
+
 ## Limits
 - A follower reads one log and its rotated files. Run one for each log, with its own state folder.
 - It doesn't read compressed files, so use logrotate's `delaycompress`.
@@ -77,6 +93,7 @@ values are in the order that they were first seen:
 - A value is only reported the first time. A link that has been down before can go down again unreported.
 - A free blank hides any word but one such as "error". Words that are masked, such as "ci7" and "ci8", are
   one value.
+- A drop can't be undone, even if the message comes back, and it frees no memory or disk space.
 - 1,000 is two numbers, so "sent 1,000 bytes" is new after "sent 999 bytes".
 - A rotated file that the follower has no permission to read is skipped with a warning, so its lines are
   missed. One that can't be opened for any other reason is a failure.
@@ -144,6 +161,17 @@ are a VALUE's earlier values, the order of findings and of values, even across a
 
 These are proved from an empty state folder on, and not for a state that an earlier version saved.
 Finding a stamp, telling it from a time that the message mentions, and removing colors are only tested.
+
+**Dropping**
+- A drop saves the state once, and only if each of its numbers was listed. Just those templates are dropped.
+  Every template's number, count, values and waiting news are as they were loaded, as are the reading
+  positions and any digest that's still to be sent.
+- Counting lines and making digests never drop a template, or bring one back.
+- No batch of findings calls a dropped template quiet.
+- What's proved above of counts, shapes, values and floods still holds after a drop.
+
+That a drop is all or nothing in a crash and keeps other runs out is only tested. So are which arguments are
+wrong options, what it prints, and what `templates` and `values` print afterward.
 
 **Digests**
 - Findings go straight into a digest, which is saved with the state before its file is written, and is
