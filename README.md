@@ -107,11 +107,14 @@ number, and a NEW that was waiting for a digest is still reported.
 - An earlier version can't read the state once this one has saved it.
 
 ## What's proved
+These rules are about the lines as they're read. That each line of the log is read just once is only tested, and
+REVIEWS.md has cases where a file is read twice. Its lines then count twice in all that follows.
+
 **Counting**
 - However a file's bytes are cut into reads, its complete lines come out once each, in order and byte
-  for byte, apart from leading zeros and anything past 16 KB. Half a line doesn't come out.
-- Reading only moves a position over bytes that came from that place, and only if their lines are returned.
-- At every save, each line that has been returned is in the counts once. The counts and all the positions
+  for byte, apart from NUL bytes at a line's start and anything past 16 KB. Half a line doesn't come out.
+- Reading only moves the position in a file past bytes that were read there, and passes on all their lines.
+- At every save, each line that has been read is in the counts once. The counts and all the positions
   are saved in one file, which reads back as it was.
 - Counting a line adds one to its template and to no other, and the counts add up to the total.
 
@@ -119,16 +122,17 @@ Choosing which file a position belongs to after a rotation or a restart is only 
 a file as a copy, and the order in which files are read.
 
 **New shapes and the learning period**
-- A line's words depend only on its bytes. Once they have a template, they keep it however any template
-  is widened, and they never make a template or mark one as new.
+- A line that has been seen before is never new, whenever it's read. It keeps its template, however any
+  template is widened.
 - If a line fits a template, the index gives the same one as trying them all would. That it finds the
   right one to widen for a line that fits none is only tested.
 - Nothing is found while the log's clock is in the learning period, and a line that's counted as part of
   that period leaves no new shape, flood or ended silence for later.
-- A new template is marked exactly if its line is past the learning period. Once the clock is past it
-  too, the next batch of findings has every marked template, and clears the marks.
-- The clock follows the rules in NOTES.md, with or without times in the log, and what has elapsed never
-  goes down. That it's given the right time of reading and of writing, and is saved in time, is only tested.
+- A template is NEW exactly if its first line is past the learning period. Once the log's clock is past it
+  too, the next digest reports it, and no later one does.
+- The log's clock follows the rules in NOTES.md, with or without times in the log, and the time that counts
+  toward `--learn` never goes down. That the clock is given the right time of reading and of writing, and is
+  saved in time, is only tested.
 
 **Values**
 - Each value's count is the number of its template's lines that had it. A blank's counts add up to its
@@ -136,38 +140,38 @@ a file as a copy, and the order in which files are read.
 - A value starts to wait for a digest exactly if its line is past the learning period, its blank isn't free,
   and its template's earlier lines have had other values there, but never this one. It only stops waiting
   if its blank goes free, or it's reported.
-- Once the clock is past the learning period, the next batch of findings has every value that's waiting and
+- Once the log's clock is past the learning period, the next digest has every value that's waiting and
   no other, with the count of its lines and the time and text of the first. It leaves none waiting.
 - A blank that isn't free as soon as it's made goes free exactly at its ninth word. It never stops being free.
 
-These are proved from an empty state folder on. Finding a line's status, which blanks are free as soon as
-they're made, that a blank's going free is reported, and that a batch has no value twice are only tested. So
-are a VALUE's earlier values, the order of findings and of values, even across a restart, and what
-`unseen values` prints.
+These aren't proved for a state that an earlier version saved. Finding a line's status, which blanks
+are free as soon as they're made, that a blank's going free is reported, and that a digest has no value twice
+are only tested. So are a VALUE's earlier values, the order of findings and of values, even across a restart,
+and what `unseen values` prints.
 
 **Floods, silences and examples**
 - Whatever order lines come in and whenever they're read, a flood never has more lines than its template
   had with their own times in that minute. It has over 5 times the usual number that it states, and at
   least `--flood` lines unless that was raised while it waited.
-- A flood that waits for a digest is in the next batch of findings after the learning period, unless a worse
+- A flood that waits for a digest is in the next one after the learning period, unless a worse
   one of its template takes its place, or it turns out to be part of one that was reported, and at most 5
   times as bad. Which minutes make up one flood is only tested.
-- A line's time is the one in the stamp that was found in it, and not the time of reading, which only
+- A line's time is the timestamp that was found in it, and not the time of reading, which only
   supplies a missing year or rules out a time in the future.
 - A message isn't said to be still quiet unless the log's clock is over `--quiet` and over 3 usual gaps
   past the latest time of any of its lines, and past where it stood when the last of them was read.
 - A finding's example is one of its own template's lines: the first for a new shape, and one from that
   minute for a flood. It's the line's text, without colors or trailing spaces, or the start of it.
 
-These are proved from an empty state folder on, and not for a state that an earlier version saved.
-Finding a stamp, telling it from a time that the message mentions, and removing colors are only tested.
+These aren't proved for a state that an earlier version saved, either.
+Finding a timestamp, telling it from a time that the message mentions, and removing colors are only tested.
 
 **Dropping**
 - A drop saves the state once, and only if each of its numbers was listed. Just those templates are dropped.
   Every template's number, count, values and waiting news are as they were loaded, as are the reading
   positions and any digest that's still to be sent.
 - Counting lines and making digests never drop a template, or bring one back.
-- No batch of findings calls a dropped template quiet.
+- No digest that's made after a drop calls that template quiet.
 - What's proved above of counts, shapes, values and floods still holds after a drop.
 
 That a drop is all or nothing in a crash and keeps other runs out is only tested. So are which arguments are
@@ -176,7 +180,10 @@ wrong options, what it prints, and what `templates` and `values` print afterward
 **Digests**
 - Findings go straight into a digest, which is saved with the state before its file is written, and is
   only printed after that. It stays in every save until its summary has been printed.
-- No digest is made after a pass over the log that failed. That a pass reaches the end is only tested.
+- No digest is made after a pass over the log that failed.
+
+The rules above say what the next digest has. That one is made when it's due, and that a pass reaches the end of
+the log first, are only tested.
 
 The proofs say nothing of a call that panics or never ends.
 
