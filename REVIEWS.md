@@ -56,3 +56,87 @@ README.md or NOTES.md allows each of these. I tried them, and each could hurt.
 - **One odd time misleads it.** A first line from 2020 ends the learning period at once. One line that's 8 hours
   ahead in a backlog gave a false QUIET of 8h21m, and hid a flood of 500 lines in the next minute.
 - **A late flood is missed.** 500 lines in one minute, 14 minutes behind their message's latest, give no FLOOD.
+
+## 2027-01-07, a second look at the same code
+The review above was mostly about which lines get counted, so this one is mostly about what the digests say. I tried
+the built program on: two files that overlap in time, over a year of syslog, random identifiers, byte order marks,
+JSON and Docker logs, other time formats, and a log that's written through `mmap`.
+
+These went right: 900 random steps of writing, renaming, copytruncate, SIGKILL and SIGTERM (exact totals, and each
+new shape in one digest); a save that runs into a file size limit; output that's closed, full or stalled; `nohup`;
+a busy file beside the log; control characters; and very large and zero options. I didn't try a really full disk,
+a power cut, a jump of the machine's clock, or files that it has no permission to read.
+
+Below, TZ is UTC, each line starts with its time in ISO 8601 unless another format is given, and "run" is
+`unseen follow app.log --state seen --once`.
+
+### Bugs
+**1. One line that's written to the old file after a rotation gives a false QUIET, and hides a real flood.**
+An old worker that finishes a long request does that. Every time is right, and each file is in order.
+- Input: "INFO served request N" every 10 seconds for 30 hours, up to an hour ago. Run. Rename app.log to app.log.1.
+  Go on at that rate in a new app.log up to now, with 1,000 more in one minute, 10 minutes in. Add one such line
+  to app.log.1, with a time 40 minutes after the rotation. Run.
+- Right: a FLOOD of 1,006 lines, and no QUIET, since the message never paused for over 10 seconds. A follower
+  that's running as the lines come says just that, and so does a run without the one line.
+- Got: no FLOOD, and "QUIET ... none for 40m10s ... and then it came back". README.md warns of a line that's far
+  ahead of its neighbors, but this one is only in another file.
+
+**2. After copytruncate, a message that stopped hours ago isn't called quiet.**
+That's an application that dies in the evening, logrotate at midnight, and a daily run from cron after it.
+- Input: "INFO heartbeat ok" every minute for 48 hours, up to 24 hours ago. Run. Add 18 more hours of it, and set
+  the file's time to that of its last line, 6 hours ago. `cp app.log app.log.1`, truncate app.log, and run.
+- Right: "none for 6h ... so far", as it says without the rotation. By NOTES.md, the log's clock is its latest
+  line's time, plus how long ago that was written.
+- Got: nothing. A later run does report it, but leaves the 6 hours out. With a heartbeat every second, `--learn 1h`
+  and `--quiet 5s`, a second run 7 seconds after the first said "none for 7s".
+- There's no QUIET either if, in place of the rotation, one line with no time has just been added to the log.
+
+**3. A hex identifier isn't masked if it happens to have no digit, and is joined to a word.**
+One in about 2,600 random ones of 8 characters has no digit.
+- Input: "INFO finished job-1a2b3c4d" two days ago, and "INFO finished job-bdaefafe" now. Run.
+- Right: no digest. SPEC.md masks identifiers, and NOTES.md says that hex strings of 8 or more characters are masked.
+- Got: "NEW #2 <#> INFO finished job-bdaefafe". A week of that one message, every 30 seconds with random
+  identifiers, gave 8 templates and 5 NEWs. `trace:ID` gave 6 NEWs, and "stored upload as ID.tmp" 7 VALUEs.
+  An identifier that stands alone gave none.
+
+**4. A log that's written through `mmap` isn't followed, with no warning, and is then partly counted twice.**
+Such a writer makes the file long first, and fills in the zeros.
+- Input: make app.log 32 MB of zeros, and write 100 lines of "INFO served request N" at its start. Run with
+  `--learn 0s`. Write 900 of "ERROR payment declined N" after those, and run again, or have a follower running.
+- Right: 1,000 lines, and a NEW for the error, by rule 4. README.md's limits don't rule out such a log.
+- Got: "100 lines", no NEW and no warning. Once the file is cut to its real length, as when the writer closes it,
+  the next run warns that lines may have been missed, and reports the error. The total is then 1,100.
+
+**5. With over a year of syslog times, last year's flood is reported as this week's, and this week's news is missed.**
+- Input: "Jan  7 12:21:00 host app[1]: heartbeat ok" and so on, every 5 minutes for the 400 days up to 2027-01-07.
+  Add 300 lines in one minute of 2026-01-04, and 500 in one minute two hours ago. Leave out 6 hours yesterday. Run.
+- Right: the FLOOD of 501 lines and the QUIET of 6h, as it says when it's given only the last 300 days. The lines
+  are in order, so their years can be told.
+- Got: only "301 lines in the minute from 2027-01-04 12:26". That minute had one line.
+
+**6. A byte order mark makes a known message NEW or a VALUE when it's the first line of a file.**
+Some .NET loggers start each file with one.
+- Input: "INFO ping" and "INFO cache refreshed" every minute for 40 hours. Run. Rotate, and start the new app.log
+  with the bytes EF BB BF and then one of those lines. Run.
+- Right: no digest, by rule 2.
+- Got: a NEW for "INFO ping", which looks just like the old template. For the other, the time becomes a blank,
+  and there's a VALUE that reads "with <#>, before only <#>".
+
+### For the owner to decide
+README.md or NOTES.md allows each of these. I tried them, and each could hurt.
+- **A routine message can stop unreported if it shares a template.** "INFO scheduled job backup finished" came every
+  minute, and then not for 24 hours. There's no QUIET, since "... job cleanup finished" went on.
+- **A JSON log of one-word events is all one template.** With ten kinds of `{"time":…,"level":"info","event":"login"}`,
+  the blank is free. A first "database_wiped" isn't reported, nor is "backup" stopping for a day.
+- **Two outages hide a worse one.** After a heartbeat of every minute had stopped for 2 hours on two days, with a day
+  between them, a stop of 5 hours got no QUIET.
+- **Files that are rotated to app.1.log are missed with no warning.** With two rotations between runs, 300 lines
+  counted as 200.
+- **Docker's JSON logs have no statuses.** The quote is escaped, as in `HTTP/1.1\" 500`, so a first 500 gets no VALUE.
+- **Some times aren't read, so those logs get no floods or silences,** and `follow` doesn't say so. README.md's "ISO 8601"
+  and "Unix times" don't cover 20270107T100000Z, 2027-01-07T10:00Z, or a `ts` in micro- or nanoseconds. Nor are the
+  formats of glog and `date` read.
+- **A log that comes back as a copy is counted again.** Move app.log away, run, copy it back and run: 1,000 lines
+  count as 2,000. It's right if the same file is moved back, or if there's no run in between.
+- **Half a line can be NEW.** If copytruncate comes between two writes of one line, the rest of it, such as
+  "ed request 5 for the portal", is reported as a new shape.
