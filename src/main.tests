@@ -1217,3 +1217,58 @@ test "a drop in an earlier version's state doesn't hide a dated file that was wr
     expect counts() == "x1 between" and listing().contains("\n41 in dropped templates\n")
   })
 }
+
+// Lines with this message, `gap` apart.
+fn repeated(message: Str, from: Moment, gap: Duration, lines: Size) -> Text {
+  List.filled_by(lines, at => "{from + gap * at} {message}\n").join("")
+}
+
+test "a message that widens a dropped template is listed, and is called quiet when it stops" {
+  with_log(repeated("legacy billing poller heartbeat ok", monday, 5m, 25 * 12), () => {
+    expect run_command(once) == CommandResult {}
+    expect run_drop("1").exit_code == 0
+    append("logs/app.log", repeated("modern billing poller heartbeat ok", monday + 48h, 5m, 109))
+    expect details(run_command(once).stdout)
+      == ["109 lines since 2027-01-06 00:00 with modern, before only legacy"]
+    wait(3h)
+    expect details(run_command(once).stdout)
+      == ["none for 3h from 2027-01-06 09:00 so far, usually at least every 5m"]
+    expect listing().starts_with("409 lines, 1 template\n#1 x409 <#> <*> billing poller")
+    expect run_command(list_values).stdout.ends_with("x300 legacy\n    blank 1 x109 modern\n")
+  })
+}
+
+test "a line ends its own template's drop and no other, with no finding" {
+  log = """
+    2026-03-01T10:00:00Z mail queue flushed
+    2026-03-01T10:01:00Z legacy billing poller heartbeat ok
+    2026-03-01T10:02:00Z old export job ended
+    2026-03-01T10:03:00Z old export job ended
+    2026-03-01T10:04:00Z cache warmed\n
+    """
+
+  mail =
+    List.filled_by(9, at => "2026-03-01T10:{(5 + 5 * at).zero_pad(2)}:00Z mail queue flushed\n")
+  with_log(log + mail.join(""), () => {
+    expect run_command("{once} --learn 1h") == CommandResult {}
+    expect run_drop("1 2 3") == CommandResult { stdout: "dropped 3 templates\n" }
+    write_file(
+      "logs/app.2026-03-01.log",
+      """
+        2026-03-01T10:50:00Z modern billing poller heartbeat ok
+        2026-03-01T13:00:00Z mail queue flushed\n
+        """,
+    )
+    expect run_command("{once} --learn 1h") == CommandResult {}
+    expect listing() == """
+      16 lines, 3 templates
+      2 in dropped templates
+      #1 x11 <#> mail queue flushed
+          2026-03-01T13:00:00Z mail queue flushed
+      #2 x2 <#> <*> billing poller heartbeat ok
+          2026-03-01T10:50:00Z modern billing poller heartbeat ok
+      #4 x1 <#> cache warmed
+          2026-03-01T10:04:00Z cache warmed\n
+      """
+  })
+}
