@@ -98,6 +98,9 @@ pub fn Tally.count(edit self, line: Line, read_at: Moment, rules: Rules) {
       == (old self).count_of(template) + Int(@shapes.template_of(line.words) == template)
   }
 
+  // No line goes where it can't be seen.
+  claim if @shapes.template_of(line.words) is some(template) { @is_listed(template) }
+
   claim every seen: List<Line> {
     if (old self).is_true_of(seen) { @is_true_of(seen + [line]) }
   }

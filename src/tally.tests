@@ -275,11 +275,22 @@ fn rows_without(listing: Str, dropped: Set<Size>) -> List<Text> {
   rows
 }
 
-test "a tally with drops is like one without, less those templates' rows and silences" (
+// Whether it's a silence that began no later than its template's time here.
+fn began_by(finding: Finding, times: Map<Size, Moment?>) -> Bool {
+  finding.event is :quiet(from, _, _, _)
+    and times.get(finding.template) is some(some(limit))
+    and from <= limit
+}
+
+test "a tally with drops is like one without, less their rows and silences until a line comes" (
   moves: Moves,
 ) {
   rules = Rules { learning_period: 5m, min_flood_lines: 6 }
   var tally = Tally.new(), plain = Tally.new(), dropped = Set<Size>(), now = 0s
+
+  // The time of each template's last line before its last drop, and which have been dropped at some
+  // time since the last digest.
+  var left_at = Map<Size, Moment?>(), was_dropped = Set<Size>()
   for move in moves + [:pause, :digest] {
     var written = List<Line>()
     match move {
@@ -295,19 +306,30 @@ test "a tally with drops is like one without, less those templates' rows and sil
         expect tally.is_listed(template) == not dropped.has(template)
         tally.drop(Set.of([template]))
         dropped.add(template)
+        was_dropped.add(template)
+        left_at[template] = plain.records[template].rhythm.last
       }
       :digest => {
         tally.catch_up(monday + now, written_at: monday)
         plain.catch_up(monday + now, written_at: monday)
-        expect tally.take_findings(rules) == plain.take_findings(rules).filter(finding => {
-          not (finding.event is :quiet(_, _, _, _) and dropped.has(finding.template))
-        })
+        found = tally.take_findings(rules)
+        due = plain.take_findings(rules).filter(finding => not began_by(finding, left_at))
+
+        // Only the longest silence that has ended is kept, so one in a drop can hide a later one.
+        expect found.filter(finding => due.has(finding)) == due
+        for extra in found.filter(finding => not due.has(finding)) {
+          expect extra.event is :quiet(_, _, true, _)
+          expect was_dropped.has(extra.template) and not began_by(extra, left_at)
+        }
+
+        was_dropped = copy dropped
       }
     }
 
     for each_line in written {
       tally.add(each_line, rules)
       plain.add(each_line, rules)
+      _ = dropped.swap_remove(plain.shapes.template_of(each_line.words) else panic("it was added"))
     }
 
     expect rows_without(tally.listing(), Set()) == rows_without(plain.listing(), dropped)
