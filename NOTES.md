@@ -1,10 +1,7 @@
 # Notes
 
 ## Open questions
-- Should a dropped template be listed again if its lines come back, or a new line widens it? The ticket doesn't
-  say, so it stays dropped, and nothing undoes a drop. It can't be forgotten, or rule 2 would break.
-- Should a dropped template still get a NEW, a VALUE or a FLOOD? It does, since the ticket only stops its QUIET,
-  and rules 4 and 7 call for the first two. So a digest can have a number that `templates` doesn't list.
+None.
 
 ## Rules that must always hold
 1. Every complete line that's read is counted once, toward one template, through rotations,
@@ -21,7 +18,8 @@
 8. A blank's counts add up to its template's count, until it's free.
 9. A drop leaves the other templates' numbers, counts and values as they were. A number is never given to a
    different template.
-10. A drop is all or nothing, even in a crash, and it lasts through restarts.
+10. A drop is all or nothing, even in a crash, and it lasts through restarts, until a line is counted toward
+    that template.
 
 ## Other rules
 **Shapes**
@@ -95,6 +93,8 @@
 **Dropping**
 - A dropped template gets no QUIET, even for a silence that ended before the drop and was waiting for a digest.
   A digest that was made before the drop, and that a crash kept from being sent, is sent as it was.
+- Any line that's counted ends its template's drop, even one that was written before the drop. The gap up to that
+  line gets no QUIET. If the line is late or has no time, that gap runs on to the template's next later time.
 - The lines with no usable time include those in dropped templates.
 - A number is only digits, and may have leading zeros. One that's too large for any template is "no template".
 - A drop holds the folder as a follower does, so a follower or another drop that starts meanwhile is refused.

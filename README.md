@@ -77,9 +77,9 @@ its number is never given to another. Its lines stay in the total:
 If any number isn't one that `templates` lists, nothing is dropped. The command doesn't read the log, or make
 or change a digest.
 
-A dropped template is still remembered, so if its message comes back, that isn't NEW. Those lines count as
-"in dropped templates", as do similar ones that widen it. It can still get a VALUE or a FLOOD under its old
-number, and a NEW that was waiting for a digest is still reported.
+Any line that's counted toward a dropped template ends the drop, even a similar one that widens it. The template is
+listed again under its number, with all its lines and values, and it isn't NEW. The gap before that line gets no
+QUIET, but later ones can. A NEW, a VALUE or a FLOOD that was waiting at a drop is still reported.
 
 ## Limits
 - A follower reads one log and its rotated files. Run one for each log, with its own state folder.
@@ -93,7 +93,7 @@ number, and a NEW that was waiting for a digest is still reported.
 - A value is only reported the first time. A link that has been down before can go down again unreported.
 - A free blank hides any word but one such as "error". Words that are masked, such as "ci7" and "ci8", are
   one value.
-- A drop can't be undone, even if the message comes back, and it frees no memory or disk space.
+- No command undoes a drop, and it frees no memory or disk space.
 - 1,000 is two numbers, so "sent 1,000 bytes" is new after "sent 999 bytes".
 - A rotated file that the follower has no permission to read is skipped with a warning, so its lines are
   missed. One that can't be opened for any other reason is a failure.
@@ -170,12 +170,13 @@ Finding a timestamp, telling it from a time that the message mentions, and remov
 - A drop saves the state once, and only if each of its numbers was listed. Just those templates are dropped.
   Every template's number, count, values and waiting news are as they were loaded, as are the reading
   positions and any digest that's still to be sent.
-- Counting lines and making digests never drop a template, or bring one back.
-- No digest that's made after a drop calls that template quiet.
+- Counting a line leaves its template listed. If that ends a drop, no silence that had ended is left to report.
+  Nothing else brings a template back, and only a drop drops one.
+- No digest that's made while a template is dropped calls it quiet.
 - What's proved above of counts, shapes, values and floods still holds after a drop.
 
 That a drop is all or nothing in a crash and keeps other runs out is only tested. So are which arguments are
-wrong options, what it prints, and what `templates` and `values` print afterward.
+wrong options, what it prints, that silences are reported again once it has ended, and what `templates` and `values` print afterward.
 
 **Digests**
 - Findings go straight into a digest, which is saved with the state before its file is written, and is

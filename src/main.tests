@@ -1183,7 +1183,7 @@ test "a drop doesn't read the log, or touch a digest that's written or still to 
     expect listing().starts_with("2 lines, 1 template\n1 in dropped templates\n")
     expect saved_digests() == [first_digest]
     expect run_command(once) == CommandResult { stdout: first_digest }
-    expect listing().starts_with("3 lines, 1 template\n2 in dropped templates\n")
+    expect listing().starts_with("3 lines, 2 templates\n#1 ")
   })
 }
 
@@ -1201,7 +1201,7 @@ test "a dropped template's news is reported, whether it was waiting or comes lat
 
     append("logs/app.log", "the probe of ann had status=404\nthe probe of bo had status=200\n")
     expect details(run_command("{once} --learn 0s").stdout) == ["1 line with bo, before only ann"]
-    expect listing() == "4 lines, 0 templates\n4 with no usable time\n4 in dropped templates\n"
+    expect counts() == "x4 the probe of <*> had status=<#>"
   })
 }
 

@@ -66,6 +66,9 @@ pub fn Rhythm.hear(edit self, log_time: Moment?) { @heard_at = log_time }
 // A line whose time isn't known still shows that the message hasn't stopped.
 pub fn Rhythm.see_untimed_line(edit self) { @is_settled = true }
 
+// No silence so far is to be reported, nor the one that the next line ends.
+pub fn Rhythm.excuse_silences(edit self) { (@ended, @is_settled) = (none, true) }
+
 pub fn Rhythm.take_ended(edit self) -> Silence? { @ended.take() }
 
 pub fn Rhythm.take_ongoing(edit self, now: Moment, last_example: Str, rules: Rules) -> Silence? {

@@ -23,8 +23,8 @@ data Record {
   rate: Rate = Rate.new(),
   rhythm: Rhythm = Rhythm.new(),
   values: Values = Values.new(),
-  // A dropped template isn't listed or called quiet. It's still kept and counted, so that its lines
-  // are never new again.
+  // A dropped template isn't listed or called quiet until its next line. It's still kept, so that
+  // its lines are never new again.
   is_dropped: Bool = false,
 }
 
@@ -48,8 +48,8 @@ pub type Tally {
   // The learning period never begins again.
   claim every method { @clock.elapsed() >= (old @clock).elapsed() }
 
-  // Only a drop drops a template, and nothing brings it back.
-  claim every method except [drop] {
+  // Only a drop drops a template, and only a line brings it back.
+  claim every method except [drop, count] {
     every template: Size { @is_dropped(template) == (old self).is_dropped(template) }
   }
 
@@ -98,8 +98,19 @@ pub fn Tally.count(edit self, line: Line, read_at: Moment, rules: Rules) {
       == (old self).count_of(template) + Int(@shapes.template_of(line.words) == template)
   }
 
-  // No line goes where it can't be seen.
+  // No line goes where it can't be seen. It ends no other template's drop.
   claim if @shapes.template_of(line.words) is some(template) { @is_listed(template) }
+  claim every template: Size {
+    @is_dropped(template)
+      == ((old self).is_dropped(template) and @shapes.template_of(line.words) != template)
+  }
+
+  // A template that comes back has no silence to report.
+  claim every template: Size {
+    if (old self).is_dropped(template) and not @is_dropped(template) {
+      @records[template].rhythm.ended is none
+    }
+  }
 
   claim every seen: List<Line> {
     if (old self).is_true_of(seen) { @is_true_of(seen + [line]) }
@@ -213,12 +224,17 @@ fn Record.add(
   rules: Rules,
 ) {
   claim @count == old @count + 1 and @novelty == old @novelty and @rhythm.heard_at == log_time
-  claim @rate.drops_no_news(old @rate) and @is_dropped == old @is_dropped
-  claim if is_learning {
-    @rate.unreported == old @rate.unreported and @rhythm.ended == old @rhythm.ended
+  claim @rate.drops_no_news(old @rate) and not @is_dropped
+  claim if is_learning { @rate.unreported == old @rate.unreported }
+  claim if old @is_dropped {
+    @rhythm.ended is none
+  } else {
+    not is_learning or @rhythm.ended == old @rhythm.ended
   }
 
   claim @follows_line(old self, line, widening, is_learning, is_learning_statuses)
+
+  if replace(edit @is_dropped, false) { @rhythm.excuse_silences() }
 
   // The time of reading is no substitute for a line's own, since it may be in a backlog.
   if line.at is some(at) {

@@ -220,11 +220,10 @@ test "blanks are listed from the left, and their words are printed as shapes are
 
 test "a dropped template isn't listed, and its lines are still counted" {
   var tally = Tally.new()
-  for _ in 0..1200 { tally.add(line_at(0s, "export status=200")) }
+  for _ in 0..1201 { tally.add(line_at(0s, "export status=200")) }
   tally.add(line("probe status=200"))
   tally.add(line("legacy poller"))
   tally.drop(Set.of([0, 2]))
-  tally.add(line_at(1s, "export status=200"))
   tally.add(line_at(2s, "mail sent"))
   expect tally.listing() == """
     1,204 lines, 2 templates
@@ -238,15 +237,26 @@ test "a dropped template isn't listed, and its lines are still counted" {
   expect tally.value_listing() == "#2 probe status=<#>\n    status x1 200\n"
 }
 
-test "a dropped template isn't called quiet, or new when it comes back" {
+test "a dropped template isn't new when it comes back, and only its later silences are reported" {
   var tally = Tally.new()
   tally.beat(0s, 25 * 60)
   drop_at = each("before the silence", "after it has ended")
   if drop_at == "before the silence" { tally.drop(Set.of([0])) }
   tally.beat(27h, 60)
   if drop_at == "after it has ended" { tally.drop(Set.of([0])) }
-  tally.catch_up(monday + 30h, written_at: monday + 28h)
-  expect tally.take_findings(Rules {}).is_empty()
+  has_last_line = each(false, true)
+  if has_last_line { tally.add(line_at(29h, "heartbeat")) }
+  tally.catch_up(monday + 30h, written_at: tally.clock.now else monday)
+  expect tally.take_findings(Rules {}).map(finding => finding.event)
+    == match (drop_at, has_last_line) {
+      ("before the silence", false) => [:quiet(monday + 28h, monday + 30h, false, 1m)]
+      ("before the silence", true) => [
+        :quiet(monday + 28h, monday + 29h, true, 1m),
+        :quiet(monday + 29h, monday + 30h, false, 1m),
+      ]
+      (_, false) => []
+      (_, true) => [:quiet(monday + 29h, monday + 30h, false, 1m)]
+    }
 }
 
 type Topic = link_up | link_down | probe_ok | probe_failed | mail

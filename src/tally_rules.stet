@@ -37,7 +37,7 @@ spec fn Tally.has_news(self, template: Size) -> Bool {
   @records.get(template) is some(record)
     and (record.novelty is not none
       or record.rate.unreported is not none
-      or record.rhythm.ended is not none)
+      or (record.rhythm.ended is not none and not record.is_dropped))
 }
 
 // How long after the log's first line the line that was just counted is taken to be.
