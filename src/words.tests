@@ -40,3 +40,37 @@ test "no digit is left, whatever the bytes are" (line: List<u8>) {
 }
 
 test "only the first 200 words are kept" { expect split("word ".repeat(201)).size == 200 }
+
+table Piece  | text: Str {
+  word       | "job"
+  hex_word   | "fee"
+  number     | "7"
+  dash       | "-"
+  underscore | "_"
+  dot        | "."
+  colon      | ":"
+  at         | "@"
+  slash      | "/"
+  comma      | ","
+  equals     | "="
+  space      | " "
+  foreign    | "é"
+  symbol     | "→"
+}
+
+type HexLetter = Int where 0 <= it < 12
+type HexLetters = List<HexLetter> where 8 <= it.size <= 12
+
+test "an identifier is masked the same whether or not it has a digit, wherever it is" (
+  before: List<Piece>,
+  drawn: HexLetters,
+  after: List<Piece>,
+) {
+  id = drawn.map(at => copy "abcdefABCDEF"[at..at + 1]).join("")
+  (start, end) = (before.map(piece => piece.text).join(""), after.map(piece => piece.text).join(""))
+
+  // Letters beside it would make it part of a word.
+  left = if before.last() is some(:word | :hex_word | :foreign) { "{start}-" } else { start }
+  right = if after.first() is some(:word | :hex_word | :foreign) { "-{end}" } else { end }
+  expect split("{left}{id}{right}") == split("{left}{id[..3]}4{id[4..]}{right}")
+}
