@@ -25,7 +25,11 @@ None.
 **Shapes**
 - Words end at spaces, commas, `=` and a JSON key's colon. Terminal colors are ignored.
 - Any part of a word that has a digit is masked, even an HTTP status. So are email addresses, and hex
-  strings of 8 or more characters.
+  strings of 8 or more characters. Eight or more hex letters in a row count as having a digit, unless a letter of
+  any script is beside them.
+- In a state from a version that didn't mask those letters, the shapes and the blanks' words are masked now, and
+  words that become the same are one value. A line that fitted a template then stays with it, even if another now
+  has the same shape. Such a double gets no NEW that was waiting.
 - Only a line's first 16 KB and 200 words decide its shape. Examples and shapes are cut at 400 bytes.
 - A line joins a template of as many words if that leaves over two words for each blank, with no two
   blanks in a row. It also does if 8 templates differ from it in just the same word, and two words are

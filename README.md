@@ -104,6 +104,8 @@ QUIET, but later ones can. A NEW, a VALUE or a FLOOD that was waiting at a drop 
 - In a state from a version that didn't count values, the existing blanks are free, with no finding. Its
   templates learn statuses silently for one more `--learn` of the log's clock, from where that state had it.
   So a status that's new in that time isn't reported, and one that only came before the upgrade can be.
+- A version that didn't mask job-bdaefafe made a template for each such identifier. Those keep their lines, and can
+  now be listed with the same shape as another.
 - An earlier version can't read the state once this one has saved it.
 
 ## What's proved
@@ -123,7 +125,7 @@ a file as a copy, and the order in which files are read.
 
 **New shapes and the learning period**
 - A line that has been seen before is never new, whenever it's read. It keeps its template, however any
-  template is widened.
+  template is widened. For a line that an earlier version saw, that's only tested.
 - If a line fits a template, the index gives the same one as trying them all would. That it finds the
   right one to widen for a line that fits none is only tested.
 - Nothing is found while the log's clock is in the learning period, and a line that's counted as part of

@@ -15,6 +15,8 @@ pub data Line {
   example: Text,
   // Three digits, which are masked in the words.
   status: Text? = none,
+  // Its words as versions that didn't mask job-bdaefafe had them, if those may be different.
+  unmasked_words: List<Text>? = none,
 }
 
 // `now` and `near` only help to read the line's time. Its words depend on nothing but its bytes.
@@ -27,14 +29,20 @@ pub fn parse(raw: [u8], local_zone: Zone, now: Moment, near: Moment?) -> Line {
   text = words.plain_text(raw)
   example = shortened(text.trim_end())
   status = statuses.find(text)
-  found = stamps.find(text) else return Line { words: words.split(text), at: none, example, status }
+  found = stamps.find(text)
 
   // The time is masked as one number, or each month's name would make new shapes.
+  message = if found is some(time) { "{text[..time.start]}0{text[time.end..]}" } else { text }
   Line {
-    words: words.split("{text[..found.start]}0{text[found.end..]}"),
-    at: found.stamp.moment(local_zone, now, near),
+    words: words.split(message),
+    at: found?.stamp.moment(local_zone, now, near),
     example,
     status,
+    unmasked_words: if words.has_hex_letters(message) {
+      words.split_keeping_hex(message)
+    } else {
+      none
+    },
   }
 }
 
@@ -65,7 +73,7 @@ pub proof fn words_depend_only_on_bytes(
   b: (Zone, Moment, Moment?),
 ) {
   claim if parse(raw, a.0, a.1, a.2) returns first and parse(raw, b.0, b.1, b.2) returns second {
-    first.words == second.words
+    first.words == second.words and first.unmasked_words == second.unmasked_words
   }
 }
 

@@ -1303,3 +1303,58 @@ test "an identifier with no digit is masked, and a word that's nearly one isn't"
       """
   })
 }
+
+// A version that didn't mask job-bdaefafe saved this, once it had read `unmasked_log()`. The last
+// line's NEW was waiting for a digest.
+const unmasked_state: [u8] = embed "golden/unmasked.state"
+
+const unmasked_messages: List<Text> = [
+  "INFO finished job-bdaefafe",
+  "INFO stored upload as bdaefafe.tmp",
+  "INFO stored upload as notes",
+  "INFO stored upload as cafebabe.tmp",
+  "lost failed-deadbeef",
+  "trace:1a2b3c4d closed",
+]
+
+fn logged_at(offset: Duration, messages: [Text]) -> Text {
+  messages.map(message => "{stamp(offset)}Z {message}\n").join("")
+}
+
+fn nodes_alive(from: Duration, minutes: Size) -> Text {
+  List
+    .filled_by(minutes, at => logged_at(from + 1m * at, ["node-deadbeef alive", "node-7 alive"]))
+    .join("")
+}
+
+fn unmasked_log() -> Text {
+  logged_at(0m, unmasked_messages) + nodes_alive(0m, 21) + logged_at(20m, ["trace:bdaefafe closed"])
+}
+
+test "what an earlier version saw unmasked keeps its template, and is no news with any identifier" {
+  with_log(unmasked_log(), () => {
+    restore(unmasked_state)
+    append("logs/app.log", nodes_alive(21m, 1))
+    if each(false, true) { expect run_command("{once} --learn 10m") == CommandResult {} }
+    append(
+      "logs/app.log",
+      nodes_alive(22m, 29) + logged_at(
+        50m,
+        unmasked_messages + [
+          "trace:bdaefafe closed",
+          "INFO finished job-7",
+          "INFO finished job-facefeed",
+          "INFO stored upload as 7.tmp",
+          "lost failed-7",
+          "trace:facefeed closed",
+        ],
+      ),
+    )
+    expect run_command("{once} --learn 10m") == CommandResult {}
+    expect counts()
+      == "x4 <#> INFO finished <#>, x7 <#> INFO stored upload as <*>, "
+        + "x3 <#> lost <#>, x3 <#> trace:<#> closed, x51 <#> <#> alive, x51 <#> <#> alive, "
+        + "x2 <#> trace:<#> closed"
+    expect run_command(list_values).stdout.ends_with("blank 1 x5 <#>.tmp\n    blank 1 x2 notes\n")
+  })
+}

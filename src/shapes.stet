@@ -66,6 +66,49 @@ pub fn Shapes.template_of(self, line: [Text]) -> TemplateId? {
   oldest_fit((try @forms.get(outline(line))).all, line)
 }
 
+// How many forms each outline had at some time.
+pub type FormCounts = Map<Text, Size>
+
+pub fn Shapes.form_counts(self) -> FormCounts {
+  var counts: FormCounts = Map()
+  for key, forms in @forms { counts[key] = forms.all.size }
+  counts
+}
+
+// Returns the template that the line had when there were just these forms.
+pub fn Shapes.template_as_of(self, counts: FormCounts, line: [Text]) -> TemplateId? {
+  claim if result is some(template) { template < @size() and not counts.is_empty() }
+
+  key = outline(line)
+  count = try counts.get(key)
+  forms = try @forms.get(key)
+  oldest = try forms.oldest_listed_fit(line)
+  if oldest < count { forms.all[oldest].template } else { none }
+}
+
+// Gives an earlier version's templates the masks that they lack. Returns those that this makes no
+// different from another, which get no new form, so that no line moves to them.
+pub fn Shapes.mask_hex_letters(edit self) -> List<TemplateId> {
+  claim @size() == (old self).size()
+
+  var duplicates = List<TemplateId>()
+  for template in 0..@patterns.size {
+    pattern = @patterns[template].map(slot => slot.map(word => words.mask_hex_letters(word)))
+    if pattern == @patterns[template] { continue }
+
+    @patterns[template] = pattern
+    line = pattern.map(slot => copy slot else "")  // Only a blank fits an empty word.
+    edit forms = @forms.get_or_insert(outline(line), Forms {})
+    if forms.oldest_fit(line) is none {
+      forms.add(Form { pattern, template })
+    } else {
+      duplicates.push(template)
+    }
+  }
+
+  duplicates
+}
+
 // Returns the line's template, after widening one or adding one if the line fits none.
 pub fn Shapes.place(edit self, line: [Text]) -> Placement {
   claim @template_of(line) == result.template and result.template < @size()

@@ -92,5 +92,10 @@ fn Forms.oldest_fit(self, line: [Text]) -> TemplateId? {
   claim result == oldest_fit(@all, line)
 
   if oldest_fit(@all.first_items(few_forms), line) is some(template) { return template }
-  @all[try @candidates(line).filter(number => fits(@all[number].pattern, line)).min()].template
+  @all[try @oldest_listed_fit(line)].template
+}
+
+// Returns the number of the oldest form that the line fits.
+fn Forms.oldest_listed_fit(self, line: [Text]) -> Size? {
+  @candidates(line).filter(number => fits(@all[number].pattern, line)).min()
 }

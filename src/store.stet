@@ -14,6 +14,8 @@ pub data State {
   // Dated files have been read as rotated files since this time. A version that didn't read them
   // saved none, and `load` gives it the time of that save.
   dated_since: Moment? = none,
+  // Whether the tally has identifiers such as job-bdaefafe masked. If not, `load` masks them.
+  masks_hex_letters: Bool = false,
   digests_made: Size = 0,
   // A digest stays here until it has been written and printed.
   outbox: Digest? = none,
@@ -45,6 +47,7 @@ pub fn load(folder: Path) -> State? {
 
   // It has to be noted now, since any save changes the file's time.
   state.dated_since = state.dated_since else saved_at(folder)
+  if not replace(edit state.masks_hex_letters, true) { state.tally.mask_hex_letters() }
   state
 }
 

@@ -10,7 +10,7 @@ import ./findings { Event, Finding, Rules, Source }
 import ./floods { Rate }
 import ./lines { Line }
 import ./log_clock { LogClock }
-import ./shapes { Placement, Shapes, Widening }
+import ./shapes { FormCounts, Placement, Shapes, Widening }
 import ./silences { Rhythm }
 import ./values { Values }
 
@@ -41,6 +41,8 @@ pub type Tally {
   // log's clock by then.
   inherited_templates: Size = 0,
   inherited_at: Duration = 0s,
+  // The forms that came from a version that didn't mask identifiers such as job-bdaefafe.
+  unmasked_forms: FormCounts = Map(),
 }
   claim @records.size == @shapes.size()
   claim @lines == @records.sum(record => record.count)
@@ -88,6 +90,16 @@ pub fn Tally.new() -> Tally {
   Tally {}
 }
 
+// Brings up to date a tally from a version that didn't mask identifiers such as job-bdaefafe.
+pub fn Tally.mask_hex_letters(edit self) {
+  @unmasked_forms = @shapes.form_counts()
+  duplicates = Set.of(@shapes.mask_hex_letters())
+  for template, edit record in @records {
+    record.values.mask_hex_letters()
+    if duplicates.has(template) { record.novelty = none }
+  }
+}
+
 // `read_at` is our own time. It only matters to whether a line with no time is new, and to how soon
 // a message whose times are behind the log's can be called quiet.
 pub fn Tally.count(edit self, line: Line, read_at: Moment, rules: Rules) {
@@ -95,14 +107,14 @@ pub fn Tally.count(edit self, line: Line, read_at: Moment, rules: Rules) {
   claim @lines == old @lines + 1
   claim every template: Size {
     @count_of(template)
-      == (old self).count_of(template) + Int(@shapes.template_of(line.words) == template)
+      == (old self).count_of(template) + Int(@template_for(line, old self) == template)
   }
 
   // No line goes where it can't be seen. It ends no other template's drop.
-  claim if @shapes.template_of(line.words) is some(template) { @is_listed(template) }
+  claim if @template_for(line, old self) is some(template) { @is_listed(template) }
   claim every template: Size {
     @is_dropped(template)
-      == ((old self).is_dropped(template) and @shapes.template_of(line.words) != template)
+      == ((old self).is_dropped(template) and @template_for(line, old self) != template)
   }
 
   // A template that comes back has no silence to report.
@@ -128,7 +140,7 @@ pub fn Tally.count(edit self, line: Line, read_at: Moment, rules: Rules) {
     if template < old @records.size { @is_new(template) == (old self).is_new(template) }
   }
 
-  claim if (old self).shapes.template_of(line.words) is not none {
+  claim if (old self).template_for(line, old self) is not none {
     @records.size == old @records.size
   }
 
@@ -138,7 +150,7 @@ pub fn Tally.count(edit self, line: Line, read_at: Moment, rules: Rules) {
   // A template is heard from whenever one of its lines comes, whatever time that has.
   claim every template in 0..@records.size {
     @heard_at(template)
-      == if @shapes.template_of(line.words) == template {
+      == if @template_for(line, old self) == template {
         @clock.time_when_read(read_at)
       } else {
         (old self).heard_at(template)
@@ -168,7 +180,7 @@ pub fn Tally.count(edit self, line: Line, read_at: Moment, rules: Rules) {
   }
 
   claim every template in 0..@records.size {
-    if @shapes.template_of(line.words) != template {
+    if @template_for(line, old self) != template {
       identical(@values_of(template), (old self).values_of(template))
     }
   }
@@ -177,7 +189,11 @@ pub fn Tally.count(edit self, line: Line, read_at: Moment, rules: Rules) {
   elapsed = if line.at is none { @clock.elapsed_when_read(read_at) } else { @clock.elapsed() }
   is_learning = elapsed < rules.learning_period
   spec records_before = @records
-  Placement { template, widening } = @shapes.place(line.words)
+  Placement { template, widening } = match @unmasked_template(line) {
+    some(known) => Placement { template: known }
+    none => @shapes.place(line.words)
+  }
+
   is_first_line = template == @records.size
   if is_first_line { @records.push(Record {}) }
   is_learning_statuses = is_learning
@@ -212,6 +228,11 @@ pub fn Tally.count(edit self, line: Line, read_at: Moment, rules: Rules) {
     prove is_learning_statuses == is_learning
     stays_true(old self, self, seen, line, Placement { template, widening }, added, is_learning)
   }
+}
+
+// A line stays with the template that an earlier version gave it, even if it now fits an older one.
+fn Tally.unmasked_template(self, line: Line) -> Size? {
+  @shapes.template_as_of(@unmasked_forms, try line.unmasked_words)
 }
 
 fn Record.add(

@@ -3,6 +3,11 @@ part of tally
 
 spec fn Tally.count_of(self, template: Size) -> Int { @records.get(template)?.count else 0 }
 
+// The template that the line was counted toward, if that took the tally here from `before`.
+spec fn Tally.template_for(self, line: Line, before: Tally) -> Size? {
+  before.unmasked_template(line) else @shapes.template_of(line.words)
+}
+
 spec fn Tally.is_new(self, template: Size) -> Bool {
   template < @records.size and @records[template].novelty is not none
 }
@@ -19,6 +24,7 @@ pub spec fn Tally.is_same_but_for_drops(self, before: Tally) -> Bool {
     and identical(@shapes, before.shapes)
     and @inherited_templates == before.inherited_templates
     and @inherited_at == before.inherited_at
+    and identical(@unmasked_forms, before.unmasked_forms)
     and every template, record in before.records {
       identical(@records[template], Record { ..record, is_dropped: @is_dropped(template) })
     }
@@ -76,6 +82,7 @@ pub spec fn Tally.is_true_of(self, seen: [Line]) -> Bool {
   opaque
 
   @inherited_templates == 0
+    and @unmasked_forms.is_empty()
     and are_true_of(@shapes, @records, seen)
     and have_same_blanks(@shapes, @records)
 }

@@ -5,6 +5,7 @@ import bytes { Bytes }
 import ./findings { Change, Event, Source }
 import ./lines { Line }
 import ./shapes { Shapes, Widening }
+import ./words { mask_hex_letters }
 
 // A blank with more different words than this is free.
 const max_words = 8
@@ -181,6 +182,19 @@ fn count_value(edit counts: Counts, text: Str, line: Line, number: Size, is_lear
   counts[text] = Value {
     count: 1,
     novelty: if is_change { Arrival.new(line, number) } else { none },
+  }
+}
+
+// Gives an earlier version's words the masks that they lack. Those that this makes the same become
+// one value, which is only news if the first of them was.
+pub fn Values.mask_hex_letters(edit self) {
+  for _, edit blank in @blanks {
+    var masked: Counts = Map()
+    for word, value in blank.words else continue {
+      masked.get_or_insert(mask_hex_letters(word), Value { ..value, count: 0 }).count += value.count
+    }
+
+    blank.words = masked
   }
 }
 

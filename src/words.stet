@@ -1,4 +1,5 @@
 // Splits a line into words, and masks the numbers and identifiers in them.
+import unicode
 
 // What stands for a number or an identifier.
 pub const mask = "<#>"
@@ -13,6 +14,11 @@ const name_bytes = ascii_set_where(c => {
   c is 'a'..='z' | 'A'..='Z' | '0'..='9' | '_' | '-' | '+' | '.' | ':' | '@'
 })
 
+const part_bytes = ascii_set_where(c => {
+  c is 'a'..='z' | 'A'..='Z' | '0'..='9' | '_' | '-' | '+' | '@'
+})
+
+const hex_letters = ascii_set("abcdefABCDEF")
 const hex_bytes = ascii_set("0123456789abcdefABCDEF-:")
 const color_bytes = ascii_set("0123456789;")
 
@@ -40,6 +46,12 @@ pub fn plain_text(line: [u8]) -> Text {
 }
 
 pub fn split(line: Str) -> List<Text> {
+  found = split_keeping_hex(line)
+  if has_hex_letters(line) { found.map(word => mask_hex_letters(word)) } else { found }
+}
+
+// These are the words that earlier versions saved, without the masks that `mask_hex_letters` adds.
+pub fn split_keeping_hex(line: Str) -> List<Text> {
   var found = List<Text>(), at = line.bytes.skip(0, spaces)
   while at < line.size and found.size < max_words {
     var end = at + 1
@@ -110,6 +122,50 @@ fn is_identifier(name: Str) -> Bool {
   is_email = name.find('@') is some(at) and at > 0
   is_hex = name.size >= 8 and name.bytes.skip(0, hex_bytes) == name.size
   is_email or (is_hex and name.find_in(letters) is not none)
+}
+
+// Masks what's left of a word's identifiers, as in job-bdaefafe, just as if they had a digit.
+pub fn mask_hex_letters(word: Str) -> Text {
+  var out = "", at = 0
+  while find_hex_letters(word, at) is some(found) {
+    var start = found
+    while start > at and part_bytes.has(word[start - 1]) { start -= 1 }
+    out.add(word[at..start])
+    at = word.bytes.skip(found, part_bytes)
+
+    // Neighboring parts share one mask.
+    if out.ends_with("{mask}.") or out.ends_with("{mask}:") { _ = out.pop() } else { out.add(mask) }
+    if word.get(at) is some('.' | ':') and word[at + 1..].starts_with(mask) { at += 1 + mask.size }
+  }
+
+  out + word[at..]
+}
+
+pub fn has_hex_letters(text: Str) -> Bool { find_hex_letters(text, 0) is not none }
+
+const min_hex_letters = 8
+
+// Finds the next hex letters in a row that are enough for an identifier, and not part of a word.
+fn find_hex_letters(text: Str, from: Size) -> Size? {
+  var start = from
+  while start + min_hex_letters <= text.size {
+    // Most text can be passed over without looking at every byte.
+    if not hex_letters.has(text[start + min_hex_letters - 1]) {
+      start += min_hex_letters
+      continue
+    }
+
+    end = text.bytes.skip(start, hex_letters)
+    if end - start >= min_hex_letters and not has_letter_beside(text, start, end) { return start }
+    start = end + 1
+  }
+
+  none
+}
+
+fn has_letter_beside(text: Str, start: Size, end: Size) -> Bool {
+  neighbors = [text[..start].last_bytes(4).char_list().last(), text.bytes.decode_char(end)?.0]
+  neighbors.any(neighbor => neighbor is some(char) and unicode.is_letter(char))
 }
 
 // Whether a word says anything, as opposed to being only masks and punctuation.

@@ -1,20 +1,23 @@
 fn shown(line: Str) -> Text { split(plain_text(line)).join(" ") }
 
 test shown {
-  ""                                      => ""
-  "  took \t 12ms "                       => "took <#>"
-  "moved -3.5 to 1,234,567."              => "moved <#> to <#>,<#>,<#>."
-  "sshd[411]: from 10.0.0.7:2222"         => "sshd[<#>]: from <#>"
-  "GET /users/42/cart"                    => "GET /users/<#>/cart"
-  "db-1.example.com:5432 is up"           => "<#>.example.com:<#> is up"
-  "at org.h2.Driver.open(Driver.java:88)" => "at org.<#>.Driver.open(Driver.java:<#>)"
+  ""                                         => ""
+  "  took \t 12ms "                          => "took <#>"
+  "moved -3.5 to 1,234,567."                 => "moved <#> to <#>,<#>,<#>."
+  "sshd[411]: from 10.0.0.7:2222"            => "sshd[<#>]: from <#>"
+  "GET /users/42/cart"                       => "GET /users/<#>/cart"
+  "db-1.example.com:5432 is up"              => "<#>.example.com:<#> is up"
+  "at org.h2.Driver.open(Driver.java:88)"    => "at org.<#>.Driver.open(Driver.java:<#>)"
   "job 123e4567-e89b-12d3-a456-426614174000 deadbeef" => "job <#> <#>"
-  "link aa:bb:cc:dd:0e:ff fe80::a:b"      => "link <#> <#>"
-  "mail to jo.ann@example.com."           => "mail to <#>."
-  "user=ann took=3s"                      => "user= ann took= <#>"
-  `{"msg":"cache hit","size":12}`         => `{"msg": "cache hit", "size": <#>}`
-  "用户123登录 café"                      => "用户<#>登录 café"
-  "\u{1b}[1;31mERROR\u{1b}[0m disk"       => "ERROR disk"
+  "link aa:bb:cc:dd:0e:ff fe80::a:b"         => "link <#> <#>"
+  "mail to jo.ann@example.com."              => "mail to <#>."
+  "job-bdaefafe job_BDAEFAFE 7.x-deadbeef:7" => "<#> <#> <#>"
+  "job-defaced job-deadbeefy job-xdeadbeef"  => "job-defaced job-deadbeefy job-xdeadbeef"
+  "édeadbeef-x x-deadbeefé"                  => "édeadbeef-x x-deadbeefé"
+  "user=ann took=3s"                         => "user= ann took= <#>"
+  `{"msg":"cache hit","size":12}`            => `{"msg": "cache hit", "size": <#>}`
+  "用户123登录 café"                         => "用户<#>登录 café"
+  "\u{1b}[1;31mERROR\u{1b}[0m disk"          => "ERROR disk"
 }
 
 test is_alarm {

@@ -31,6 +31,7 @@ proof fn stays_true(
   spec record = before.records.get(template) else Record {}
 
   require before.is_true_of(seen) and after.inherited_templates == before.inherited_templates
+  require identical(after.unmasked_forms, before.unmasked_forms)
   require template < after.records.size == before.records.size + Int(is_first_line)
   require after.shapes.template_of(line.words) == template
   require after.shapes.is_widened_as(placed, before.shapes, line.words)
