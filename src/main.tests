@@ -1358,3 +1358,39 @@ test "what an earlier version saw unmasked keeps its template, and is no news wi
     expect run_command(list_values).stdout.ends_with("blank 1 x5 <#>.tmp\n    blank 1 x2 notes\n")
   })
 }
+
+const served = "INFO served request 7"
+
+test "a late line in the old file neither hides a flood nor makes a silence" {
+  with_log(repeated(served, monday, 10s, 2 * 360), () => {
+    expect run_command("{once} --learn 1h") == CommandResult {}
+    rotate()
+    rotated_at = monday + 2h
+    write_file(
+      "logs/app.log",
+      repeated(served, rotated_at, 10s, 66)
+        + repeated(served, rotated_at + 10m + 50s, 0s, 1000)
+        + repeated(served, rotated_at + 11m, 10s, 294),
+    )
+    append("logs/app.log.1", "{rotated_at + 40m} {served}\n")
+    expect details(run_command("{once} --learn 1h").stdout)
+      == ["1,006 lines in the minute from 2027-01-04 02:10, usually up to 6"]
+  })
+}
+
+fn requests(minutes: [Int]) -> Text {
+  start = Moment.from_seconds(1_772_359_200)  // 2026-03-01T10:00:00Z
+  minutes.map(minute => "{start + 1m * minute} INFO served request {minute}\n").join("")
+}
+
+test "a late line in the old file makes no silence on a first run" {
+  with_log(requests(List.filled_by(12, at => 120 + 5 * at)), () => {
+    write_file("logs/app.log.1", requests(List.filled_by(24, at => 5 * at) + [162]))
+    expect run_command("{once} --learn 1h") == CommandResult {}
+    expect listing() == """
+      37 lines, 1 template
+      #1 x37 <#> INFO served request <#>
+          2026-03-01T12:55:00Z INFO served request 175\n
+      """
+  })
+}
