@@ -513,3 +513,67 @@ test "every line is read once, through rotations to any dated names" (
 
   expect found == List.filled_by(written, at => at + 1) and Log.lines.is_empty()
 }
+
+type FileNumber = Int where 0 <= it < 4
+type Ending = nothing | trace | long_trace | look | look_partway
+
+data Entry { file: FileNumber, seconds_later: u8, ending: Ending }
+
+test "lines come in order of time, with their traces, however they're spread over files" (
+  entries: List<Entry>,
+  has_headings: Bool,
+) {
+  names = ["app", "app.1", "app.2", "app.3"]
+  var log = start(""), now = 0s, begun = Set<Int>()
+  var expected = List<Text>(), found = List<Text>()
+  for number, entry in entries {
+    now += 1s + 1s * Int(entry.seconds_later)
+    name = names[entry.file]
+    heading = if has_headings and not begun.has(entry.file) { "heading{number}\n" } else { "" }
+    begun.add(entry.file)
+    trace = match entry.ending {
+      :trace => "trace{number}\n"
+      :long_trace => "{" ".repeat(70_000)}\ntrace{number}\n"
+      else => ""
+    }
+
+    text = "{heading}{stamp(now)} line{number}\n{trace}"
+    expected.append(text.words().map(word => copy word))
+    cut = if entry.ending is :look_partway { text.size - 2 } else { text.size }
+    write(name, text[..cut])
+    if entry.ending is :look | :look_partway {
+      found.push(log.new_lines())
+      log = LogFiles.open("logs/app", log.bookmarks())
+    }
+
+    write(name, text[cut..])
+  }
+
+  found.push(log.new_lines())
+  expect found.join(" ").words().map(word => copy word) == expected
+}
+
+data Turnover { is_behind: Bool, minutes_later: u8, starts_file: Bool }
+
+test "a writer's lines stay in order through rotations, though another's clock is behind" (
+  turns: List<Turnover>,
+) {
+  var log = start("{stamp(0s)} began\n"), now = 0s
+  for number, turn in turns {
+    now += 1m * Int(turn.minutes_later)
+    if turn.starts_file {
+      rename("app", "app.{number}")
+
+      // So the first time in each file says where it belongs.
+      write("app", "{stamp(now)} file{number}\n")
+    }
+
+    line = if turn.is_behind { "{stamp(now - 3h)} slow" } else { "{stamp(now)} fast" }
+    write("app", "{line}{number}\n")
+  }
+
+  found = log.new_lines()
+  for writer in ["slow", "fast"] {
+    expect found.words().filter_map(word => word.strip_prefix(writer)?.to_int()).is_sorted()
+  }
+}
