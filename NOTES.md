@@ -20,6 +20,7 @@ None.
    different template.
 10. A drop is all or nothing, even in a crash, and it lasts through restarts, until a line is counted toward
     that template.
+11. Rotating a log neither invents a silence nor hides a flood. README.md's limits say where the files can't show that.
 
 ## Other rules
 **Shapes**
@@ -108,6 +109,9 @@ None.
 - Rotated files are those beside the log with names like LOG.1, LOG-20270106 and LOG.old, or with dated
   names. They're read oldest first, even on the first run, going by the first time in their first 16 KB,
   or else by when they were written. The file that was being read is found under any name there.
+- A line goes ahead of those at the end of older files that are all later than it. So files that are each in
+  order are read in order of time. A line with no time goes with the unread timed line before it in its file, or
+  else with the next. If no file has a time within 16 KB of either end of what's unread, each is read whole.
 - A dated name is the log's name up to its last dot; `.`, `-` or `_`; a real date from 2000 on, as
   2027-01-06 or 20270106; any digits, dots, dashes, underscores and `T`s; and the rest of the log's name.
 - With a state from a version that didn't read dated files, one that was last written before that state's

@@ -45,7 +45,8 @@ A backlog goes by at about 400,000 lines a second, in a few MB. Templates are ne
 they're indexed by their rarer words: 100,000 unrelated lines take a second, 200 MB of memory and 26 MB of
 state, and later lines stay fast. Lines that have no rare words still get ever slower: 100,000 that are each
 six words out of the same hundred take over a minute. Every rotated file is kept open, so `ulimit -Hn` has
-to allow for them all.
+to allow for them all. Files that overlap in time are read at about half speed, and take about 50 bytes for each
+second of the overlap in which each has a line.
 
 ## Values
 A blank or a mask could hide that "link is up" has turned to "link is down", or 200 to 500. So each template
@@ -90,6 +91,8 @@ QUIET, but later ones can. A NEW, a VALUE or a FLOOD that was waiting at a drop 
 - One odd time in the past is believed. An old first line ends the learning period at once. A line that's
   far ahead of its neighbors in a backlog makes a false silence, and hides its message's floods until then.
 - A line that's over 10 minutes behind its message's latest minute is counted, but not toward a flood.
+- Files that overlap in time are read in order of time, but only as far as they're there when the follower looks.
+  In the hour that repeats when summer time ends, times with no offset can't be compared, so the older file goes first.
 - A value is only reported the first time. A link that has been down before can go down again unreported.
 - A free blank hides any word but one such as "error". Words that are masked, such as "ci7" and "ci8", are
   one value.

@@ -132,7 +132,7 @@ fn Follower.count_new_lines(edit self) {
   claim @state.outbox == old @state.outbox
 
   surveyed_at = Clock.now()
-  @log.survey()
+  @log.survey(@local_zone)
   while @log.read() is some(batch) {
     // The position is already past these lines, so nothing may fail or save until they're counted.
     added = count_batch(edit @state.tally, batch, @local_zone, surveyed_at, @rules)

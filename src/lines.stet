@@ -46,6 +46,14 @@ pub fn parse(raw: [u8], local_zone: Zone, now: Moment, near: Moment?) -> Line {
   }
 }
 
+// Returns the line's time, unless it's in the hour that repeats when summer time ends. Only the
+// lines before it can say which of the two that is.
+pub fn certain_time(raw: [u8], local_zone: Zone, now: Moment) -> Moment? {
+  stamp = (try stamps.find(words.plain_text(raw))).stamp
+  at = try stamp.moment(local_zone, now, none)
+  if stamp.moment(local_zone, now, at + 24h) == at { at } else { none }
+}
+
 // Its time is one that's written in these bytes, and its example is their text or the start of it.
 pub spec fn Line.is_read_from(self, raw: [u8], local_zone: Zone) -> Bool {
   opaque

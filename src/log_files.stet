@@ -10,6 +10,7 @@ import time
 import zone { Zone }
 import ./lines
 import ./position { Position }
+import ./read_order { Stretch, Unread }
 
 const chunk_bytes = 64 * 1024
 
@@ -62,8 +63,10 @@ pub type LogFiles {
   pub readonly name: Text,
   // Dated files that were last written before this are left unread, unless they have a bookmark.
   dated_since: Moment,
-  // In the order to read them.
+  // Oldest first.
   sources: List<Source> = [],
+  // What's left to read of what the last survey found.
+  stretches: Deque<Stretch> = Deque(),
   // The positions that have lost their files, oldest first.
   strays: List<Bookmark> = [],
   // The rotated files that there's been a warning about.
@@ -115,9 +118,10 @@ pub fn LogFiles.open(
 
 // Looks at what has been written and rotated, so that `read` can return everything up to now. Both
 // fail with :changed if a file is truncated under them, and then it takes another survey.
-pub fn LogFiles.survey(edit self) {
+pub fn LogFiles.survey(edit self, local_zone: Zone) {
   claim @lines_read == old @lines_read
 
+  @stretches.clear()
   _ = @release_truncated()
   @open_listed()
   for edit source in @sources { source.stat = source.file.stat() }
@@ -129,6 +133,23 @@ pub fn LogFiles.survey(edit self) {
 
   @adopt_strays()
   @close_idle()
+  @stretches = read_order.plan(unread_parts(@sources), local_zone)
+}
+
+fn unread_parts(sources: [Source]) -> List<Unread> {
+  var parts = List<Unread>()
+  for at, source in sources {
+    if source.has_more() {
+      parts.push(Unread {
+        source: at,
+        file: source.file,
+        from: source.position,
+        end: source.stat.size,
+      })
+    }
+  }
+
+  parts
 }
 
 // Returns the next lines, or none once it has read all that the survey found. Count them before
@@ -151,8 +172,9 @@ pub fn LogFiles.read(edit self) -> List<List<u8>>? {
     }
   }
 
-  edit source = try @sources.first_where(each => each.has_more())
-  size = min(source.stat.size - source.position.offset, chunk_bytes)
+  stretch = try @stretches.first()
+  edit source = @sources[stretch.source]
+  size = min(stretch.end - source.position.offset, chunk_bytes)
 
   // Reading the last bytes again in the same call shows that the new ones follow them.
   known = source.position.tail.size
@@ -164,6 +186,7 @@ pub fn LogFiles.read(edit self) -> List<List<u8>>? {
   source.modified = source.stat.modified.moment()
   source.active_at = Clock.monotonic()
   complete = source.position.advance(chunk[known..])
+  if source.position.offset == stretch.end { _ = @stretches.pop_front() }
   @lines_read = proof_only(@lines_read + complete)
   complete
 }

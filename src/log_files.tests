@@ -21,7 +21,7 @@ fn start(text: Str) -> LogFiles {
 }
 
 fn LogFiles.new_lines(edit self) -> Text {
-  @survey()
+  @survey(Zone.new_utc())
   var found = List<Text>()
   while @read() is some(batch) { found.append(batch.map(line => line.utf8_lossy())) }
   found.join(" ")
@@ -99,7 +99,7 @@ test "files are read in the order of their own times, whatever their names and l
   }
 
   var log = start(""), times = List<Moment>()
-  log.survey()
+  log.survey(Zone.new_utc())
   while log.read() is some(batch) {
     times.append(batch.filter_map(raw => helpers.line(raw.utf8_lossy()).at))
   }
@@ -173,7 +173,7 @@ test "a truncation between the survey and the read is noticed" {
   var log = start("a\n")
   expect log.new_lines() == "a"
   write("app", "b\n")
-  log.survey()
+  log.survey(Zone.new_utc())
   truncate()
   write("app", "x\ny\n")
   expect log.read() fails io.Error { reason: :changed, .. }
@@ -539,7 +539,7 @@ test "lines come in order of time, with their traces, however they're spread ove
 
     text = "{heading}{stamp(now)} line{number}\n{trace}"
     expected.append(text.words().map(word => copy word))
-    cut = if entry.ending is :look_partway { text.size - 2 } else { text.size }
+    cut = if entry.ending is :look_partway { text.size - trace.size - 2 } else { text.size }
     write(name, text[..cut])
     if entry.ending is :look | :look_partway {
       found.push(log.new_lines())

@@ -1380,7 +1380,9 @@ test "a late line in the old file neither hides a flood nor makes a silence" {
 
 fn requests(minutes: [Int]) -> Text {
   start = Moment.from_seconds(1_772_359_200)  // 2026-03-01T10:00:00Z
-  minutes.map(minute => "{start + 1m * minute} INFO served request {minute}\n").join("")
+  minutes
+    .map(minute => "{zone.format("%FT%TZ", start + 1m * minute)} INFO served request {minute}\n")
+    .join("")
 }
 
 test "a late line in the old file makes no silence on a first run" {

@@ -15,7 +15,7 @@ pub type Position {
   pub readonly head: List<u8> = [],
   pub readonly tail: List<u8> = [],
   // The start of a line whose end hasn't been written yet.
-  unfinished: List<u8> = [],
+  pub readonly unfinished: List<u8> = [],
 }
   claim @tail.size <= @offset
 
@@ -92,7 +92,8 @@ spec fn kept(line: [u8]) -> [u8] {
 
 const zeros = ascii_set("\0")
 
-fn extend_line(edit line: List<u8>, piece: [u8]) {
+// Adds a piece to what's kept of a line.
+pub fn extend_line(edit line: List<u8>, piece: [u8]) {
   claim every begun: List<u8> {
     if old line == kept(begun) { line == kept(begun + piece) }
   }

@@ -27,6 +27,12 @@ TZ=CET-1CEST,M3.5.0,M10.5.0/3 "$PROGRAM" follow autumn.log --state autumn --once
 grep -q '^      2 lines in the minute from 2024-10-27 02:10' out
 grep -qxF '      > 2024-10-27 02:10:01 tick' out
 
+# Nor is it if the log is rotated in that hour, though the files then seem to overlap.
+printf '2024-10-27 02:%s tick\n' 10:00 30:00 59:00 > turned.log.1
+printf '2024-10-27 02:%s tick\n' 00:00 10:00 30:00 > turned.log
+TZ=CET-1CEST,M3.5.0,M10.5.0/3 "$PROGRAM" follow turned.log --state turned --once --learn 0s --flood 2 > out
+grep -q ': 1 new$' out
+
 # The log is a link into another folder, and is then pointed at a new file.
 mkdir logs real
 echo first > real/a
