@@ -1396,3 +1396,40 @@ test "a late line in the old file makes no silence on a first run" {
       """
   })
 }
+
+// As rsync does, this writes the file under another name and then renames it.
+fn mirror(name: Str, first: Int, last: Int) {
+  lines = repeated(served, monday + 1s * first, 1s, last - first + 1)
+  main_host().run_function(() => io.save("logs/{name}", lines))
+}
+
+test "each line of a mirrored rotation is counted once, whichever file arrives first" {
+  with_log("", () => {
+    mirror("app.log", 1, 1000)
+    follower = if each(true, false) { some(start_command(following)) } else { none }
+    longer = ("app.log", 1, 1100)
+    rotated = ("app.log.1", 1, 1200)
+    new = ("app.log", 1201, 1210)
+    arrivals = each([longer, rotated, new], [longer, new, rotated])
+    for (name, first, last) in arrivals {
+      wait(1s)
+      if follower is none { expect run_command(once).exit_code == 0 }
+      mirror(name, first, last)
+    }
+
+    wait(10m)
+    if follower is none { expect run_command(once).exit_code == 0 }
+    expect listing().starts_with("1,210 lines")
+  })
+}
+
+test "a dated file that's replaced by a longer version only adds its new lines" {
+  with_log("", () => {
+    mirror("app.2027-01-04.log", 1, 1000)
+    process = start_command(following)
+    wait(1s)
+    mirror("app.2027-01-04.log", 1, 1001)
+    wait(10m)
+    expect listing().starts_with("1,001 lines") and process.stderr() == ""
+  })
+}
