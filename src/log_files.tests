@@ -27,9 +27,11 @@ fn LogFiles.new_lines(edit self) -> Text {
   found.join(" ")
 }
 
+fn LogFiles.restarted(self) -> LogFiles { LogFiles.open(@path, @bookmarks()) }
+
 // Each test that calls this runs twice: with a follower that stays up, and one that's restarted.
 fn LogFiles.maybe_restart(edit self) {
-  if each(false, true) { self = LogFiles.open("logs/app", @bookmarks()) }
+  if each(false, true) { self = @restarted() }
 }
 
 test is_rotated_name {
@@ -576,4 +578,47 @@ test "a writer's lines stay in order through rotations, though another's clock i
   for writer in ["slow", "fast"] {
     expect found.words().filter_map(word => word.strip_prefix(writer)?.to_int()).is_sorted()
   }
+}
+
+// Something that happens to a log or to its mirror. `send` copies one file as it is by then.
+type Mirroring = write(FileNumber) | write_half | rotate | send(FileNumber) | look | restart | pause
+type Mirrorings = List<Mirroring> where it.size <= 40
+
+fn send(origin: [Text], number: Size) {
+  _ = tasks.sleep(1s)
+  Fs.time += 1_000_000_000
+  path: Path = if number == 0 { "logs/app" } else { "logs/app.{number}" }
+  io.save(path, origin[number])
+}
+
+test "every line of a mirrored log is read once, whenever each version of each file arrives" (
+  steps: Mirrorings,
+  is_long: Bool,
+) {
+  padding = if is_long { " ".repeat(700) } else { "" }
+  var log = start(""), origin: List<Text> = [""], written = 0, found = List<Int>()
+  for step in steps {
+    match step {
+      :write(_) | :write_half => {
+        edit file = origin[if step is :write(number) { number % origin.size } else { 0 }]
+        if not file.is_empty() and not file.ends_with("\n") { file.add("\n") }
+        written += 1
+        file.add(
+          "{stamp(1s * written)} {padding}{written}{if step is :write_half { "" } else { "\n" }}"
+        )
+      }
+      :rotate => origin.insert(0, "")
+      :send(number) => send(origin, number % origin.size)
+      :look => found.append(log.new_numbers())
+      :restart => log = log.restarted()
+      :pause => _ = tasks.sleep(6m)
+    }
+  }
+
+  for number in 0..origin.size {
+    origin[number].add("\n")
+    send(origin, number)
+  }
+
+  expect (found + log.new_numbers()).sorted() == List.filled_by(written, at => at + 1)
 }
