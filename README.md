@@ -38,8 +38,8 @@ up in the log that's being followed, or they'll be new shapes too.
 
 It reads times in ISO 8601, syslog and web server formats, and Unix times under a key such as `ts`.
 Set TZ if they have no offset and aren't in the machine's zone. It follows rotation by renaming and by
-copytruncate, to names such as app.log.1 and app.2027-01-06.log. It exits with 1 for a failure and 2 for a
-wrong option. NOTES.md has the finer rules.
+copytruncate, to names such as app.log.1 and app.2027-01-06.log, and in a folder that's mirrored as by rsync.
+It exits with 1 for a failure and 2 for a wrong option. NOTES.md has the finer rules.
 
 A backlog goes by at about 400,000 lines a second, in a few MB. Templates are never forgotten, but
 they're indexed by their rarer words: 100,000 unrelated lines take a second, 200 MB of memory and 26 MB of
@@ -88,10 +88,14 @@ QUIET, but later ones can. A NEW, a VALUE or a FLOOD that was waiting at a drop 
 - A log with no times gets no floods or silences. A line with no time goes with the timed line before it
   in a backlog, so it's learned, and not reported, if that one was in the learning period.
 - Lines that are put back in the log count again, as when it's cut partway or starts with a rotated file's.
+- With no times, a rotated file that only repeats the start of another may go unread. So lines can be lost from
+  a log whose lines are all the same.
+- With no times, a mirror's log counts twice if it's first seen when its rotated file has already arrived.
 - One odd time in the past is believed. An old first line ends the learning period at once. A line that's
   far ahead of its neighbors in a backlog makes a false silence, and hides its message's floods until then.
 - A line that's over 10 minutes behind its message's latest minute is counted, but not toward a flood.
 - Files that overlap in time are read in order of time, but only as far as they're there when the follower looks.
+  So if a mirror's new log is read before its rotated file arrives, the lines between them can seem a silence.
   In the hour that repeats when summer time ends, times with no offset can't be compared, so the older file goes first.
 - A value is only reported the first time. A link that has been down before can go down again unreported.
 - A free blank hides any word but one such as "error". Words that are masked, such as "ci7" and "ci8", are

@@ -59,7 +59,7 @@ pub fn Follower.open(
 ) -> Follower {
   state = store.load(folder) else State { dated_since: Moment.epoch(), masks_hex_letters: true }
   dated_since = state.dated_since else panic("loading a state sets it")
-  log = LogFiles.open(log_path, state.bookmarks, dated_since)
+  log = LogFiles.open(log_path, state.bookmarks, dated_since, state.current)
   loaded: ProofOnly<Tally> = proof_only(state.tally)
   Follower { folder, local_zone, rules, log, state, loaded, save_tried_at: Clock.monotonic() }
 }
@@ -248,7 +248,7 @@ fn Follower.save(edit self) {
 
   (@has_unsaved_changes, @save_tried_at) = (true, Clock.monotonic())
   @log.sync()
-  @state.bookmarks = @log.bookmarks()
+  (@state.bookmarks, @state.current) = (@log.bookmarks(), @log.current)
   store.save(@folder, @state)
   (@has_unsaved_changes, @save_tried_at) = (false, Clock.monotonic())
 }

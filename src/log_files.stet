@@ -35,6 +35,15 @@ pub data Bookmark {
 
 pub Bookmark is Bytes
 
+// What the last survey found under the log's own name.
+pub data Current {
+  // Whether a rotated file has all its lines, and is read in its place. A mirror is like that from
+  // when the rotated file arrives until the new log does.
+  is_superseded: Bool = false,
+}
+
+pub Current is Bytes
+
 type Source {
   file: io.File,
   // As of the last survey.
@@ -46,6 +55,8 @@ type Source {
   first_time: Moment? = none,
   // Whether it has the log's name, as opposed to having been rotated.
   is_current: Bool = false,
+  // Whether it's read even if it repeats another file, as the log is unless that was superseded.
+  may_repeat: Bool = false,
   // Whether the last survey found it under the log's name or a rotated one.
   is_listed: Bool = false,
   // Whether it has been found under a dated name.
@@ -63,6 +74,7 @@ pub type LogFiles {
   pub readonly name: Text,
   // Dated files that were last written before this are left unread, unless they have a bookmark.
   dated_since: Moment,
+  pub readonly current: Current,
   // Oldest first.
   sources: List<Source> = [],
   // What's left to read of what the last survey found.
@@ -79,12 +91,13 @@ pub fn LogFiles.open(
   take path: Path,
   bookmarks: [Bookmark],
   dated_since: Moment = Moment.epoch(),
+  current: Current = Current {},
 ) -> LogFiles {
   claim if succeeds { result.lines_read.size == 0 }
 
   name = system.decode_file_name((path.name() else fail io.error(path, :is_folder)).bytes)
   folder = path.parent() else "."
-  var log = LogFiles { path, folder, name, dated_since }
+  var log = LogFiles { path, folder, name, dated_since, current }
 
   // Whatever a file has been renamed to, it's still ours if it has the same inode and bytes.
   var candidates = io.list(log.folder).map(entry => (log.sibling(entry.name), entry.stat))
@@ -103,7 +116,7 @@ pub fn LogFiles.open(
       continue
     }
 
-    if holds(file, bookmark.position) {
+    if holds(file, bookmark.position) and not is_outrun(bookmark, bookmarks, file) {
       at = log.add(file)
       log.sources[at].position = bookmark.position
       log.sources[at].modified = bookmark.modified
@@ -116,6 +129,15 @@ pub fn LogFiles.open(
   log
 }
 
+// Whether the file was read further than this, as when a mirror's later version of it has been
+// given an earlier one's inode.
+fn is_outrun(bookmark: Bookmark, all: [Bookmark], file: io.File) -> Bool {
+  size = file.size()
+  not bookmark.was_current and bookmark.position.offset < size and all.any(other => {
+    bookmark.position.offset < other.position.offset <= size and holds(file, other.position)
+  })
+}
+
 // Looks at what has been written and rotated, so that `read` can return everything up to now. Both
 // fail with :changed if a file is truncated under them, and then it takes another survey.
 pub fn LogFiles.survey(edit self, local_zone: Zone) {
@@ -126,12 +148,15 @@ pub fn LogFiles.survey(edit self, local_zone: Zone) {
   @open_listed()
   for edit source in @sources { source.stat = source.file.stat() }
   @sort_oldest_first()
+  is_superseded = @current.is_superseded or @is_log_left_behind()
+  for edit source in @sources { source.may_repeat = source.is_current and not is_superseded }
   for at in 0..@sources.size { @sources[at].is_copy = is_copy(@sources, at) }
 
   // A copy would look like a file of its own if the log had been truncated since the first check.
   if @release_truncated() { fail io.error(@path, :changed) }
 
-  @adopt_strays()
+  @resume_unread()
+  @review_strays()
   @close_idle()
   @stretches = read_order.plan(unread_parts(@sources), local_zone)
 }
@@ -312,36 +337,92 @@ fn Source.read_first_time(self) -> Moment? {
   none
 }
 
+// Whether the unread log is an earlier version of a rotated file, as a mirror's is until its own
+// turn comes. With no times, it might as well be a new log that says the same.
+fn LogFiles.is_log_left_behind(self) -> Bool {
+  log = @sources.first_where(source => source.is_current and source.position.offset == 0)
+    else return false
+  if log.stat.size == 0 { return false }
+
+  @sources.any(other => {
+    (other.stat.size > log.stat.size or other.position.offset > 0)
+      and other.stat.modified > log.stat.modified
+      and holds(other.file, log.end())
+      and log.read_first_time() is not none
+  })
+}
+
 // Starts each unread file after what was read of it before, in itself or in its original.
-fn LogFiles.adopt_strays(edit self) {
-  for edit source in @sources {
-    if source.position.offset > 0 or source.is_copy { continue }
+fn LogFiles.resume_unread(edit self) {
+  // The log has the first claim on its own position.
+  if @sources.find_where(source => source.is_current) is some(log) { @resume(log) }
+  for at in 0..@sources.size {
+    if not @sources[at].is_current { @resume(at) }
+  }
 
-    var furthest: Size? = none
-    for at, stray in reverse @strays {
-      if source.position_from(stray) is some(found) and found.offset > source.position.offset {
-        (source.position, source.modified, furthest) = (found, stray.modified, at)
-      }
-    }
+  @current.is_superseded =
+    @sources.any(source => source.is_current and source.is_copy and source.stat.size > 0)
+}
 
-    // An earlier version may have counted it as the log, and then dropped its stray. Starting at
-    // its end gives it a bookmark, so that only what's added is read, whatever happens to its time.
-    last_write = source.stat.modified.moment()
-    if source.is_dated and not source.is_current and last_write < @dated_since {
-      (source.position, source.modified) = (source.end(), last_write)
-    }
+fn LogFiles.resume(edit self, at: Size) {
+  source = @sources[at]
+  if source.position.offset > 0 or source.is_copy { return }
 
-    // The stray is kept if its original may come back, or a fuller copy may need it. An early copy
-    // only shows that nothing was missed if the original was truncated.
-    at = furthest else continue
-    edit stray = @strays[at]
-    is_whole = source.position.offset == stray.position.offset
-    if is_whole or stray.inode is none { stray.was_current = false }
-    if is_whole and (stray.inode is none or stray.inode == source.stat.inode) {
-      _ = @strays.remove(at)
+  var reached = Position.start(), modified: Moment? = none, furthest: Size? = none
+  for index, stray in reverse @strays {
+    if source.position_from(stray) is some(found) and found.offset > reached.offset {
+      (reached, modified, furthest) = (found, stray.modified, index)
     }
   }
 
+  // A copy of a log that was just truncated is no other file's, even if it starts as one does.
+  is_from_truncated =
+    furthest is some(index) and @strays[index].was_current and @strays[index].inode is none
+  var earlier_versions = List<Size>()
+  for index, other in @sources {
+    if (other.is_current or not is_from_truncated) and source.continues(other) {
+      earlier_versions.push(index)
+      if other.position.offset > reached.offset {
+        (reached, modified) = (other.position, other.modified)
+      }
+    }
+  }
+
+  // An earlier version may have counted it as the log, and then dropped its stray. Starting at
+  // its end gives it a bookmark, so that only what's added is read, whatever happens to its time.
+  last_write = source.stat.modified.moment()
+  if source.is_dated and not source.is_current and last_write < @dated_since {
+    (reached, modified) = (source.end(), last_write)
+  }
+
+  // Nothing fails from here on. The position moves, so no two files are read for the same lines.
+  inode = source.stat.inode
+  (@sources[at].position, @sources[at].modified) = (reached, modified)
+  for index in earlier_versions {
+    (@sources[index].position, @sources[index].is_copy) = (Position.start(), true)
+    if @sources[index].is_current { @current.is_superseded = true }
+  }
+
+  // The stray is kept if its original may come back, or a fuller copy may need it. An early copy
+  // only shows that nothing was missed if the original was truncated.
+  index = furthest else return
+  edit stray = @strays[index]
+  is_whole = @sources[at].position.offset >= stray.position.offset
+  if is_whole or stray.inode is none { stray.was_current = false }
+  if is_whole and (stray.inode is none or stray.inode == inode) { _ = @strays.remove(index) }
+}
+
+// Whether this is a longer version of a file that has been read from, as a mirror gets.
+fn Source.continues(self, other: Source) -> Bool {
+  not @may_repeat
+    and other.position.offset > 0
+    and other.stat.size < @stat.size
+    and holds(@file, other.position)
+    and holds(@file, other.end())
+}
+
+// Warns if the log's position has found no file, and forgets the oldest of those that haven't.
+fn LogFiles.review_strays(edit self) {
   for edit stray in @strays {
     if stray.was_current {
       end = stray.position.offset
@@ -359,7 +440,7 @@ fn LogFiles.adopt_strays(edit self) {
 
 fn Source.position_from(self, stray: Bookmark) -> Position? {
   // A new log may well begin as some other, older file did.
-  if @is_current and not stray.was_current and stray.inode != @stat.inode { return none }
+  if @may_repeat and not stray.was_current and stray.inode != @stat.inode { return none }
   if holds(@file, stray.position) { return stray.position }
 
   // We may have read further after the copy was made, so that it has nothing new. Only its start
@@ -370,7 +451,7 @@ fn Source.position_from(self, stray: Bookmark) -> Position? {
     stray.was_current
   }
 
-  if @is_current or not is_earlier or @stat.size >= stray.position.offset { return none }
+  if @may_repeat or not is_earlier or @stat.size >= stray.position.offset { return none }
   end = @end()
   if stray.position.head.starts_with(end.head) { end } else { none }
 }
@@ -442,12 +523,12 @@ fn leading_date(text: [u8]) -> time.Date? {
 // read.
 fn is_copy(sources: [Source], at: Size) -> Bool {
   source = sources[at]
-  if source.is_current or source.position.offset > 0 { return false }
+  if source.may_repeat or source.position.offset > 0 { return false }
   if source.stat.size == 0 { return true }
 
   end = source.end()
   for index, other in sources {
-    comes_first = other.is_current or other.position.offset > 0 or index < at
+    comes_first = other.may_repeat or other.position.offset > 0 or index < at
     if index != at
         and (comes_first or other.stat.size > source.stat.size)
         and holds(other.file, end) {

@@ -27,7 +27,7 @@ fn LogFiles.new_lines(edit self) -> Text {
   found.join(" ")
 }
 
-fn LogFiles.restarted(self) -> LogFiles { LogFiles.open(@path, @bookmarks()) }
+fn LogFiles.restarted(self) -> LogFiles { LogFiles.open(@path, @bookmarks(), current: @current) }
 
 // Each test that calls this runs twice: with a follower that stays up, and one that's restarted.
 fn LogFiles.maybe_restart(edit self) {
@@ -165,7 +165,7 @@ test "an early copy doesn't use up the position that a whole one needs, or hide 
   expect log.new_lines() == "a b"
   is_lost = each(false, true)
   if is_lost { io.remove("logs/app") } else { truncate() }
-  log = LogFiles.open("logs/app", log.bookmarks())
+  log = log.restarted()
   expect log.new_lines() == "" and Log.lines.size == Int(is_lost)
   write("app.2", "a\nb\nc\n")
   expect log.new_lines() == "c"
@@ -237,7 +237,7 @@ test "a stranger that has been given the log's old inode isn't read" {
   rename("app", "notes")
   write("notes", "private\n")
   write("app", "b\n")
-  log = LogFiles.open("logs/app", log.bookmarks())
+  log = log.restarted()
   expect log.new_lines() == "b"
 }
 
@@ -363,7 +363,7 @@ test "every line is read once, through any mix of rotations and restarts" (
       }
       :look =>
         found.append(log.new_lines().words().filter_map(word => word.trim_suffix(":").to_int()))
-      :restart => log = LogFiles.open("logs/app", log.bookmarks())
+      :restart => log = log.restarted()
       :rotate => if not is_copying {
         rotations += 1
         rename("app", "app.{rotations}")
@@ -448,7 +448,7 @@ test "every line is read once, however files come and go" (rounds: List<Round>, 
 
     write("app", "")
     _ = tasks.sleep(if round.is_later { 6m } else { 10s })
-    if round.has_restart { log = LogFiles.open("logs/app", log.bookmarks()) }
+    if round.has_restart { log = log.restarted() }
     if round.has_look { found.append(log.new_numbers()) }
   }
 
@@ -500,7 +500,7 @@ test "every line is read once, through rotations to any dated names" (
       }
       :look =>
         found.append(log.new_lines().words().filter_map(word => word.trim_suffix(":").to_int()))
-      :restart => log = LogFiles.open(path, log.bookmarks())
+      :restart => log = log.restarted()
       :pause => _ = tasks.sleep(6m)
       :rename(dating) => {
         rename(name, dating.name(stem, number))
@@ -531,7 +531,10 @@ test "lines come in order of time, with their traces, however they're spread ove
   for number, entry in entries {
     now += 1s + 1s * Int(entry.seconds_later)
     name = names[entry.file]
-    heading = if has_headings and not begun.has(entry.file) { "heading{number}\n" } else { "" }
+
+    // A heading that's read before the line after it is whole has no time to go by.
+    has_heading = has_headings and not begun.has(entry.file) and entry.ending is not :look_partway
+    heading = if has_heading { "heading{number}\n" } else { "" }
     begun.add(entry.file)
     trace = match entry.ending {
       :trace => "trace{number}\n"
@@ -545,7 +548,7 @@ test "lines come in order of time, with their traces, however they're spread ove
     write(name, text[..cut])
     if entry.ending is :look | :look_partway {
       found.push(log.new_lines())
-      log = LogFiles.open("logs/app", log.bookmarks())
+      log = log.restarted()
     }
 
     write(name, text[cut..])
@@ -621,4 +624,47 @@ test "every line of a mirrored log is read once, whenever each version of each f
   }
 
   expect (found + log.new_numbers()).sorted() == List.filled_by(written, at => at + 1)
+}
+
+test "a log with no times that repeats itself isn't taken for a mirror's earlier version" {
+  var log = start("a\n".repeat(2))
+  write("app.2", "a\n".repeat(3))
+  expect log.new_lines().count("a") == 5
+  write("app", "a\n".repeat(2))
+  copy_log("app.1")
+  truncate()
+  log.maybe_restart()
+  expect log.new_lines().count("a") == 2
+}
+
+test "a new log with times is read even if it repeats the start of a rotated file" {
+  write("app.1", "{stamp(0s)} a\n{stamp(1s)} b\n")
+  var log = start("{stamp(0s)} a\n")
+  expect log.new_lines().count("a") == 2
+}
+
+test "a superseded log that turns out to go on is read from where its copy ended" {
+  var log = start("a\n")
+  expect log.new_lines() == "a"
+  write("app.1", "a\nb\nc\n")
+  expect log.new_lines() == "b c"
+  log.maybe_restart()
+  io.save("logs/app", "a\nb\n")
+  expect log.new_lines() == ""
+  io.save("logs/app", "a\nb\nc\nd\n")
+  log.maybe_restart()
+  expect log.new_lines() == "d" and Log.lines.is_empty()
+}
+
+test "a mirror's log isn't read again when its rotated file has been given its last inode" {
+  origin: List<Text> = ["{stamp(0s)} 1\n", "{stamp(0s)} 1\n"]
+  var log = start("")
+  send(origin, 0)
+  expect log.new_numbers() == [1]
+  for number in 0..=1 {
+    send(origin, number)
+    log = log.restarted()
+  }
+
+  expect log.new_numbers().is_empty()
 }

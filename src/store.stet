@@ -5,12 +5,13 @@ import crc
 import error
 import io
 import ./digest { Digest }
-import ./log_files { Bookmark }
+import ./log_files { Bookmark, Current }
 import ./tally { Tally }
 
 pub data State {
   tally: Tally = Tally.new(),
   bookmarks: List<Bookmark> = [],
+  current: Current = Current {},
   // Dated files have been read as rotated files since this time. A version that didn't read them
   // saved none, and `load` gives it the time of that save.
   dated_since: Moment? = none,
