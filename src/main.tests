@@ -1433,3 +1433,36 @@ test "a dated file that's replaced by a longer version only adds its new lines" 
     expect listing().starts_with("1,001 lines") and process.stderr() == ""
   })
 }
+
+fn copy_and_truncate(name: Str) {
+  main_host().run_function(() => {
+    io.copy_file("logs/app.log", "logs/{name}")
+    io.open_to_write("logs/app.log").resize(0)
+  })
+}
+
+fn beat(times: Size) {
+  for _ in 0..times {
+    wait(1s)
+    log_line("INFO heartbeat ok")
+  }
+}
+
+const once_for_silences = "{once} --learn 20s --quiet 5s"
+
+test "an application that died is called quiet, after copytruncate or a line with no time" {
+  with_log("", () => {
+    beat(30)
+    expect run_command(once_for_silences) == CommandResult {}
+    beat(3)
+    wait(19s)
+    if each(true, false) {
+      copy_and_truncate("app.log.1")
+    } else {
+      append_now("app.log", "Killed\n")
+    }
+
+    wait(1s)
+    expect run_command(once_for_silences).stdout.contains("heartbeat ok\n      none for 2")
+  })
+}
