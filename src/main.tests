@@ -1466,3 +1466,53 @@ test "an application that died is called quiet, after copytruncate or a line wit
     expect run_command(once_for_silences).stdout.contains("heartbeat ok\n      none for 2")
   })
 }
+
+type Happening = beats | untimed_line | untimed_line_in_old_file | rotation | run
+type Happenings = List<Happening> where it.size <= 5
+
+test "a silence is reported once and at its real length, whatever else is done to the files" (
+  while_alive: Happenings,
+  once_dead: Happenings,
+  copies: Bool,
+) {
+  with_log("", () => {
+    beat(12)
+    command = "{once} --learn 10s --quiet 30s"
+    expect run_command(command) == CommandResult {}
+    var rotations = 0, last_beat = Clock.now()
+    for at, happening in while_alive + [:beats] + once_dead {
+      is_alive = at <= while_alive.size
+      wait(if at == while_alive.size + 1 { 5m } else { 1s })
+      match happening {
+        :beats => if is_alive {
+          beat(2)
+          last_beat = Clock.now()
+        }
+        :untimed_line => append_now("app.log", "Killed\n")
+        :untimed_line_in_old_file => if rotations > 0 {
+          append_now("app.log.{rotations}", "Killed\n")
+        }
+        :rotation => {
+          rotations += 1
+          if copies {
+            copy_and_truncate("app.log.{rotations}")
+          } else {
+            rename_log("app.log.{rotations}")
+          }
+        }
+        :run => if is_alive { expect not run_command(command).stdout.contains("QUIET") }
+      }
+    }
+
+    wait(last_beat + 10m - Clock.now())
+    expect details(run_command(command).stdout).filter(row => row.starts_with("none for")) is [row]
+      and (row.starts_with("none for 10m") or row.starts_with("none for 9m59s"))
+  })
+}
+
+fn rename_log(name: Str) {
+  main_host().run_function(() => {
+    io.rename("logs/app.log", "logs/{name}")
+    _ = io.open_to_write("logs/app.log")
+  })
+}
