@@ -64,6 +64,12 @@ None.
 - A written date before 2000, or a time over 5 minutes ahead of our clock, isn't believed.
 - The log's clock is its latest line's time, plus how long ago that was written. So a fresh copy of an
   old log hasn't gone quiet. A log with no times goes by our clock.
+- If the latest line is in a copy that the log was truncated after, or has untimed lines after it, the clock stays as
+  far behind ours as it was, but never behind that line. So it does if an untimed line was read from a file that was
+  written later. That takes an earlier pass to the end of the log. In a log that had no times, it also takes a first
+  time that's at most a minute before that pass, so that an old date can't end the learning period.
+- If nothing had been read of the log, a new rotated file is taken for such a copy if the log is the same file as at
+  the last look, and has changed since the rotated one did.
 - A line counts toward its own minute, for floods and the usual rate, if that's at most 10 minutes before
   its template's latest. One that's further behind is counted, but toward neither. In a state from a version
   that only kept the latest minute, the minutes before that one start again from no lines.

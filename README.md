@@ -97,6 +97,9 @@ QUIET, but later ones can. A NEW, a VALUE or a FLOOD that was waiting at a drop 
 - Files that overlap in time are read in order of time, but only as far as they're there when the follower looks.
   So if a mirror's new log is read before its rotated file arrives, the lines between them can seem a silence.
   In the hour that repeats when summer time ends, times with no offset can't be compared, so the older file goes first.
+- Nothing shows when the latest timed line was written if it's in a copytruncate copy, or has untimed lines after it.
+  Then the log's clock stays as far behind ours as it was before, but never behind that line. So a writer that has
+  fallen behind meanwhile can be called quiet. A first run goes by the file's time, and can miss a silence at the end.
 - A value is only reported the first time. A link that has been down before can go down again unreported.
 - A free blank hides any word but one such as "error". Words that are masked, such as "ci7" and "ci8", are
   one value.

@@ -5,7 +5,7 @@ import zone { Zone }
 import ./digest { Digest }
 import ./findings { Rules }
 import ./lines { Line }
-import ./log_files { LogFiles }
+import ./log_files { Batch, LogFiles }
 import ./log_watch { LogWatch }
 import ./store { State }
 import ./tally { Tally }
@@ -133,6 +133,7 @@ fn Follower.count_new_lines(edit self) {
 
   surveyed_at = Clock.now()
   @log.survey(@local_zone)
+  if @log.current != @state.current { @has_unsaved_changes = true }
   while @log.read() is some(batch) {
     // The position is already past these lines, so nothing may fail or save until they're counted.
     added = count_batch(edit @state.tally, batch, @local_zone, surveyed_at, @rules)
@@ -146,25 +147,28 @@ fn Follower.count_new_lines(edit self) {
     // The lines may have been saved already. Without this, the clock would stand still after a
     // crash.
     if not @state.tally.clock.is_running() { @has_unsaved_changes = true }
-    @state.tally.catch_up(surveyed_at, @log.written_at() else surveyed_at)
+    written_at = min(@log.written_at() else surveyed_at, surveyed_at)
+    @state.tally.hear_slow_writers(written_at, @rules)
+    @state.tally.catch_up(surveyed_at, written_at)
   }
 }
 
 fn count_batch(
   edit counts: Tally,
-  batch: [List<u8>],
+  batch: Batch,
   local_zone: Zone,
   read_at: Moment,
   rules: Rules,
 ) -> ProofOnly<List<Line>> {
-  claim are_read_from(result, batch, local_zone) and has_added(counts, old counts, result)
+  claim are_read_from(result, batch.lines, local_zone) and has_added(counts, old counts, result)
   claim before Tally.count(_, line, _, _) { last lines.parse returned parsed and parsed == line }
 
   now = Clock.now()
   spec var added = List<Line>()
-  for raw in batch {
+  for raw in batch.lines {
     line = lines.parse(raw, local_zone, now, counts.clock.now)
     counts.count(line, read_at, rules)
+    counts.note_origin(line, batch.origin)
     spec added = added + [line]
   }
 

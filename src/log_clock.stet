@@ -3,6 +3,16 @@
 // writer's.
 import bytes { Bytes }
 
+// A line that's written as it happens is no further than this behind our clock.
+const max_delay = 1m
+
+// The file that a line was read from.
+pub data Origin {
+  written_at: Moment,
+  // Whether it's a copy that the log was truncated after, so that's only when it was copied.
+  is_copied: Bool = false,
+}
+
 pub type LogClock {
   // This is none until a line has been read.
   pub readonly now: Moment? = none,
@@ -11,6 +21,11 @@ pub type LogClock {
   latest: Moment? = none,
   // How long after its own time the latest line was written. It's measured at the end of the log.
   lag: Duration? = none,
+  // How far behind ours it was when it last ran.
+  earlier_lag: Duration? = none,
+  // A write that can't be taken for the latest line's, as it made a copy or added a line with no
+  // time.
+  other_write: Moment? = none,
   // What had elapsed when `now` was last set. A late line sets that back, and the learning period
   // mustn't begin again.
   reached: Duration = 0s,
@@ -67,10 +82,32 @@ pub fn LogClock.see_line(edit self, at: Moment) {
 
   if @latest is some(latest) and at <= latest { return }
 
+  // An old date in a log that had no times says nothing of how far behind its other lines are.
+  is_old_date = @latest is none and @now is some(now) and now - at > max_delay
+  if @is_running() and not is_old_date { @earlier_lag = @lag else 0s }
+
   // Until the first time, it went by our clock, which may be years ahead of the log's.
   @reached = @elapsed()
   if @latest is none { @began = min(@began else at, at - @reached) }
   (@now, @latest, @lag) = (at, at, none)
+}
+
+// Notes where the line that was just seen came from. `at` is its own time.
+pub fn LogClock.see_origin(edit self, at: Moment?, origin: Origin) {
+  claim identical(self, LogClock { ..old self, other_write: @other_write })
+  claim if at is none or (at == @latest and origin.is_copied) { @other_write is not none }
+
+  if at is not none and at != @latest { return }
+  if at is none or origin.is_copied {
+    @other_write = max(@other_write else origin.written_at, origin.written_at)
+  } else if @other_write is some(other) and other <= origin.written_at {
+    @other_write = none
+  }
+}
+
+// If nothing shows when the latest line was written, returns the lag that the clock is to keep.
+pub fn LogClock.kept_lag(self) -> Duration? {
+  if @lag is none and @other_write is not none { @earlier_lag } else { none }
 }
 
 // Everything that had been written by `now` has been read, and the last write was at `written_at`.
@@ -90,11 +127,19 @@ pub fn LogClock.catch_up(edit self, now: Moment, written_at: Moment) {
 
   @reached = @elapsed()
   if @latest is some(latest) {
-    lag = @lag else max(min(written_at, now) - latest, 0s)
+    measured = max(min(written_at, now) - latest, 0s)
+    lag = if @kept_lag() is some(kept) {
+      min(kept, max(now - latest, 0s))
+    } else {
+      @lag else measured
+    }
+
     (@now, @lag) = (max(now - lag, latest), lag)
   } else {
     (@now, @began) = (now, @began else now)
   }
+
+  @other_write = none
 }
 
 spec fn LogClock.began_before(self, now: Moment) -> Bool {
@@ -117,7 +162,10 @@ pub spec fn LogClock.follows_line(self, before: LogClock, at: Moment) -> Bool {
     and if before.latest is some(latest) and at <= latest {
       identical(self, before)
     } else {
-      @now == at and @latest == at and @lag is none
+      @now == at
+        and @latest == at
+        and @lag is none
+        and if before.latest is not none { @earlier_lag == (before.lag else before.earlier_lag) }
     }
 }
 
@@ -131,9 +179,16 @@ pub spec fn LogClock.follows_catch_up(
   log_time = @now else return false
   began = before.began else now
   is_on_time = if before.latest is some(latest) {
-    // It's the latest line's time, plus how long ago that was written.
-    lag = before.lag else min(written_at, now) - min(latest, min(written_at, now))
-    @lag == lag and log_time == max(now - lag, latest)
+    if before.lag is none
+        and before.other_write is not none
+        and before.earlier_lag is some(earlier) {
+      // It stays as far behind ours as it was, but never behind the latest line.
+      log_time == max(now - earlier, latest) and @lag == min(earlier, max(now - latest, 0s))
+    } else {
+      // It's the latest line's time, plus how long ago that was written.
+      lag = before.lag else min(written_at, now) - min(latest, min(written_at, now))
+      @lag == lag and log_time == max(now - lag, latest)
+    }
   } else {
     log_time == now
   }

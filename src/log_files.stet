@@ -9,6 +9,7 @@ import system
 import time
 import zone { Zone }
 import ./lines
+import ./log_clock { Origin }
 import ./position { Position }
 import ./read_order { Stretch, Unread }
 
@@ -31,18 +32,24 @@ pub data Bookmark {
   was_current: Bool,
   // When the file had last been written, as of the latest read. Early versions didn't save this.
   modified: Moment? = none,
+  // Whether the file is a copy that the log was truncated after.
+  is_copied: Bool = false,
 }
 
 pub Bookmark is Bytes
 
 // What the last survey found under the log's own name.
 pub data Current {
+  inode: Int? = none,
   // Whether a rotated file has all its lines, and is read in its place. A mirror is like that from
   // when the rotated file arrives until the new log does.
   is_superseded: Bool = false,
 }
 
 pub Current is Bytes
+
+// Some lines of one file.
+pub data Batch { lines: List<List<u8>>, origin: Origin }
 
 type Source {
   file: io.File,
@@ -51,6 +58,7 @@ type Source {
   position: Position = Position.start(),
   // As in a Bookmark.
   modified: Moment? = none,
+  is_copied: Bool = false,
   // Where a rotated file with more to read belongs among the others, as of the last survey.
   first_time: Moment? = none,
   // Whether it has the log's name, as opposed to having been rotated.
@@ -120,6 +128,7 @@ pub fn LogFiles.open(
       at = log.add(file)
       log.sources[at].position = bookmark.position
       log.sources[at].modified = bookmark.modified
+      log.sources[at].is_copied = bookmark.is_copied
       log.sources[at].is_current = bookmark.was_current
     } else {
       log.strays.push(Bookmark { ..bookmark, inode: none })
@@ -155,6 +164,7 @@ pub fn LogFiles.survey(edit self, local_zone: Zone) {
   // A copy would look like a file of its own if the log had been truncated since the first check.
   if @release_truncated() { fail io.error(@path, :changed) }
 
+  @mark_truncated_copies()
   @resume_unread()
   @review_strays()
   @close_idle()
@@ -179,11 +189,13 @@ fn unread_parts(sources: [Source]) -> List<Unread> {
 
 // Returns the next lines, or none once it has read all that the survey found. Count them before
 // saving the bookmarks.
-pub fn LogFiles.read(edit self) -> List<List<u8>>? {
+pub fn LogFiles.read(edit self) -> Batch? {
   // A position only moves if the lines that it passes are returned.
   claim Position.advance.calls.size <= 1
   claim if succeeds and result is some(batch) {
-    last Position.advance returned cut and cut == batch and @lines_read == old @lines_read + batch
+    last Position.advance returned cut
+      and cut == batch.lines
+      and @lines_read == old @lines_read + batch.lines
   } else {
     Position.advance never called and @lines_read == old @lines_read
   }
@@ -208,12 +220,13 @@ pub fn LogFiles.read(edit self) -> List<List<u8>>? {
   if chunk[..known] != source.position.tail { fail source.file.error(:changed) }
 
   source.needs_sync = true
-  source.modified = source.stat.modified.moment()
+  origin = Origin { written_at: source.stat.modified.moment(), is_copied: source.is_copied }
+  source.modified = origin.written_at
   source.active_at = Clock.monotonic()
   complete = source.position.advance(chunk[known..])
   if source.position.offset == stretch.end { _ = @stretches.pop_front() }
   @lines_read = proof_only(@lines_read + complete)
-  complete
+  Batch { lines: complete, origin }
 }
 
 // When the newest file that has been read from was last written, as of the survey.
@@ -263,7 +276,13 @@ pub fn LogFiles.bookmarks(self) -> List<Bookmark> {
 fn Source.has_more(self) -> Bool { not @is_copy and @position.offset < @stat.size }
 
 fn Source.bookmark(self, inode: Int?) -> Bookmark {
-  Bookmark { position: @position, inode, was_current: @is_current, modified: @modified }
+  Bookmark {
+    position: @position,
+    inode,
+    was_current: @is_current,
+    modified: @modified,
+    is_copied: @is_copied,
+  }
 }
 
 // Starts again in each file that no longer has what was read from it, and says if there was one.
@@ -352,16 +371,33 @@ fn LogFiles.is_log_left_behind(self) -> Bool {
   })
 }
 
+// If the log was truncated, any unread rotated file is a copy of it. Where nothing had been read of
+// the log, that only shows in its being the same file, and having changed since the other did.
+fn LogFiles.mark_truncated_copies(edit self) {
+  log = @sources.first_where(source => source.is_current and source.position.offset == 0)
+    else return
+  (is_same_file, changed_at) = (@current.inode == log.stat.inode, log.stat.modified)
+  was_truncated = @strays.any(stray => stray.is_truncated_log())
+  for edit source in @sources {
+    if source.is_current or not source.has_more() or source.position.offset > 0 { continue }
+    if was_truncated or (is_same_file and source.stat.modified <= changed_at) {
+      source.is_copied = true
+    }
+  }
+}
+
+fn Bookmark.is_truncated_log(self) -> Bool { @was_current and @inode is none }
+
 // Starts each unread file after what was read of it before, in itself or in its original.
 fn LogFiles.resume_unread(edit self) {
   // The log has the first claim on its own position.
-  if @sources.find_where(source => source.is_current) is some(log) { @resume(log) }
+  if @sources.find_where(source => source.is_current) is some(at) { @resume(at) }
   for at in 0..@sources.size {
     if not @sources[at].is_current { @resume(at) }
   }
 
-  @current.is_superseded =
-    @sources.any(source => source.is_current and source.is_copy and source.stat.size > 0)
+  log = @sources.first_where(source => source.is_current) else return
+  @current = Current { inode: log.stat.inode, is_superseded: log.is_copy and log.stat.size > 0 }
 }
 
 fn LogFiles.resume(edit self, at: Size) {
@@ -376,8 +412,7 @@ fn LogFiles.resume(edit self, at: Size) {
   }
 
   // A copy of a log that was just truncated is no other file's, even if it starts as one does.
-  is_from_truncated =
-    furthest is some(index) and @strays[index].was_current and @strays[index].inode is none
+  is_from_truncated = furthest is some(index) and @strays[index].is_truncated_log()
   var earlier_versions = List<Size>()
   for index, other in @sources {
     if (other.is_current or not is_from_truncated) and source.continues(other) {

@@ -23,7 +23,7 @@ fn start(text: Str) -> LogFiles {
 fn LogFiles.new_lines(edit self) -> Text {
   @survey(Zone.new_utc())
   var found = List<Text>()
-  while @read() is some(batch) { found.append(batch.map(line => line.utf8_lossy())) }
+  while @read() is some(batch) { found.append(batch.lines.map(line => line.utf8_lossy())) }
   found.join(" ")
 }
 
@@ -103,7 +103,7 @@ test "files are read in the order of their own times, whatever their names and l
   var log = start(""), times = List<Moment>()
   log.survey(Zone.new_utc())
   while log.read() is some(batch) {
-    times.append(batch.filter_map(raw => helpers.line(raw.utf8_lossy()).at))
+    times.append(batch.lines.filter_map(raw => helpers.line(raw.utf8_lossy()).at))
   }
 
   expect times == files.map(file => monday + 1m * Int(file.minute)).sorted()

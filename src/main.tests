@@ -1516,3 +1516,34 @@ fn rename_log(name: Str) {
     _ = io.open_to_write("logs/app.log")
   })
 }
+
+test "copytruncate doesn't make a silence for a writer that's far behind and keeps going" {
+  with_log("", () => {
+    command = "{once} --learn 10s --quiet 5s"
+    log_line("began")
+    expect run_command(command) == CommandResult {}
+    wait(1s)
+    log_line("began")
+    for _ in 0..20 { append_now("app.log", "{Clock.now() - 1h} mailed\n") }
+    copy_and_truncate("app.log.1")
+    expect not run_command(command).stdout.contains("QUIET")
+    wait(10s)
+    expect run_command(command).stdout.contains("QUIET #2 <#> mailed")
+  })
+}
+
+test "whatever fails in the run after copytruncate, the silence is in one digest" {
+  with_log("", () => {
+    beat(30)
+    expect run_command(once_for_silences) == CommandResult {}
+    beat(3)
+    wait(1h)
+    copy_and_truncate("app.log.1")
+    _ = simulate(() => run_command(once_for_silences))
+
+    expect run_command(once_for_silences).exit_code == 0
+
+    // Its length goes by our clock, which may have jumped.
+    expect saved_digests() is [digest] and digest.contains(" from 2027-03-01 09:00 so far")
+  })
+}

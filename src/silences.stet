@@ -63,6 +63,14 @@ pub fn Rhythm.see_line(edit self, at: Moment, last_example: Str, is_learning: Bo
 
 pub fn Rhythm.hear(edit self, log_time: Moment?) { @heard_at = log_time }
 
+// If it was last heard at `latest` with a time far behind that, takes it to have been heard as late
+// as `at`.
+pub fn Rhythm.hear_if_behind(edit self, latest: Moment, at: Moment, rules: Rules) {
+  if @heard_at == latest and @last is some(last) and latest - last > @allowed_gap(rules) {
+    @heard_at = max(latest, at)
+  }
+}
+
 // A line whose time isn't known still shows that the message hasn't stopped.
 pub fn Rhythm.see_untimed_line(edit self) { @is_settled = true }
 

@@ -9,7 +9,7 @@ import bytes { Bytes }
 import ./findings { Event, Finding, Rules, Source }
 import ./floods { Rate }
 import ./lines { Line }
-import ./log_clock { LogClock }
+import ./log_clock { LogClock, Origin }
 import ./shapes { FormCounts, Placement, Shapes, Widening }
 import ./silences { Rhythm }
 import ./values { Values }
@@ -269,6 +269,28 @@ fn Record.add(
   @values.count(line, @count, widening, is_learning, is_learning_statuses)
   @count += 1
   @example = line.example
+}
+
+// Notes where the line that was just counted came from.
+pub fn Tally.note_origin(edit self, line: Line, origin: Origin) {
+  claim identical(self, Tally { ..old self, clock: @clock })
+
+  @clock.see_origin(line.at, origin)
+}
+
+// If the log's clock is about to keep its lag, it may jump past the lines of a writer that's far
+// behind. Those that came after the latest line may be as recent as the last write.
+pub fn Tally.hear_slow_writers(edit self, written_at: Moment, rules: Rules) {
+  claim @lines == old @lines and identical(@clock, old @clock)
+  claim every seen: List<Line> {
+    if (old self).is_true_of(seen) { @is_true_of(seen) }
+  }
+
+  lag = @clock.kept_lag() else return
+  latest = @clock.now else return
+  for edit record in @records {
+    record.rhythm.hear_if_behind(latest, written_at - lag, rules)
+  }
 }
 
 // Everything that had been written by `now` has been counted, and the last write was at
