@@ -132,10 +132,11 @@ None.
 - A rotated file that's shorter than what was read of a lost one is an early copy, and isn't read, if its
   first 1,024 bytes are the same and it wasn't written over 5 seconds later.
 - A new rotated file that starts with all of one that was read is a later version of it, and goes on from there.
-  The earlier one is then left unread, even if it's the log, until it has something else. A copy of a log that was
-  just truncated only goes on from that log.
-- A new log is read from its start, even if it repeats a rotated file. But if it has a time, and a rotated file that
-  was written after it starts with all of it, it's a mirror's earlier version of that file.
+  The earlier one is then left unread, even if it's the log, until it has something else.
+- A new log is read from its start, even if it repeats a rotated file. But if one that was written after it starts
+  with all of it, it's a mirror's earlier version of that file.
+- A file that's still in the folder isn't taken for an earlier version in either way if it has no time, and the last
+  half of its last 1,024 bytes comes earlier in them too.
 - A file that changes under the follower over 100 times in a row, or is shorter than it says, is a failure.
 - The log has to exist on the first run. After its first pass, a running follower warns of a failure
   and keeps trying, unless its output was closed.

@@ -90,7 +90,7 @@ QUIET, but later ones can. A NEW, a VALUE or a FLOOD that was waiting at a drop 
 - Lines that are put back in the log count again, as when it's cut partway or starts with a rotated file's.
 - With no times, a rotated file that only repeats the start of another may go unread. So lines can be lost from
   a log whose lines are all the same.
-- With no times, a mirror's log counts twice if it's first seen when its rotated file has already arrived.
+- A mirror of such a log can count lines twice, if a rotated file arrives while its earlier version is still there.
 - One odd time in the past is believed. An old first line ends the learning period at once. A line that's
   far ahead of its neighbors in a backlog makes a false silence, and hides its message's floods until then.
 - A line that's over 10 minutes behind its message's latest minute is counted, but not toward a flood.
@@ -131,20 +131,21 @@ REVIEWS.md has cases where a file is read twice. Its lines then count twice in a
 - Counting a line adds one to its template and to no other, and the counts add up to the total.
 
 Choosing which file a position belongs to after a rotation or a restart is only tested. So are skipping
-a file as a copy, and the order in which files are read.
+a file as a copy or an earlier version, and the order in which lines of different files are read.
 
 **New shapes and the learning period**
 - A line that has been seen before is never new, whenever it's read. It keeps its template, however any
-  template is widened. For a line that an earlier version saw, that's only tested.
+  template is widened. In a state that an earlier version saved, that's only tested.
 - If a line fits a template, the index gives the same one as trying them all would. That it finds the
   right one to widen for a line that fits none is only tested.
 - Nothing is found while the log's clock is in the learning period, and a line that's counted as part of
   that period leaves no new shape, flood or ended silence for later.
 - A template is NEW exactly if its first line is past the learning period. Once the log's clock is past it
   too, the next digest reports it, and no later one does.
-- The log's clock follows the rules in NOTES.md, with or without times in the log, and the time that counts
-  toward `--learn` never goes down. That the clock is given the right time of reading and of writing, and is
-  saved in time, is only tested.
+- The log's clock is its latest line's time plus how long ago that was written, or our own time if there's no such
+  line. Where nothing shows when that line was written, it keeps its earlier lag, and is never behind that line. The
+  time that counts toward `--learn` never goes down. Which lines those are, what lag a log with no times had, and that
+  the clock is given the right time of reading and of writing and is saved in time, are only tested.
 
 **Values**
 - Each value's count is the number of its template's lines that had it. A blank's counts add up to its

@@ -357,7 +357,7 @@ fn Source.read_first_time(self) -> Moment? {
 }
 
 // Whether the unread log is an earlier version of a rotated file, as a mirror's is until its own
-// turn comes. With no times, it might as well be a new log that says the same.
+// turn comes.
 fn LogFiles.is_log_left_behind(self) -> Bool {
   log = @sources.first_where(source => source.is_current and source.position.offset == 0)
     else return false
@@ -367,7 +367,7 @@ fn LogFiles.is_log_left_behind(self) -> Bool {
     (other.stat.size > log.stat.size or other.position.offset > 0)
       and other.stat.modified > log.stat.modified
       and holds(other.file, log.end())
-      and log.read_first_time() is not none
+      and not log.is_monotonous()
   })
 }
 
@@ -377,7 +377,7 @@ fn LogFiles.mark_truncated_copies(edit self) {
   log = @sources.first_where(source => source.is_current and source.position.offset == 0)
     else return
   (is_same_file, changed_at) = (@current.inode == log.stat.inode, log.stat.modified)
-  was_truncated = @strays.any(stray => stray.is_truncated_log())
+  was_truncated = @strays.any(stray => stray.was_current and stray.inode is none)
   for edit source in @sources {
     if source.is_current or not source.has_more() or source.position.offset > 0 { continue }
     if was_truncated or (is_same_file and source.stat.modified <= changed_at) {
@@ -385,8 +385,6 @@ fn LogFiles.mark_truncated_copies(edit self) {
     }
   }
 }
-
-fn Bookmark.is_truncated_log(self) -> Bool { @was_current and @inode is none }
 
 // Starts each unread file after what was read of it before, in itself or in its original.
 fn LogFiles.resume_unread(edit self) {
@@ -411,11 +409,9 @@ fn LogFiles.resume(edit self, at: Size) {
     }
   }
 
-  // A copy of a log that was just truncated is no other file's, even if it starts as one does.
-  is_from_truncated = furthest is some(index) and @strays[index].is_truncated_log()
   var earlier_versions = List<Size>()
   for index, other in @sources {
-    if (other.is_current or not is_from_truncated) and source.continues(other) {
+    if source.continues(other) {
       earlier_versions.push(index)
       if other.position.offset > reached.offset {
         (reached, modified) = (other.position, other.modified)
@@ -454,6 +450,15 @@ fn Source.continues(self, other: Source) -> Bool {
     and other.stat.size < @stat.size
     and holds(@file, other.position)
     and holds(@file, other.end())
+    and not (other.is_listed and other.is_monotonous())
+}
+
+// Whether it has no time and ends by repeating itself, so that another file may well say the same.
+fn Source.is_monotonous(self) -> Bool {
+  tail = @end().tail
+  tail.size > 1
+    and tail[..tail.size - 1].contains(tail[tail.size / 2..])
+    and @read_first_time() is none
 }
 
 // Warns if the log's position has found no file, and forgets the oldest of those that haven't.

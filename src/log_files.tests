@@ -597,6 +597,7 @@ fn send(origin: [Text], number: Size) {
 test "every line of a mirrored log is read once, whenever each version of each file arrives" (
   steps: Mirrorings,
   is_long: Bool,
+  has_times: Bool,
 ) {
   padding = if is_long { " ".repeat(700) } else { "" }
   var log = start(""), origin: List<Text> = [""], written = 0, found = List<Int>()
@@ -606,9 +607,11 @@ test "every line of a mirrored log is read once, whenever each version of each f
         edit file = origin[if step is :write(number) { number % origin.size } else { 0 }]
         if not file.is_empty() and not file.ends_with("\n") { file.add("\n") }
         written += 1
-        file.add(
-          "{stamp(1s * written)} {padding}{written}{if step is :write_half { "" } else { "\n" }}"
-        )
+        time = if has_times { stamp(1s * written) } else { "" }
+
+        // Numbers are all as long, or a file that has 10 would repeat one that has only begun 1.
+        file.add("{time} {padding}{written.zero_pad(2)}")
+        if step is not :write_half { file.add("\n") }
       }
       :rotate => origin.insert(0, "")
       :send(number) => send(origin, number % origin.size)
@@ -657,14 +660,32 @@ test "a superseded log that turns out to go on is read from where its copy ended
 }
 
 test "a mirror's log isn't read again when its rotated file has been given its last inode" {
-  origin: List<Text> = ["{stamp(0s)} 1\n", "{stamp(0s)} 1\n"]
+  first = "{stamp(0s)} 1\n"
   var log = start("")
-  send(origin, 0)
+  send([first], 0)
   expect log.new_numbers() == [1]
+  has_grown = each(false, true)
+  origin = List.filled(2, if has_grown { "{first}{stamp(1s)} 2\n" } else { first })
   for number in 0..=1 {
     send(origin, number)
     log = log.restarted()
   }
 
-  expect log.new_numbers().is_empty()
+  expect log.new_numbers() == if has_grown { [2][..] } else { [] }
+}
+
+test "a longer file of the same lines over and over is a file of its own" {
+  lines = each("a\n", "a\nb\n")
+  var log = start(lines.repeat(4))
+  expect log.new_lines().count("a") == 4
+  copies = each(true, false)
+  for (name, times) in [("app.1", 2), ("app.2", 9)] {
+    write("app", lines.repeat(times))
+    if copies { copy_log(name) } else { rename("app", name) }
+    truncate()
+    log.maybe_restart()
+    if name == "app.1" { expect log.new_lines().count("a") == 2 }
+  }
+
+  expect log.new_lines().count("a") == 9
 }
