@@ -246,6 +246,7 @@ fn Follower.save(edit self) {
   claim before store.save(_, saved) {
     identical(saved.tally, old @state.tally)
       and saved.outbox == old @state.outbox
+      and saved.current == old @log.current
       and (last LogFiles.bookmarks returned taken and taken == saved.bookmarks)
       and LogFiles.sync returned _
   }

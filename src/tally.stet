@@ -282,6 +282,14 @@ pub fn Tally.note_origin(edit self, line: Line, origin: Origin) {
 // behind. Those that came after the latest line may be as recent as the last write.
 pub fn Tally.hear_slow_writers(edit self, written_at: Moment, rules: Rules) {
   claim @lines == old @lines and identical(@clock, old @clock)
+
+  // It can only put a QUIET off.
+  claim every template: Size {
+    if (old self).heard_at(template) is some(before) {
+      @heard_at(template) is some(after) and before <= after
+    }
+  }
+
   claim every seen: List<Line> {
     if (old self).is_true_of(seen) { @is_true_of(seen) }
   }
