@@ -1,7 +1,8 @@
 # Notes
 
 ## Open questions
-None.
+- Should a mirror's new log wait for its rotated file? It's read as soon as it's seen, since nothing says that the other
+  will come. So if that brings more than `--quiet` of lines, they can seem a silence, against rule 11.
 
 ## Rules that must always hold
 1. Every complete line that's read is counted once, toward one template, through rotations,

@@ -189,7 +189,8 @@ Finding a timestamp, telling it from a time that the message mentions, and remov
 - What's proved above of counts, shapes, values and floods still holds after a drop.
 
 That a drop is all or nothing in a crash and keeps other runs out is only tested. So are which arguments are
-wrong options, what it prints, that silences are reported again once it has ended, and what `templates` and `values` print afterward.
+wrong options, what it prints, that silences are reported again once it has ended, and what `templates` and
+`values` print afterward.
 
 **Digests**
 - Findings go straight into a digest, which is saved with the state before its file is written, and is
