@@ -1,9 +1,5 @@
 # Notes
 
-## Open questions
-- Should a mirror's new log wait for its rotated file? It's read as soon as it's seen, since nothing says that the other
-  will come. So if that brings more than `--quiet` of lines, they can seem a silence, against rule 11.
-
 ## Rules that must always hold
 1. Every complete line that's read is counted once, toward one template, through rotations,
    restarts and crashes. Half a line isn't counted.
@@ -90,8 +86,8 @@
   back after 10 minutes. A late minute that fills such a pause makes the two floods one.
 - A template is routine once it has kept coming for half the learning period and 8 of its usual gaps.
   After the learning period, a gap that's long enough to be a silence starts that again, until it's routine.
-- A message whose times are behind the log's clock isn't quiet while its lines keep coming. Once they stop,
-  the silence's length still runs from its latest own time.
+- A silence is counted from a message's latest own time, but it also has to have lasted on the log's clock since
+  the message's last line was read. That spares a writer whose times are behind, except as README.md's limits say.
 - A silence is reported once, even if it ended before the follower got to it.
 - For each template, a digest has only the worst flood, and the longest silence that has ended. A
   flood that was left out is in the next digest if it goes on.

@@ -95,11 +95,14 @@ QUIET, but later ones can. A NEW, a VALUE or a FLOOD that was waiting at a drop 
   far ahead of its neighbors in a backlog makes a false silence, and hides its message's floods until then.
 - A line that's over 10 minutes behind its message's latest minute is counted, but not toward a flood.
 - Files that overlap in time are read in order of time, but only as far as they're there when the follower looks.
-  So if a mirror's new log is read before its rotated file arrives, the lines between them can seem a silence.
+  A mirror's new log doesn't wait for its rotated file, so if it arrives first, the lines between can seem a silence.
   In the hour that repeats when summer time ends, times with no offset can't be compared, so the older file goes first.
 - Nothing shows when the latest timed line was written if it's in a copytruncate copy, or has untimed lines after it.
   Then the log's clock stays as far behind ours as it was before, but never behind that line. So a writer that has
   fallen behind meanwhile can be called quiet. A first run goes by the file's time, and can miss a silence at the end.
+- In a backlog, a writer whose times are behind can be called quiet though it never stopped. Say that in 30 hours
+  of backlog "mail sent" comes every minute, stamped an hour behind. Another message comes hourly, on time, and is
+  the last line. A first run calls "mail sent" quiet.
 - A value is only reported the first time. A link that has been down before can go down again unreported.
 - A free blank hides any word but one such as "error". Words that are masked, such as "ci7" and "ci8", are
   one value.
