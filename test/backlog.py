@@ -1,9 +1,9 @@
 #!/usr/bin/env python3
 # Gives the built program, $PROGRAM, three days of backlog at once: a million lines, one of 100 MB,
 # and one new shape, one flood and one silence. It has to report just those three.
-import datetime, os, re, subprocess
+import datetime, re
+from program import run
 
-PROGRAM = os.environ["PROGRAM"]
 SECONDS = 3 * 86400
 USERS = ["ann", "bo", "cy", "dee"]
 start = datetime.datetime(2024, 5, 1)
@@ -26,11 +26,6 @@ with open("app.log", "w") as log:
         time = start + datetime.timedelta(seconds=second)
         log.writelines(f"{time}Z {message}\n" for message in messages)
         total += len(messages)
-
-
-def run(*arguments):
-    return subprocess.run([PROGRAM, *arguments, "--state", "state"], check=True, capture_output=True, text=True).stdout
-
 
 digest = run("follow", "app.log", "--once")
 assert re.findall(r"^([A-Z]+) +#\d+ (.*)$", digest, re.M) == [

@@ -1,19 +1,15 @@
 #!/usr/bin/env python3
 # Mirrors a log on a real disk, which may give a new file the inode of one that was just replaced.
 # The built program, $PROGRAM, is run after each file arrives, and has to count every line once.
-import datetime, os, random, subprocess
+import datetime, os, random
+from program import run
 
-PROGRAM = os.environ["PROGRAM"]
 SEED = int(os.environ.get("SEED", "1"))
 random.seed(SEED)
 start = datetime.datetime(2024, 5, 1)
 origin = [[]]  # The lines of app.log, app.log.1 and so on.
 written = 0
 sent = set()
-
-
-def run(*arguments):
-    return subprocess.run([PROGRAM, *arguments, "--state", "state"], check=True, capture_output=True, text=True).stdout
 
 
 def send(number):

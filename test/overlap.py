@@ -1,9 +1,9 @@
 #!/usr/bin/env python3
 # Gives the built program, $PROGRAM, two days of lines that are dealt at random among four files. Its
 # findings have to be those of the same lines in one file.
-import datetime, os, random, subprocess
+import datetime, os, random
+from program import run
 
-PROGRAM = os.environ["PROGRAM"]
 random.seed(1)
 start = datetime.datetime(2024, 5, 1)
 lines = []
@@ -24,8 +24,7 @@ def findings(folder, names):
     for file in files:
         file.close()
 
-    command = [PROGRAM, "follow", f"{folder}/app.log", "--state", f"{folder}/state", "--once"]
-    return subprocess.run(command, check=True, capture_output=True, text=True).stdout.splitlines()[1:]
+    return run("follow", f"{folder}/app.log", "--once", state=f"{folder}/state").splitlines()[1:]
 
 
 together = findings("together", ["app.log"])

@@ -2,8 +2,8 @@
 # Writes to a real log while it's rotated in both of logrotate's ways and to dated names, and kills
 # and restarts the follower, $PROGRAM, meanwhile. Every line has to be counted exactly once.
 import collections, datetime, os, random, re, shutil, signal, subprocess, time
+from program import PROGRAM
 
-PROGRAM = os.environ["PROGRAM"]
 SEED = int(os.environ.get("SEED", "1"))
 MESSAGES = ["opened", "closed", "paused", "resumed"]
 FOLLOW = [PROGRAM, "follow", "logs/app.log", "--state", "state"]

@@ -1,18 +1,14 @@
 #!/usr/bin/env python3
 # Gives the built program, $PROGRAM, the most values that one template can hold: a line of 200 words
 # with 66 blanks, eight long words in each, and all 500 statuses. Then a ninth word frees every blank.
-import os, re, subprocess
+import re
+from program import run
 
-PROGRAM = os.environ["PROGRAM"]
 BLANKS = 66
 
 
 def line(letter, status):
     return " ".join([f"{letter * 230} was said"] * BLANKS) + f" status={status}\n"
-
-
-def run(*arguments):
-    return subprocess.run([PROGRAM, *arguments, "--state", "state"], check=True, capture_output=True, text=True).stdout
 
 
 def follow(lines):
