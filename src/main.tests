@@ -17,6 +17,24 @@ fn with_log(contents: Str, scene: fn()) {
 
 fn append(path: Str, text: Str) { write_file(path, "{read_file(path) else ""}{text}") }
 
+// Returns each of the messages at each of the times, which are counted from the start of `monday`.
+// In a message, <n> stands for the number of its time, from 1.
+fn timed(times: [Duration], messages: [Text]) -> Text {
+  var log = ""
+  for index, time in times {
+    for message in messages {
+      log.add("{stamp(time)}Z {message.replace("<n>", "{index + 1}")}\n")
+    }
+  }
+
+  log
+}
+
+// Returns `count` times that are `gap` apart.
+fn spaced(count: Size, gap: Duration, from: Duration = 0s) -> List<Duration> {
+  List.filled_by(count, at => from + gap * at)
+}
+
 fn listing() -> Text { run_command("templates --state state").stdout }
 
 // Each template and its count, as in "x2 one, x1 two".
@@ -177,10 +195,7 @@ test "a routine message that stops in a backlog is reported, and the backlog's a
 }
 
 test "a rotated file that was written to late doesn't leave a silence in its place" {
-  hours = List.filled_by(4, hour => {
-    List.filled_by(60, minute => "{stamp(1h * hour + 1m * minute)} heartbeat\n").join("")
-  })
-
+  hours = List.filled_by(4, hour => timed(spaced(60, 1m, from: 1h * hour), ["heartbeat"]))
   with_log(hours[3], () => {
     for (name, hour) in [("app.log.3", 0), ("app.log.1", 2), ("app.log.2", 1)] {
       wait(1s)
@@ -188,7 +203,7 @@ test "a rotated file that was written to late doesn't leave a silence in its pla
     }
 
     wait(1s)
-    main_host().run_function(() => io.append_lines("logs/app.log", "{stamp(4h)} heartbeat\n"))
+    main_host().run_function(() => io.append_lines("logs/app.log", timed([4h], ["heartbeat"])))
     expect run_command("{once} --learn 30m") == CommandResult {}
   })
 }
@@ -490,19 +505,15 @@ test "dated files are read with the log, and other files beside it aren't" {
   })
 }
 
-fn heartbeats(from: Duration, minutes: Size) -> Text {
-  List.filled_by(minutes, minute => "{stamp(from + 1m * minute)} heartbeat\n").join("")
-}
-
 test "a file that was written and rotated to a dated name between two runs isn't missed" {
-  with_log(heartbeats(0h, 120), () => {
+  with_log(timed(spaced(120, 1m), ["heartbeat"]), () => {
     expect run_command("{once} --learn 1h") == CommandResult {}
     main_host().run_function(() => io.rename("logs/app.log", "logs/app.2027-01-04.0.log"))
     write_file(
       "logs/app.2027-01-04.1.log",
-      heartbeats(2h, 120) + "{stamp(4h)} FATAL disk corrupt\n",
+      timed(spaced(120, 1m, from: 2h), ["heartbeat"]) + timed([4h], ["FATAL disk corrupt"]),
     )
-    write_file("logs/app.log", heartbeats(4h, 120))
+    write_file("logs/app.log", timed(spaced(120, 1m, from: 4h), ["heartbeat"]))
     expect run_command("{once} --learn 1h").stdout.contains(": 1 new\nNEW   #2 <#> FATAL disk")
     expect counts() == "x360 <#> heartbeat, x1 <#> FATAL disk corrupt"
   })
@@ -569,19 +580,11 @@ test "no dated file that an earlier version counted is counted again, and later 
 }
 
 const once_for_floods = "{once} --learn 5m --flood 5 --quiet 24h"
-
-// Lines of one template, with these times past midnight.
-fn retries(times: [Duration]) -> Text {
-  List.filled_by(times.size, at => "{stamp(times[at])} WARN retrying query {at + 1}\n").join("")
-}
-
-fn each_second(from: Duration, seconds: Size) -> List<Duration> {
-  List.filled_by(seconds, second => from + 1s * second)
-}
+const retry = "WARN retrying query <n>"
 
 test "late lines are a flood if they're at most 10 minutes behind, even after a restart" {
-  with_log(retries([0m, 30m]), () => {
-    late = retries(each_second(20m, 6))
+  with_log(timed([0m, 30m], [retry]), () => {
+    late = timed(spaced(6, 1s, from: 20m), [retry])
     before_restart = late.lines()[..each(0, 3)].map(line => "{line}\n").join("")
     append("logs/app.log", before_restart)
     expect run_command(once_for_floods) == CommandResult {}
@@ -590,32 +593,32 @@ test "late lines are a flood if they're at most 10 minutes behind, even after a 
       Digest 1, 2027-03-01 09:00 +0000: 1 flooding
       FLOOD #1 <#> WARN retrying query <#>
             6 lines in the minute from 2027-01-04 00:20, usually up to 1
-            > 2027-01-04 00:20:05 WARN retrying query 6\n\n
+            > 2027-01-04 00:20:05Z WARN retrying query 6\n\n
       """
   })
 }
 
 test "lines that are further behind, or spread over several minutes, are counted but no flood" {
   interleaved = List.filled_by(12, at => 27m + 1m * (at % 3) + 1s * (at / 3))
-  late = if each(false, true) { interleaved } else { each_second(19m + 50s, 6) }
-  with_log(retries([0m, 30m] + late), () => {
+  late = if each(false, true) { interleaved } else { spaced(6, 1s, from: 19m + 50s) }
+  with_log(timed([0m, 30m] + late, [retry]), () => {
     expect run_command(once_for_floods) == CommandResult {}
     expect counts() == "x{2 + late.size} <#> WARN retrying query <#>"
   })
 }
 
 test "late lines count toward the usual rate" {
-  with_log(retries([0m, 2m, 10s, 20s, 30s, 40s] + each_second(30m, 6)), () => {
+  with_log(timed([0m, 2m, 10s, 20s, 30s, 40s] + spaced(6, 1s, from: 30m), [retry]), () => {
     expect run_command(once_for_floods) == CommandResult {}
   })
 }
 
 test "a flood from a writer that's two minutes behind is reported, once" {
-  with_log(retries(List.filled_by(60, at => 30s * at)), () => {
+  with_log(timed(spaced(60, 30s), [retry]), () => {
     var digests = ""
     for minute in 30..40 {
       now = 1m * minute
-      append("logs/app.log", retries([now, now + 30s] + List.filled(1200, now - 2m)))
+      append("logs/app.log", timed([now, now + 30s] + List.filled(1200, now - 2m), [retry]))
       digests.add(run_command("{once} --learn 10m").stdout)
     }
 
@@ -625,7 +628,7 @@ test "a flood from a writer that's two minutes behind is reported, once" {
 }
 
 test "one line that's stamped ahead doesn't hide the flood after it" {
-  with_log(retries([0m, 34m] + List.filled_by(3000, at => 30m + 50ms * at)), () => {
+  with_log(timed([0m, 34m] + spaced(3000, 50ms, from: 30m), [retry]), () => {
     expect run_command(once_for_floods).stdout
       .contains("1,200 lines in the minute from 2027-01-04 00:30, usually up to 1\n")
   })
@@ -635,8 +638,6 @@ test "one line that's stamped ahead doesn't hide the flood after it" {
 // reported a flood of 6 at 00:30, and read 4 lines at 00:45.
 const flooded_state: [u8] = embed "golden/flooded.state"
 
-fn retrying(at: Duration, lines: Size) -> Text { "{stamp(at)}Z retrying\n".repeat(lines) }
-
 test "an earlier version's latest minute, usual rate and reported flood are kept" {
   (at, lines, flood) = each(
     (45m, 1, ""),
@@ -645,7 +646,8 @@ test "an earlier version's latest minute, usual rate and reported flood are kept
     (40m, 30, ""),
   )
 
-  with_log(retrying(0m, 1) + retrying(30m, 6) + retrying(45m, 4) + retrying(at, lines), () => {
+  times = [0m] + List.filled(6, 30m) + List.filled(4, 45m) + List.filled(lines, at)
+  with_log(timed(times, ["retrying"]), () => {
     restore(flooded_state)
     expect (run_command(once_for_floods).stdout.lines().get(2) else "").trim() == flood
     expect counts() == "x{11 + lines} <#> retrying"
@@ -1218,16 +1220,13 @@ test "a drop in an earlier version's state doesn't hide a dated file that was wr
   })
 }
 
-// Lines with this message, `gap` apart.
-fn repeated(message: Str, from: Moment, gap: Duration, lines: Size) -> Text {
-  List.filled_by(lines, at => "{from + gap * at} {message}\n").join("")
-}
-
 test "a message that widens a dropped template is listed, and is called quiet when it stops" {
-  with_log(repeated("legacy billing poller heartbeat ok", monday, 5m, 25 * 12), () => {
+  with_log(timed(spaced(25 * 12, 5m), ["legacy billing poller heartbeat ok"]), () => {
     expect run_command(once) == CommandResult {}
     expect run_drop("1").exit_code == 0
-    append("logs/app.log", repeated("modern billing poller heartbeat ok", monday + 48h, 5m, 109))
+    append("logs/app.log", timed(spaced(109, 5m, from: 48h), [
+      "modern billing poller heartbeat ok",
+    ]))
     expect details(run_command(once).stdout)
       == ["109 lines since 2027-01-06 00:00 with modern, before only legacy"]
     wait(3h)
@@ -1317,29 +1316,23 @@ const unmasked_messages: List<Text> = [
   "trace:1a2b3c4d closed",
 ]
 
-fn logged_at(offset: Duration, messages: [Text]) -> Text {
-  messages.map(message => "{stamp(offset)}Z {message}\n").join("")
-}
-
-fn nodes_alive(from: Duration, minutes: Size) -> Text {
-  List
-    .filled_by(minutes, at => logged_at(from + 1m * at, ["node-deadbeef alive", "node-7 alive"]))
-    .join("")
-}
+const nodes_alive: List<Text> = ["node-deadbeef alive", "node-7 alive"]
 
 fn unmasked_log() -> Text {
-  logged_at(0m, unmasked_messages) + nodes_alive(0m, 21) + logged_at(20m, ["trace:bdaefafe closed"])
+  timed([0m], unmasked_messages)
+    + timed(spaced(21, 1m), nodes_alive)
+    + timed([20m], ["trace:bdaefafe closed"])
 }
 
 test "what an earlier version saw unmasked keeps its template, and is no news with any identifier" {
   with_log(unmasked_log(), () => {
     restore(unmasked_state)
-    append("logs/app.log", nodes_alive(21m, 1))
+    append("logs/app.log", timed([21m], nodes_alive))
     if each(false, true) { expect run_command("{once} --learn 10m") == CommandResult {} }
     append(
       "logs/app.log",
-      nodes_alive(22m, 29) + logged_at(
-        50m,
+      timed(spaced(29, 1m, from: 22m), nodes_alive) + timed(
+        [50m],
         unmasked_messages + [
           "trace:bdaefafe closed",
           "INFO finished job-7",
@@ -1362,44 +1355,34 @@ test "what an earlier version saw unmasked keeps its template, and is no news wi
 const served = "INFO served request 7"
 
 test "a late line in the old file neither hides a flood nor makes a silence" {
-  with_log(repeated(served, monday, 10s, 2 * 360), () => {
+  with_log(timed(spaced(2 * 360, 10s), [served]), () => {
     expect run_command("{once} --learn 1h") == CommandResult {}
     rotate()
-    rotated_at = monday + 2h
-    write_file(
-      "logs/app.log",
-      repeated(served, rotated_at, 10s, 66)
-        + repeated(served, rotated_at + 10m + 50s, 0s, 1000)
-        + repeated(served, rotated_at + 11m, 10s, 294),
-    )
-    append("logs/app.log.1", "{rotated_at + 40m} {served}\n")
+    flood = List.filled(1000, 2h + 10m + 50s)
+    times = spaced(66, 10s, from: 2h) + flood + spaced(294, 10s, from: 2h + 11m)
+    write_file("logs/app.log", timed(times, [served]))
+    append("logs/app.log.1", timed([2h + 40m], [served]))
     expect details(run_command("{once} --learn 1h").stdout)
       == ["1,006 lines in the minute from 2027-01-04 02:10, usually up to 6"]
   })
 }
 
-fn requests(minutes: [Int]) -> Text {
-  start = Moment.from_seconds(1_772_359_200)  // 2026-03-01T10:00:00Z
-  minutes
-    .map(minute => "{zone.format("%FT%TZ", start + 1m * minute)} INFO served request {minute}\n")
-    .join("")
-}
-
 test "a late line in the old file makes no silence on a first run" {
-  with_log(requests(List.filled_by(12, at => 120 + 5 * at)), () => {
-    write_file("logs/app.log.1", requests(List.filled_by(24, at => 5 * at) + [162]))
+  request = "INFO served request <n>"
+  with_log(timed(spaced(12, 5m, from: 2h), [request]), () => {
+    write_file("logs/app.log.1", timed(spaced(24, 5m) + [2h + 42m], [request]))
     expect run_command("{once} --learn 1h") == CommandResult {}
     expect listing() == """
       37 lines, 1 template
       #1 x37 <#> INFO served request <#>
-          2026-03-01T12:55:00Z INFO served request 175\n
+          2027-01-04 02:55:00Z INFO served request 12\n
       """
   })
 }
 
 // As rsync does, this writes the file under another name and then renames it.
 fn mirror(name: Str, first: Int, last: Int) {
-  lines = repeated(served, monday + 1s * first, 1s, last - first + 1)
+  lines = timed(spaced(last - first + 1, 1s, from: 1s * first), [served])
   main_host().run_function(() => io.save("logs/{name}", lines))
 }
 
