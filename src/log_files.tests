@@ -27,6 +27,12 @@ fn LogFiles.new_lines(edit self) -> Text {
   found.join(" ")
 }
 
+// A number may have a colon after it, so that a file that has "1:" isn't the start of one with
+// "10:".
+fn LogFiles.new_numbers(edit self) -> List<Int> {
+  @new_lines().words().filter_map(word => word.trim_suffix(":").to_int())
+}
+
 fn LogFiles.restarted(self) -> LogFiles { LogFiles.open(@path, @bookmarks(), current: @current) }
 
 // Each test that calls this runs twice: with a follower that stays up, and one that's restarted.
@@ -361,8 +367,7 @@ test "every line is read once, through any mix of rotations and restarts" (
         has_half = step is :add_half
         write("app", if has_half { "{written}:{padding}" } else { "{written}:{padding}\n" })
       }
-      :look =>
-        found.append(log.new_lines().words().filter_map(word => word.trim_suffix(":").to_int()))
+      :look => found.append(log.new_numbers())
       :restart => log = log.restarted()
       :rotate => if not is_copying {
         rotations += 1
@@ -388,10 +393,6 @@ test "every line is read once, through any mix of rotations and restarts" (
 type Change = rotate | leave | come_back | back_up | copy_and_truncate | compress
 
 data Round { has_line: Bool, change: Change?, is_later: Bool, has_restart: Bool, has_look: Bool }
-
-fn LogFiles.new_numbers(edit self) -> List<Int> {
-  @new_lines().words().filter_map(word => word.to_int())
-}
 
 test "every line is read once, however files come and go" (rounds: List<Round>, has_banner: Bool) {
   banner = if has_banner { "=".repeat(2000) + " " } else { "" }
@@ -498,8 +499,7 @@ test "every line is read once, through rotations to any dated names" (
         written += 1
         write(name, "{written}:\n")
       }
-      :look =>
-        found.append(log.new_lines().words().filter_map(word => word.trim_suffix(":").to_int()))
+      :look => found.append(log.new_numbers())
       :restart => log = log.restarted()
       :pause => _ = tasks.sleep(6m)
       :rename(dating) => {

@@ -15,7 +15,32 @@ fn with_log(contents: Str, scene: fn()) {
   scenarios.run(main, autostart: false, files: [("logs/app.log", contents)], scene)
 }
 
-fn append(path: Str, text: Str) { write_file(path, "{read_file(path) else ""}{text}") }
+// Adds to a file in logs/ as an application does, so that the file has the machine's time.
+fn append(text: Str, to: Str = "app.log") {
+  main_host().run_function(() => {
+    file = io.open_to_write("logs/{to}")
+    file.add(text)
+    file.sync()
+  })
+}
+
+// Returns a line with the machine's time.
+fn just_now(message: Str) -> Text { "{Clock.now()} {message}\n" }
+
+fn rename(from: Path, to: Path) { main_host().run_function(() => io.rename(from, to)) }
+
+// These are logrotate's two ways. Each leaves an empty log.
+fn rename_log(name: Str) {
+  rename("logs/app.log", "logs/{name}")
+  append("")
+}
+
+fn copy_and_truncate(name: Str) {
+  main_host().run_function(() => {
+    io.copy_file("logs/app.log", "logs/{name}")
+    io.open_to_write("logs/app.log").resize(0)
+  })
+}
 
 // Returns each of the messages at each of the times, which are counted from the start of `monday`.
 // In a message, <n> stands for the number of its time, from 1.
@@ -55,7 +80,7 @@ test "each run goes on from the last, and waits for the rest of a line" {
   with_log("one\ntw", () => {
     expect counts_after_run() == "x1 one"
     expect counts_after_run() == "x1 one"
-    append("logs/app.log", "o\none\n")
+    append("o\none\n")
     expect counts_after_run() == "x2 one, x1 two"
   })
 }
@@ -118,7 +143,7 @@ fn saved_digests() -> List<Text> {
 test "a new shape is printed and saved, once" {
   with_log(usual + unusual, () => {
     expect run_command(once) == CommandResult { stdout: first_digest }
-    append("logs/app.log", unusual)
+    append(unusual)
     expect run_command(once) == CommandResult {}
     expect saved_digests() == [first_digest]
   })
@@ -151,8 +176,8 @@ test "a backlog is no flood, but a flood in it is found" {
   steady = List.filled_by(600, at => "{stamp(20s * at)} served page {at}\n").join("")
   with_log(steady, () => {
     expect run_command("{once} --learn 10m --quiet 1h") == CommandResult {}
-    append("logs/app.log", "served page 1\n".repeat(100) + "{stamp(4h)} served page 2\n".repeat(70))
-    append("logs/app.log", "{stamp(4h + 1m)} served page 3\n")
+    append("served page 1\n".repeat(100) + "{stamp(4h)} served page 2\n".repeat(70))
+    append("{stamp(4h + 1m)} served page 3\n")
     expect run_command("{once} --learn 10m --quiet 1h").stdout == """
       Digest 1, 2027-03-01 09:00 +0000: 1 new, 1 flooding
       NEW   #2 served page <#>
@@ -199,31 +224,21 @@ test "a rotated file that was written to late doesn't leave a silence in its pla
   with_log(hours[3], () => {
     for (name, hour) in [("app.log.3", 0), ("app.log.1", 2), ("app.log.2", 1)] {
       wait(1s)
-      main_host().run_function(() => io.append_lines("logs/{name}", hours[hour]))
+      append(hours[hour], to: name)
     }
 
     wait(1s)
-    main_host().run_function(() => io.append_lines("logs/app.log", timed([4h], ["heartbeat"])))
+    append(timed([4h], ["heartbeat"]))
     expect run_command("{once} --learn 30m") == CommandResult {}
   })
 }
 
-// Writes a line as an application does, with the machine's time.
-fn log_line(message: Str) {
-  main_host().run_function(() => io.append_lines("logs/app.log", "{Clock.now()} {message}\n"))
-}
-
 test "a line with no time is new if the learning period ended between two runs" {
   with_log("", () => {
-    if each(false, true) {
-      log_line("worker ready")
-    } else {
-      append("logs/app.log", "worker ready\n")
-    }
-
+    append(each("worker ready\n", just_now("worker ready")))
     expect run_command("{once} --learn 1s") == CommandResult {}
     wait(2s)
-    append("logs/app.log", "FATAL database is corrupt\n")
+    append("FATAL database is corrupt\n")
     expect run_command("{once} --learn 1s").stdout.contains("1 new\nNEW   #2 FATAL database is")
   })
 }
@@ -232,30 +247,26 @@ test "a crash in an idle spell doesn't begin the learning period again" {
   with_log("", () => {
     process = start_command("{following} --learn 1m")
     wait(10s)
-    if each(false, true) { log_line("ready") } else { append("logs/app.log", "ready\n") }
+    append(each("ready\n", just_now("ready")))
     wait(2m)
     process.signal(:kill)
     _ = process.wait_for_exit(1s)
-    append("logs/app.log", "FATAL database is corrupt\n")
+    append("FATAL database is corrupt\n")
     expect run_command("{once} --learn 1m").stdout.contains("1 new\nNEW   #2 FATAL database is")
   })
-}
-
-fn rotate() {
-  main_host().run_function(() => io.rename("logs/app.log", "logs/app.log.1"))
 }
 
 test "a running follower reports a new shape at once, and a log that has stopped" {
   with_log("", () => {
     process = start_command("{following} --learn 1m --every 0s --quiet 30s")
     for _ in 0..20 {
-      log_line("heartbeat")
+      append(just_now("heartbeat"))
       wait(5s)
     }
 
     expect process.stdout() == ""
-    rotate()
-    log_line("out of memory")
+    rename("logs/app.log", "logs/app.log.1")
+    append(just_now("out of memory"))
     expect becomes_true(1s, () => process.stdout().contains("NEW   #2 <#> out of memory"))
     expect consistently(20s, () => not process.stdout().contains("QUIET"))
     expect becomes_true(15s, () => process.stdout().contains("QUIET #1 <#> heartbeat"))
@@ -267,8 +278,8 @@ test "a message that keeps coming isn't quiet, though its writer's clock is behi
   with_log("", () => {
     process = start_command("{following} --learn 1m --every 0s --quiet 30s")
     for _ in 0..20 {
-      log_line("served")
-      main_host().run_function(() => io.append_lines("logs/app.log", "{Clock.now() - 1h} mailed\n"))
+      append(just_now("served"))
+      append("{Clock.now() - 1h} mailed\n")
       wait(5s)
     }
 
@@ -281,11 +292,11 @@ test "findings wait for the next digest, and outlast a stop" {
   with_log("", () => {
     process = start_command("{following} --learn 0s --every 1m")
     wait(1s)
-    log_line("one")
+    append(just_now("one"))
     expect consistently(55s, () => process.stdout() == "")
     expect becomes_true(10s, () => process.stdout().contains("1 new"))
 
-    log_line("two")
+    append(just_now("two"))
     wait(1s)
     process.signal(:term)
     expect process.wait_for_exit(1s) == 143
@@ -308,7 +319,7 @@ test "it outlasts a full disk, and says so once" {
   with_log("", () => {
     process = start_command("{following} --learn 0s --every 10s")
     wait(1s)
-    log_line("one")
+    append(just_now("one"))
     main_host().edit_disk(disk => { disk.free_bytes = 0 })
     wait(1m)
     expect process.stdout() == "" and process.stderr().lines().size == 1
@@ -320,7 +331,7 @@ test "it outlasts a full disk, and says so once" {
 
 test "a power cut that takes the end of the log doesn't make the rest count twice" {
   with_log("", () => {
-    log_line("one")
+    append(just_now("one"))
     main_host().run_function(() => io.open_to_write("logs/app.log").add("two\n"))
     expect counts_after_run() == "x1 <#> one, x1 two"
     main_host().edit_disk(disk => disk.restart(each(0..4)))
@@ -331,7 +342,7 @@ test "a power cut that takes the end of the log doesn't make the rest count twic
 test "logrotate may act between any two of the follower's file operations" {
   with_log("one\n", () => {
     expect counts_after_run() == "x1 one"
-    append("logs/app.log", "two\n")
+    append("two\n")
     style = each("rename", "copytruncate", "truncate after an earlier copy")
     if style == "truncate after an earlier copy" { write_file("logs/app.log.1", "one\ntwo\n") }
 
@@ -342,7 +353,7 @@ test "logrotate may act between any two of the follower's file operations" {
       1m,
       () => run_command(once),
       _ => {
-        if style == "rename" { rotate() }
+        if style == "rename" { rename("logs/app.log", "logs/app.log.1") }
         main_host().run_function(() => {
           if style == "copytruncate" { io.copy_file("logs/app.log", "logs/app.log.1") }
           log = io.open_to_write("logs/app.log")
@@ -364,7 +375,7 @@ test "without inotify, the log is polled" {
     main_host().edit_disk(disk => { disk.max_watches = 0 })
     process = start_command("{following} --learn 0s --every 0s")
     wait(1s)
-    log_line("one")
+    append(just_now("one"))
     expect becomes_true(6s, () => process.stdout().contains("NEW   #1 <#> one"))
     expect process.stderr().starts_with("unseen: can't watch logs, so it will be polled")
   })
@@ -382,7 +393,7 @@ test "the learning period doesn't begin until there's a line" {
   with_log("", () => {
     expect run_command("{once} --learn 1m") == CommandResult {}
     wait(2m)
-    log_line("ready")
+    append(just_now("ready"))
     expect run_command("{once} --learn 1m") == CommandResult {}
   })
 }
@@ -390,7 +401,7 @@ test "the learning period doesn't begin until there's a line" {
 test "a message that stopped while the follower wasn't running is quiet at its next run" {
   with_log("", () => {
     for _ in 0..20 {
-      log_line("heartbeat")
+      append(just_now("heartbeat"))
       wait(5s)
     }
 
@@ -404,7 +415,7 @@ test "a running follower stops if nobody is reading its digests" {
     process = start_command("{following} --learn 0s --every 0s")
     wait(1s)
     process.close_output()
-    log_line("one")
+    append(just_now("one"))
     expect process.wait_for_exit(1m) == 1
     expect run_command("{once} --learn 0s").stdout.contains("NEW   #1 <#> one")
   })
@@ -422,21 +433,14 @@ test "through rotations and crashes, each line is counted once and each shape is
     wait(1s)
     for incident in incidents + [:new_shape] {
       if incident is :rename | :copy_and_truncate { rotations += 1 }
-      rotated: Path = "logs/app.log.{rotations}"
       match incident {
         :new_shape | :old_shape => {
           message = if incident is :old_shape { "x" } else { "x".repeat(written.size + 2) }
-          log_line(message)
+          append(just_now(message))
           written.push(message)
         }
-        :rename => main_host().run_function(() => {
-          io.rename("logs/app.log", rotated)
-          _ = io.open_to_write("logs/app.log")
-        })
-        :copy_and_truncate => main_host().run_function(() => {
-          io.copy_file("logs/app.log", rotated)
-          io.open_to_write("logs/app.log").resize(0)
-        })
+        :rename => rename_log("app.log.{rotations}")
+        :copy_and_truncate => copy_and_truncate("app.log.{rotations}")
         :pause => wait(4s)
         :crash | :stop => {
           process.signal(if incident is :crash { :kill } else { :term })
@@ -508,7 +512,7 @@ test "dated files are read with the log, and other files beside it aren't" {
 test "a file that was written and rotated to a dated name between two runs isn't missed" {
   with_log(timed(spaced(120, 1m), ["heartbeat"]), () => {
     expect run_command("{once} --learn 1h") == CommandResult {}
-    main_host().run_function(() => io.rename("logs/app.log", "logs/app.2027-01-04.0.log"))
+    rename("logs/app.log", "logs/app.2027-01-04.0.log")
     write_file(
       "logs/app.2027-01-04.1.log",
       timed(spaced(120, 1m, from: 2h), ["heartbeat"]) + timed([4h], ["FATAL disk corrupt"]),
@@ -523,7 +527,7 @@ test "a running follower sees a late line in a dated file at once" {
   with_log("", () => {
     process = start_command("{following} --learn 0s --every 0s")
     wait(1s)
-    main_host().run_function(() => io.append_lines("logs/app.2027-03-01.log", "late\n"))
+    append("late\n", to: "app.2027-03-01.log")
     expect becomes_true(1s, () => process.stdout().contains("NEW   #1 late"))
   })
 }
@@ -539,12 +543,6 @@ fn restore(state: [u8]) {
   })
 }
 
-// Appends as an application does, so that the file has the machine's time.
-fn append_now(name: Str, text: Str) {
-  wait(1s)
-  main_host().run_function(() => io.append_lines("logs/{name}", text))
-}
-
 test "no dated file that an earlier version counted is counted again, and later ones are read" {
   with_log("job 50\n", () => {
     // Each file makes many more faults to try, so that run only has one of each kind.
@@ -555,25 +553,32 @@ test "no dated file that an earlier version counted is counted again, and later 
       List.filled_by(40, at => 10 + at)
     }
 
-    for job in jobs { append_now("app.2027-01-04.{job}.log", "job {job}\n") }
+    for job in jobs {
+      wait(1s)
+      append("job {job}\n", to: "app.2027-01-04.{job}.log")
+    }
+
     wait(1s)
     restore(rotated_state)
-    append_now("app.2027-01-04.49.log", "late\n")
-    append_now("app.2027-01-05.log", "between\n")
+    wait(1s)
+    append("late\n", to: "app.2027-01-04.49.log")
+    wait(1s)
+    append("between\n", to: "app.2027-01-05.log")
     wait(1s)
     match trouble {
       "faults" => _ = simulate(() => run_command(once))
       "out of reach" => {
-        main_host().run_function(() => io.rename("logs/app.2027-01-04.10.log", "away"))
+        rename("logs/app.2027-01-04.10.log", "away")
         expect run_command(once).exit_code == 0
-        main_host().run_function(() => io.rename("away", "logs/app.2027-01-04.10.log"))
+        rename("away", "logs/app.2027-01-04.10.log")
       }
       else => {}
     }
 
     expect run_command(once).exit_code == 0
     expect counts() == "x41 job <#>, x1 late, x1 between"
-    append_now("app.2027-01-04.10.log", "late\n")
+    wait(1s)
+    append("late\n", to: "app.2027-01-04.10.log")
     expect run_command(once).exit_code == 0
     expect counts() == "x41 job <#>, x2 late, x1 between"
   })
@@ -586,9 +591,9 @@ test "late lines are a flood if they're at most 10 minutes behind, even after a 
   with_log(timed([0m, 30m], [retry]), () => {
     late = timed(spaced(6, 1s, from: 20m), [retry])
     before_restart = late.lines()[..each(0, 3)].map(line => "{line}\n").join("")
-    append("logs/app.log", before_restart)
+    append(before_restart)
     expect run_command(once_for_floods) == CommandResult {}
-    append("logs/app.log", late[before_restart.size..])
+    append(late[before_restart.size..])
     expect run_command(once_for_floods).stdout == """
       Digest 1, 2027-03-01 09:00 +0000: 1 flooding
       FLOOD #1 <#> WARN retrying query <#>
@@ -618,7 +623,7 @@ test "a flood from a writer that's two minutes behind is reported, once" {
     var digests = ""
     for minute in 30..40 {
       now = 1m * minute
-      append("logs/app.log", timed([now, now + 30s] + List.filled(1200, now - 2m), [retry]))
+      append(timed([now, now + 30s] + List.filled(1200, now - 2m), [retry]))
       digests.add(run_command("{once} --learn 10m").stdout)
     }
 
@@ -864,7 +869,7 @@ const changed_digest = """
 test "a new word and a new status are printed and saved, once" {
   with_log(link_and_orders, () => {
     expect run_command(once) == CommandResult { stdout: changed_digest }
-    append("logs/app.log", link_and_orders)
+    append(link_and_orders)
     expect run_command(once) == CommandResult {}
     expect saved_digests() == [changed_digest]
   })
@@ -923,7 +928,7 @@ test "a blank that goes free is reported in place of its words, by its number in
             1 line with night, before only day
             > the night shift now belongs to k\n\n
       """
-    append("logs/app.log", "the day shift now belongs to z\n")
+    append("the day shift now belongs to z\n")
     expect run_command(once) == CommandResult {}
   })
 }
@@ -981,7 +986,7 @@ test "an earlier version's blanks are free, and its templates learn statuses for
     var said = List<Text>()
     for text in [before_restart[..], later[before_restart.size..]] {
       if text.is_empty() { continue }
-      append("logs/app.log", text)
+      append(text)
       said.append(details(run_command("{once} --learn 10m").stdout))
     }
 
@@ -1017,13 +1022,13 @@ test "through stops and crashes, each new value is in one digest, and its lines 
   with_log("", () => {
     command = "{following} --learn 0s --every 3s"
     var process = start_command(command), statuses = 1, names = 1, written = 1
-    log_line("the reply to x had status=200")
+    append(just_now("the reply to x had status=200"))
     for turn in turns {
       match turn {
         :new_status | :old_status | :new_word => {
           statuses += Int(turn is :new_status)
           names += Int(turn is :new_word)
-          log_line("the reply to {"x".repeat(names)} had status={199 + statuses}")
+          append(just_now("the reply to {"x".repeat(names)} had status={199 + statuses}"))
           written += 1
         }
         :pause => wait(4s)
@@ -1168,7 +1173,7 @@ test "a drop is all or nothing, whatever fails" {
 test "a drop and another run at the same time don't undo each other" {
   with_log(several_releases, () => {
     expect run_command(once) == CommandResult {}
-    append("logs/app.log", "cache warmed\n")
+    append("cache warmed\n")
     dropping = "drop --state state 1 4"
     (first, second) = each((dropping, "drop --state state 2"), (dropping, once), (once, dropping))
     check_concurrent(first, second, reads: [list_templates], busy: ["another follower"])
@@ -1180,7 +1185,7 @@ test "a drop doesn't read the log, or touch a digest that's written or still to 
     process = start_command(once)
     process.close_output()
     expect process.wait_for_exit(1m) == 1
-    append("logs/app.log", unusual)
+    append(unusual)
     expect run_drop("2") == CommandResult { stdout: "dropped 1 template\n" }
     expect listing().starts_with("2 lines, 1 template\n1 in dropped templates\n")
     expect saved_digests() == [first_digest]
@@ -1193,7 +1198,7 @@ test "a dropped template's news is reported, whether it was waiting or comes lat
   with_log("", () => {
     process = start_command("{following} --learn 0s --every 1h")
     wait(1s)
-    append("logs/app.log", "the probe of ann had status=200\nthe probe of ann had status=404\n")
+    append("the probe of ann had status=200\nthe probe of ann had status=404\n")
     wait(1s)
     process.signal(:term)
     expect process.wait_for_exit(1s) == 143
@@ -1201,7 +1206,7 @@ test "a dropped template's news is reported, whether it was waiting or comes lat
     expect details(run_command("{once} --learn 0s").stdout)
       == ["2 lines", "1 line with status 404, before only 200"]
 
-    append("logs/app.log", "the probe of ann had status=404\nthe probe of bo had status=200\n")
+    append("the probe of ann had status=404\nthe probe of bo had status=200\n")
     expect details(run_command("{once} --learn 0s").stdout) == ["1 line with bo, before only ann"]
     expect counts() == "x4 the probe of <*> had status=<#>"
   })
@@ -1209,10 +1214,12 @@ test "a dropped template's news is reported, whether it was waiting or comes lat
 
 test "a drop in an earlier version's state doesn't hide a dated file that was written since" {
   with_log("job 50\n", () => {
-    append_now("app.2027-01-04.10.log", "job 10\n")
+    wait(1s)
+    append("job 10\n", to: "app.2027-01-04.10.log")
     wait(1s)
     restore(rotated_state)
-    append_now("app.2027-01-05.log", "between\n")
+    wait(1s)
+    append("between\n", to: "app.2027-01-05.log")
     wait(1s)
     expect run_drop("1").exit_code == 0
     expect run_command(once).exit_code == 0
@@ -1224,9 +1231,7 @@ test "a message that widens a dropped template is listed, and is called quiet wh
   with_log(timed(spaced(25 * 12, 5m), ["legacy billing poller heartbeat ok"]), () => {
     expect run_command(once) == CommandResult {}
     expect run_drop("1").exit_code == 0
-    append("logs/app.log", timed(spaced(109, 5m, from: 48h), [
-      "modern billing poller heartbeat ok",
-    ]))
+    append(timed(spaced(109, 5m, from: 48h), ["modern billing poller heartbeat ok"]))
     expect details(run_command(once).stdout)
       == ["109 lines since 2027-01-06 00:00 with modern, before only legacy"]
     wait(3h)
@@ -1327,10 +1332,9 @@ fn unmasked_log() -> Text {
 test "what an earlier version saw unmasked keeps its template, and is no news with any identifier" {
   with_log(unmasked_log(), () => {
     restore(unmasked_state)
-    append("logs/app.log", timed([21m], nodes_alive))
+    append(timed([21m], nodes_alive))
     if each(false, true) { expect run_command("{once} --learn 10m") == CommandResult {} }
     append(
-      "logs/app.log",
       timed(spaced(29, 1m, from: 22m), nodes_alive) + timed(
         [50m],
         unmasked_messages + [
@@ -1341,7 +1345,7 @@ test "what an earlier version saw unmasked keeps its template, and is no news wi
           "lost failed-7",
           "trace:facefeed closed",
         ],
-      ),
+      )
     )
     expect run_command("{once} --learn 10m") == CommandResult {}
     expect counts()
@@ -1357,11 +1361,11 @@ const served = "INFO served request 7"
 test "a late line in the old file neither hides a flood nor makes a silence" {
   with_log(timed(spaced(2 * 360, 10s), [served]), () => {
     expect run_command("{once} --learn 1h") == CommandResult {}
-    rotate()
+    rename("logs/app.log", "logs/app.log.1")
     flood = List.filled(1000, 2h + 10m + 50s)
     times = spaced(66, 10s, from: 2h) + flood + spaced(294, 10s, from: 2h + 11m)
     write_file("logs/app.log", timed(times, [served]))
-    append("logs/app.log.1", timed([2h + 40m], [served]))
+    append(timed([2h + 40m], [served]), to: "app.log.1")
     expect details(run_command("{once} --learn 1h").stdout)
       == ["1,006 lines in the minute from 2027-01-04 02:10, usually up to 6"]
   })
@@ -1417,17 +1421,10 @@ test "a dated file that's replaced by a longer version only adds its new lines" 
   })
 }
 
-fn copy_and_truncate(name: Str) {
-  main_host().run_function(() => {
-    io.copy_file("logs/app.log", "logs/{name}")
-    io.open_to_write("logs/app.log").resize(0)
-  })
-}
-
 fn beat(times: Size) {
   for _ in 0..times {
     wait(1s)
-    log_line("INFO heartbeat ok")
+    append(just_now("INFO heartbeat ok"))
   }
 }
 
@@ -1442,7 +1439,8 @@ test "an application that died is called quiet, after copytruncate or a line wit
     if each(true, false) {
       copy_and_truncate("app.log.1")
     } else {
-      append_now("app.log", "Killed\n")
+      wait(1s)
+      append("Killed\n")
     }
 
     wait(1s)
@@ -1471,9 +1469,13 @@ test "a silence is reported once and at its real length, whatever else is done t
           beat(2)
           last_beat = Clock.now()
         }
-        :untimed_line => append_now("app.log", "Killed\n")
+        :untimed_line => {
+          wait(1s)
+          append("Killed\n")
+        }
         :untimed_line_in_old_file => if rotations > 0 {
-          append_now("app.log.{rotations}", "Killed\n")
+          wait(1s)
+          append("Killed\n", to: "app.log.{rotations}")
         }
         :rotation => {
           rotations += 1
@@ -1493,21 +1495,19 @@ test "a silence is reported once and at its real length, whatever else is done t
   })
 }
 
-fn rename_log(name: Str) {
-  main_host().run_function(() => {
-    io.rename("logs/app.log", "logs/{name}")
-    _ = io.open_to_write("logs/app.log")
-  })
-}
-
 test "copytruncate doesn't make a silence for a writer that's far behind and keeps going" {
   with_log("", () => {
     command = "{once} --learn 10s --quiet 5s"
-    log_line("began")
+    append(just_now("began"))
     expect run_command(command) == CommandResult {}
     wait(1s)
-    log_line("began")
-    for _ in 0..20 { append_now("app.log", "{Clock.now() - 1h} mailed\n") }
+    append(just_now("began"))
+    for _ in 0..20 {
+      line = "{Clock.now() - 1h} mailed\n"
+      wait(1s)
+      append(line)
+    }
+
     copy_and_truncate("app.log.1")
     expect not run_command(command).stdout.contains("QUIET")
     wait(10s)
