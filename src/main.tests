@@ -1,80 +1,15 @@
-// These tests run the real main on a simulated machine.
-import sim
+// These tests run the real main on a simulated machine, as do those on other subjects in scenes/.
 import server/scenarios {
   CommandResult, becomes_true, check_all_or_nothing, check_concurrent, consistently, main_host,
   read_file, read_file_bytes, run_command, start_command, wait, write_file,
 }
 import ./helpers { monday, stamp }
+import ./scenes/machine {
+  append, copy_and_truncate, counts, counts_after_run, details, following, just_now, list_templates,
+  list_values, listing, once, rename, rename_log, run_drop, saved_digests, spaced, timed, with_log,
+}
 
 with scenarios
-
-const following = "follow logs/app.log --state state"
-const once = "follow logs/app.log --state state --once"
-
-fn with_log(contents: Str, scene: fn()) {
-  scenarios.run(main, autostart: false, files: [("logs/app.log", contents)], scene)
-}
-
-// Adds to a file in logs/ as an application does, so that the file has the machine's time.
-fn append(text: Str, to: Str = "app.log") {
-  main_host().run_function(() => {
-    file = io.open_to_write("logs/{to}")
-    file.add(text)
-    file.sync()
-  })
-}
-
-// Returns a line with the machine's time.
-fn just_now(message: Str) -> Text { "{Clock.now()} {message}\n" }
-
-fn rename(from: Path, to: Path) { main_host().run_function(() => io.rename(from, to)) }
-
-// These are logrotate's two ways. Each leaves an empty log.
-fn rename_log(name: Str) {
-  rename("logs/app.log", "logs/{name}")
-  append("")
-}
-
-fn copy_and_truncate(name: Str) {
-  main_host().run_function(() => {
-    io.copy_file("logs/app.log", "logs/{name}")
-    io.open_to_write("logs/app.log").resize(0)
-  })
-}
-
-// Returns each of the messages at each of the times, which are counted from the start of `monday`.
-// In a message, <n> stands for the number of its time, from 1.
-fn timed(times: [Duration], messages: [Text]) -> Text {
-  var log = ""
-  for index, time in times {
-    for message in messages {
-      log.add("{stamp(time)}Z {message.replace("<n>", "{index + 1}")}\n")
-    }
-  }
-
-  log
-}
-
-// Returns `count` times that are `gap` apart.
-fn spaced(count: Size, gap: Duration, from: Duration = 0s) -> List<Duration> {
-  List.filled_by(count, at => from + gap * at)
-}
-
-fn listing() -> Text { run_command("templates --state state").stdout }
-
-// Each template and its count, as in "x2 one, x1 two".
-fn counts() -> Text {
-  listing()
-    .lines()
-    .filter(line => line.starts_with("#"))
-    .map(line => line.cut(' ').1 else "")
-    .join(", ")
-}
-
-fn counts_after_run() -> Text {
-  expect run_command(once) == CommandResult {}
-  counts()
-}
 
 test "each run goes on from the last, and waits for the rest of a line" {
   with_log("one\ntw", () => {
@@ -110,7 +45,7 @@ test "a log in the state folder is left as it is, even if it has the state's nam
 test "mistakes on the command line" {
   with_log("", () => {
     expect run_command("follow logs/app.log").exit_code == 2
-    expect run_command("templates --state state")
+    expect run_command(list_templates)
       == CommandResult { exit_code: 1, stderr: "unseen: nothing has been saved in state\n" }
     expect run_command("follow logs/other.log --state state") == CommandResult {
       exit_code: 1,
@@ -129,16 +64,6 @@ const first_digest = """
         1 line since 2027-03-01 08:00
         > 2027-03-01 08:00:00 ERROR disk 1 is full\n\n
   """
-
-fn saved_digests() -> List<Text> {
-  main_host().edit_disk(disk => disk.files.filter_map((path, contents) => {
-    if path.contains("digests/2027") and path.ends_with(".txt") {
-      some(contents.utf8_lossy())
-    } else {
-      none
-    }
-  }))
-}
 
 test "a new shape is printed and saved, once" {
   with_log(usual + unusual, () => {
@@ -339,37 +264,6 @@ test "a power cut that takes the end of the log doesn't make the rest count twic
   })
 }
 
-test "logrotate may act between any two of the follower's file operations" {
-  with_log("one\n", () => {
-    expect counts_after_run() == "x1 one"
-    append("two\n")
-    style = each("rename", "copytruncate", "truncate after an earlier copy")
-    if style == "truncate after an earlier copy" { write_file("logs/app.log.1", "one\ntwo\n") }
-
-    last_operation = 70
-    operation = each(1..=last_operation)
-    (result, rotation) = sim.pause_at_file_operation(
-      operation,
-      1m,
-      () => run_command(once),
-      _ => {
-        if style == "rename" { rename("logs/app.log", "logs/app.log.1") }
-        main_host().run_function(() => {
-          if style == "copytruncate" { io.copy_file("logs/app.log", "logs/app.log.1") }
-          log = io.open_to_write("logs/app.log")
-          log.resize(0)
-          log.add("three\nfour\n")
-        })
-      },
-    )
-
-    if operation == last_operation { expect rotation is none }  // So no operation was left out.
-    expect result == CommandResult {}
-    rest = if rotation is none { "" } else { ", x1 three, x1 four" }
-    expect counts_after_run() == "x1 one, x1 two{rest}"
-  })
-}
-
 test "without inotify, the log is polled" {
   with_log("", () => {
     main_host().edit_disk(disk => { disk.max_watches = 0 })
@@ -418,117 +312,6 @@ test "a running follower stops if nobody is reading its digests" {
     append(just_now("one"))
     expect process.wait_for_exit(1m) == 1
     expect run_command("{once} --learn 0s").stdout.contains("NEW   #1 <#> one")
-  })
-}
-
-type Incident = new_shape | old_shape | rename | copy_and_truncate | pause | crash | stop
-type Incidents = List<Incident> where it.size <= 12
-
-test "through rotations and crashes, each line is counted once and each shape is in one digest" (
-  incidents: Incidents,
-) {
-  with_log("", () => {
-    command = "{following} --learn 0s --every 3s"
-    var process = start_command(command), written = List<Text>(), rotations = 0
-    wait(1s)
-    for incident in incidents + [:new_shape] {
-      if incident is :rename | :copy_and_truncate { rotations += 1 }
-      match incident {
-        :new_shape | :old_shape => {
-          message = if incident is :old_shape { "x" } else { "x".repeat(written.size + 2) }
-          append(just_now(message))
-          written.push(message)
-        }
-        :rename => rename_log("app.log.{rotations}")
-        :copy_and_truncate => copy_and_truncate("app.log.{rotations}")
-        :pause => wait(4s)
-        :crash | :stop => {
-          process.signal(if incident is :crash { :kill } else { :term })
-          _ = process.wait_for_exit(1m)
-          process = start_command(command)
-        }
-      }
-
-      wait(300ms)
-    }
-
-    wait(20s)
-    shapes = Set.of(written).keys()
-    expect counts()
-      == shapes.map(shape => "x{written.count(other => other == shape)} <#> {shape}").join(", ")
-    reported = saved_digests().join("")
-    expect reported.count("NEW ") == shapes.size
-    for at, shape in shapes { expect reported.contains("NEW   #{at + 1} <#> {shape}\n") }
-  })
-}
-
-test "dated files are read with the log, and other files beside it aren't" {
-  with_log("2026-03-02T00:03:00Z INFO job 4 done\n", () => {
-    for (name, contents) in [
-      (
-        "app.2026-03-01.log",
-        "2026-03-01T23:50:00Z INFO job 1 done\n2026-03-01T23:55:00Z FATAL disk corrupt\n",
-      ),
-      ("app-2026-03-02.0.log", "2026-03-02T00:01:00Z INFO job 2 done\n"),
-      (
-        "app_20260302T0002.log",
-        "2026-03-02T00:02:00Z INFO job 3 done\n2026-03-02T00:02:30Z cache warmed\n",
-      ),
-      ("app-2.log", "2026-03-02T00:00:01Z second worker ready\n"),
-      ("app.error.log", "2026-03-02T00:00:02Z ERROR in another log\n"),
-      ("app-20261340.log", "2026-03-02T00:00:03Z no such date\n"),
-      ("app.2026-02-28.log.gz", "2026-03-02T00:00:04Z compressed\n"),
-      ("apple.2026-03-01.log", "2026-03-02T00:00:05Z another program entirely\n"),
-    ] {
-      write_file("logs/{name}", contents)
-    }
-
-    others = """
-      #2 x1 <#> FATAL disk corrupt
-          2026-03-01T23:55:00Z FATAL disk corrupt
-      #3 x1 <#> cache warmed
-          2026-03-02T00:02:30Z cache warmed\n
-      """
-
-    expect run_command(once) == CommandResult {}
-    expect listing() == """
-      6 lines, 3 templates
-      #1 x4 <#> INFO job <#> done
-          2026-03-02T00:03:00Z INFO job 4 done
-      {others}
-      """
-
-    write_file("logs/app.2026-03-02.log", "2026-03-02T00:04:00Z INFO job 5 done\n")
-    expect run_command(once) == CommandResult {}
-    expect listing() == """
-      7 lines, 3 templates
-      #1 x5 <#> INFO job <#> done
-          2026-03-02T00:04:00Z INFO job 5 done
-      {others}
-      """
-  })
-}
-
-test "a file that was written and rotated to a dated name between two runs isn't missed" {
-  with_log(timed(spaced(120, 1m), ["heartbeat"]), () => {
-    expect run_command("{once} --learn 1h") == CommandResult {}
-    rename("logs/app.log", "logs/app.2027-01-04.0.log")
-    write_file(
-      "logs/app.2027-01-04.1.log",
-      timed(spaced(120, 1m, from: 2h), ["heartbeat"]) + timed([4h], ["FATAL disk corrupt"]),
-    )
-    write_file("logs/app.log", timed(spaced(120, 1m, from: 4h), ["heartbeat"]))
-    expect run_command("{once} --learn 1h").stdout.contains(": 1 new\nNEW   #2 <#> FATAL disk")
-    expect counts() == "x360 <#> heartbeat, x1 <#> FATAL disk corrupt"
-  })
-}
-
-test "a running follower sees a late line in a dated file at once" {
-  with_log("", () => {
-    process = start_command("{following} --learn 0s --every 0s")
-    wait(1s)
-    append("late\n", to: "app.2027-03-01.log")
-    expect becomes_true(1s, () => process.stdout().contains("NEW   #1 late"))
   })
 }
 
@@ -681,8 +464,6 @@ test "an earlier version's templates are all found and widened, and none is new"
         + "x4 search for s s <*>, x3 search for t <*> t"
   })
 }
-
-const list_values = "values --state state"
 
 test "values fails as templates does, and changes nothing" {
   with_log("one\n", () => {
@@ -956,13 +737,6 @@ const widened_log = """
   2027-01-04 01:00:00Z the night shift belongs to ann\n
   """
 
-// Returns what the digest says of each finding.
-fn details(digest: Str) -> List<Text> {
-  digest.lines()
-    .filter(row => row.starts_with(" ") and not row.trim().starts_with(">"))
-    .map(row => copy row.trim())
-}
-
 test "an earlier version's blanks are free, and its templates learn statuses for one more period" {
   later = """
     2027-01-04 01:01:00Z replica database link is slow
@@ -1062,8 +836,6 @@ fn total(rows: Str, start: Str) -> Int {
   rows.lines().filter_map(row => (try row.strip_prefix(start)).cut(' ').0.to_int()).sum()
 }
 
-fn run_drop(numbers: Str) -> CommandResult { run_command("drop --state state {numbers}".trim()) }
-
 fn failure(message: Str) -> CommandResult {
   CommandResult { exit_code: 1, stderr: "unseen: {message}\n" }
 }
@@ -1160,8 +932,6 @@ test "a drop needs a saved state that no follower is using, and makes no folder"
     expect run_drop("1") == failure("the state in state is damaged")
   })
 }
-
-const list_templates = "templates --state state"
 
 test "a drop is all or nothing, whatever fails" {
   with_log(several_releases, () => {
@@ -1381,43 +1151,6 @@ test "a late line in the old file makes no silence on a first run" {
       #1 x37 <#> INFO served request <#>
           2027-01-04 02:55:00Z INFO served request 12\n
       """
-  })
-}
-
-// As rsync does, this writes the file under another name and then renames it.
-fn mirror(name: Str, first: Int, last: Int) {
-  lines = timed(spaced(last - first + 1, 1s, from: 1s * first), [served])
-  main_host().run_function(() => io.save("logs/{name}", lines))
-}
-
-test "each line of a mirrored rotation is counted once, whichever file arrives first" {
-  with_log("", () => {
-    mirror("app.log", 1, 1000)
-    follower = if each(true, false) { some(start_command(following)) } else { none }
-    longer = ("app.log", 1, 1100)
-    rotated = ("app.log.1", 1, 1200)
-    new = ("app.log", 1201, 1210)
-    arrivals = each([longer, rotated, new], [longer, new, rotated])
-    for (name, first, last) in arrivals {
-      wait(1s)
-      if follower is none { expect run_command(once).exit_code == 0 }
-      mirror(name, first, last)
-    }
-
-    wait(10m)
-    if follower is none { expect run_command(once).exit_code == 0 }
-    expect listing().starts_with("1,210 lines")
-  })
-}
-
-test "a dated file that's replaced by a longer version only adds its new lines" {
-  with_log("", () => {
-    mirror("app.2027-01-04.log", 1, 1000)
-    process = start_command(following)
-    wait(1s)
-    mirror("app.2027-01-04.log", 1, 1001)
-    wait(10m)
-    expect listing().starts_with("1,001 lines") and process.stderr() == ""
   })
 }
 
