@@ -11,6 +11,17 @@ pub const once = "follow logs/app.log --state state --once"
 pub const list_templates = "templates --state state"
 pub const list_values = "values --state state"
 
+// A line to learn, one that's new after it, and the digest that says so.
+pub const usual = "2027-02-27 08:00:00 user ann logged in\n"
+pub const unusual = "2027-03-01 08:00:00 ERROR disk 1 is full\n"
+
+pub const first_digest = """
+  Digest 1, 2027-03-01 09:00 +0000: 1 new
+  NEW   #2 <#> ERROR disk <#> is full
+        1 line since 2027-03-01 08:00
+        > 2027-03-01 08:00:00 ERROR disk 1 is full\n\n
+  """
+
 // A scene begins at 09:00 on 1 March 2027.
 pub fn with_log(contents: Str, scene: fn()) {
   scenarios.run(main.main, autostart: false, files: [("logs/app.log", contents)], scene)
