@@ -115,6 +115,28 @@ test "files are read in the order of their own times, whatever their names and l
   expect times == files.map(file => monday + 1m * Int(file.minute)).sorted()
 }
 
+test "a file keeps its place by its first time, even once that line has been read" {
+  write("app.2", "{stamp(0h)} a\n")
+  write("app.1", "{stamp(1h)} b\n")
+  var log = start("")
+  _ = log.new_lines()
+  write("app.1", "d\n")
+  write("app.2", "c\n")
+  log.maybe_restart()
+  expect log.new_lines() == "c d"
+}
+
+test "files are put in order by first times that are ahead of our clock, or in half a line" {
+  (older, newer) = ("{Clock.now() + 2h} a", "{Clock.now() + 3h} b")
+  is_half = each(false, true)
+  write("app.1", "{newer}\n")
+  write("app.2", if is_half { older } else { "{older}\n" })
+  var log = start("")
+  log.survey(Zone.new_utc())
+  expect log.read()?.lines.size == Int(not is_half)
+  expect log.read() is some(batch) and batch.lines == [copy newer.bytes]
+}
+
 test "after copytruncate, the rest is read from the copy, even if the log has grown again" {
   var log = start("a\nb")
   expect log.new_lines() == "a"

@@ -5,8 +5,8 @@ import server/scenarios {
   start_command, wait, write_file,
 }
 import ./scenes/machine {
-  append, counts, counts_after_run, first_digest, following, just_now, list_templates, once,
-  saved_digests, unusual, usual, with_log,
+  append, counts, counts_after_run, first_digest, following, just_now, list_templates, listing,
+  once, saved_digests, unusual, usual, with_log,
 }
 
 with scenarios
@@ -14,12 +14,14 @@ with scenarios
 test "mistakes on the command line" {
   with_log("", () => {
     expect run_command("follow logs/app.log").exit_code == 2
+    expect run_command("{once} --flood 0") is CommandResult { exit_code: 2, stdout: "", .. }
     expect run_command(list_templates)
       == CommandResult { exit_code: 1, stderr: "unseen: nothing has been saved in state\n" }
-    expect run_command("follow logs/other.log --state state") == CommandResult {
-      exit_code: 1,
-      stderr: "unseen: \"logs/other.log\": no such file or folder\n",
-    }
+    expect run_command("follow logs/other.log --state state{each("", " --once")}")
+      == CommandResult {
+        exit_code: 1,
+        stderr: "unseen: \"logs/other.log\": no such file or folder\n",
+      }
   })
 }
 
@@ -29,6 +31,52 @@ test "each run goes on from the last, and waits for the rest of a line" {
     expect counts_after_run() == "x1 one"
     append("o\none\n")
     expect counts_after_run() == "x2 one, x1 two"
+  })
+}
+
+test "lines in several formats are counted, and those with no usable time are told apart" {
+  log = """
+    2026-03-01T10:00:00Z INFO mail sent to ann@example.com
+    2026-03-01T10:01:00Z \u{1b}[32mINFO\u{1b}[0m mail sent to bob@example.org
+    2026-03-01T10:02:00Z nightly backup of orders finished
+    2026-03-01T10:03:00Z nightly backup of orders failed
+    10.0.0.7 - - [01/Mar/2026:10:04:00 +0000] "GET /cart HTTP/1.1" 200 512
+    ts=1772359500 level=info msg=ready
+    1970-01-01T00:00:05Z clock unset
+    2026-03-01T10:06:00Z cache wa
+    """
+
+  with_log(log, () => {
+    expect run_command(once) == CommandResult {}
+    append("rmed\n2026-03-01T10:07:00Z half a li")
+    expect run_command(once) == CommandResult {}
+    expect listing() == """
+      8 lines, 7 templates
+      1 with no usable time
+      #1 x2 <#> INFO mail sent to <#>
+          2026-03-01T10:01:00Z INFO mail sent to bob@example.org
+      #2 x1 <#> nightly backup of orders finished
+          2026-03-01T10:02:00Z nightly backup of orders finished
+      #3 x1 <#> nightly backup of orders failed
+          2026-03-01T10:03:00Z nightly backup of orders failed
+      #4 x1 <#> - - [<#>] "GET /cart HTTP/<#>" <#> <#>
+          10.0.0.7 - - [01/Mar/2026:10:04:00 +0000] "GET /cart HTTP/1.1" 200 512
+      #5 x1 ts=<#> level=info msg=ready
+          ts=1772359500 level=info msg=ready
+      #6 x1 <#> clock unset
+          1970-01-01T00:00:05Z clock unset
+      #7 x1 <#> cache warmed
+          2026-03-01T10:06:00Z cache warmed\n
+      """
+  })
+}
+
+test "a file that was never a state is refused" {
+  with_log("2026-03-01T10:00:00Z cache warmed\n", () => {
+    main_host().run_function(() => io.make_private_folders("state"))
+    write_file("state/state", "not a saved state\n")
+    expect run_command(once)
+      == CommandResult { exit_code: 1, stderr: "unseen: the state in state is damaged\n" }
   })
 }
 

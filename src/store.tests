@@ -26,3 +26,15 @@ test "state from before there were drops has nothing dropped" {
         status x1 200\n
     """
 }
+
+// The first release that told copytruncate's copies apart saved this. It had upgraded
+// golden/widened.state, and then read a line from such a copy.
+const copied_state: [u8] = embed "golden/copied.state"
+
+test "state that was saved after an upgrade and a copytruncate is still read" {
+  state = decode(copied_state) else panic("it isn't damaged")
+  expect state.tally.listing().starts_with("6 lines, 3 templates\n")
+
+  // The first is the old state's own bookmark, whose file may yet come back.
+  expect state.bookmarks.map(bookmark => bookmark.is_copied) == [false, true]
+}

@@ -11,6 +11,27 @@ import ./machine {
 
 with scenarios
 
+test "rotated files are read oldest first, but a copy and a compressed one aren't" {
+  with_log("2026-03-01T09:30:00Z INFO job 3 done\n", () => {
+    job_2 = "2026-03-01T09:20:00Z INFO job 2 done\n"
+    write_file("logs/app.log.2", "{job_2}2026-03-01T09:21:00Z mail queue flushed\n")
+    write_file("logs/app.log.3", job_2)
+    write_file("logs/app.log-20260301", "2026-03-01T09:10:00Z cache warmed\n")
+    write_file("logs/app.log.old", "2026-03-01T09:00:00Z INFO job 1 done\n")
+    write_file("logs/app.log.4.gz", "2026-03-01T08:00:00Z this one is compressed\n")
+    expect run_command(once) == CommandResult {}
+    expect listing() == """
+      5 lines, 3 templates
+      #1 x3 <#> INFO job <#> done
+          2026-03-01T09:30:00Z INFO job 3 done
+      #2 x1 <#> cache warmed
+          2026-03-01T09:10:00Z cache warmed
+      #3 x1 <#> mail queue flushed
+          2026-03-01T09:21:00Z mail queue flushed\n
+      """
+  })
+}
+
 test "dated files are read with the log, and other files beside it aren't" {
   with_log("2026-03-02T00:03:00Z INFO job 4 done\n", () => {
     for (name, contents) in [

@@ -75,6 +75,21 @@ test "a message that keeps coming isn't quiet, though its writer's clock is behi
   })
 }
 
+// README.md gives this as a limit.
+test "in a backlog, a writer that's behind is called quiet if a line that's on time comes last" {
+  var log = ""
+  for minute in 0..=30 * 60 {
+    log.add(timed([1m * minute], ["mail sent"]))
+    if minute % 60 == 0 {
+      log.add(timed([1m * minute + 1h], ["hourly report written"]))
+    }
+  }
+
+  with_log(log, () => {
+    expect run_command(once).stdout.contains(": 1 quiet\nQUIET #1 <#> mail sent\n")
+  })
+}
+
 test "a rotated file that was written to late doesn't leave a silence in its place" {
   hours = List.filled_by(4, hour => timed(spaced(60, 1m, from: 1h * hour), ["heartbeat"]))
   with_log(hours[3], () => {
