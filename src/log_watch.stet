@@ -3,7 +3,7 @@
 import system
 import tasks
 import unix
-import ./log_files
+import ./rotated_names
 
 const poll_interval = 5s
 
@@ -33,7 +33,7 @@ fn watch(folder: Path) -> unix.Watcher? {
 }
 
 fn LogWatch.may_be_log(self, name: [u8]) -> Bool {
-  name.is_empty() or name.starts_with(@name) or log_files.is_dated_name(name, @name)
+  name.is_empty() or name.starts_with(@name) or rotated_names.is_dated_name(name, @name)
 }
 
 // Returns when it's time to look at the log again, or the task is canceled.
