@@ -10,7 +10,7 @@ const max_delay = 1m
 pub data Origin {
   written_at: Moment,
   // Whether it's a copy that the log was truncated after, so that's only when it was copied.
-  is_copied: Bool = false,
+  is_truncation_copy: Bool = false,
 }
 
 pub type LogClock {
@@ -95,10 +95,10 @@ pub fn LogClock.see_line(edit self, at: Moment) {
 // Notes where the line that was just seen came from. `at` is its own time.
 pub fn LogClock.see_origin(edit self, at: Moment?, origin: Origin) {
   claim identical(self, LogClock { ..old self, other_write: @other_write })
-  claim if at is none or (at == @latest and origin.is_copied) { @other_write is not none }
+  claim if at is none or (at == @latest and origin.is_truncation_copy) { @other_write is not none }
 
   if at is not none and at != @latest { return }
-  if at is none or origin.is_copied {
+  if at is none or origin.is_truncation_copy {
     @other_write = max(@other_write else origin.written_at, origin.written_at)
   } else if @other_write is some(other) and other <= origin.written_at {
     @other_write = none

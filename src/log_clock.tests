@@ -39,9 +39,9 @@ fn after_change(delay: Duration, is_first_run: Bool) -> LogClock {
   var clock = LogClock.new()
   clock.read_line(monday, Origin { written_at: monday + delay })
   if not is_first_run { clock.catch_up(monday + delay, written_at: monday + delay) }
-  origin = Origin { written_at: monday + 9h, is_copied: each(true, false) }
+  origin = Origin { written_at: monday + 9h, is_truncation_copy: each(true, false) }
   clock.read_line(monday + 2h, origin)
-  if not origin.is_copied { clock.read_line(none, origin) }
+  if not origin.is_truncation_copy { clock.read_line(none, origin) }
   clock.catch_up(monday + 9h, written_at: monday + 9h)
   clock
 }
@@ -63,7 +63,7 @@ test "a first run goes by the file's time" {
 
 test "a later line in the log itself shows the lag again" {
   var clock = after_change(1h, is_first_run: false)
-  clock.read_line(monday + 3h, Origin { written_at: monday + 10h, is_copied: true })
+  clock.read_line(monday + 3h, Origin { written_at: monday + 10h, is_truncation_copy: true })
   clock.read_line(none, Origin { written_at: monday + 11h })
   clock.read_line(monday + 4h, Origin { written_at: monday + 11h })
   clock.catch_up(monday + 12h, written_at: monday + 11h)

@@ -9,6 +9,7 @@ import system
 import zone { Zone }
 import ./lines
 import ./log_clock { Origin }
+import ./log_source { Bookmark, Source, holds }
 import ./position { Position }
 import ./read_order { Stretch, Unread }
 import ./rotated_names
@@ -24,25 +25,10 @@ const max_strays = 32
 // How long after it has reached the end of its original a copy may seem to have been written.
 const max_copy_delay = 5s
 
-pub data Bookmark {
-  position: Position,
-  // This is none once the file has been seen without those bytes.
-  inode: Int?,
-  // Whether this was the position in the log itself at the last survey.
-  was_current: Bool,
-  // When the file had last been written, as of the latest read. Early versions didn't save this.
-  modified: Moment? = none,
-  // Whether the file is a copy that the log was truncated after.
-  is_copied: Bool = false,
-}
-
-pub Bookmark is Bytes
-
 // What the last survey found under the log's own name.
 pub data Current {
   inode: Int? = none,
-  // Whether a rotated file has all its lines, and is read in its place. A mirror is like that from
-  // when the rotated file arrives until the new log does.
+  // Whether its role is `superseded_log`.
   is_superseded: Bool = false,
 }
 
@@ -50,31 +36,6 @@ pub Current is Bytes
 
 // Some lines of one file.
 pub data Batch { lines: List<List<u8>>, origin: Origin }
-
-type Source {
-  file: io.File,
-  // As of the last survey.
-  stat: io.Stat,
-  position: Position = Position.start(),
-  // As in a Bookmark.
-  modified: Moment? = none,
-  is_copied: Bool = false,
-  // Where a rotated file with more to read belongs among the others, as of the last survey.
-  first_time: Moment? = none,
-  // Whether it has the log's name, as opposed to having been rotated.
-  is_current: Bool = false,
-  // Whether it's read even if it repeats another file, as the log is unless that was superseded.
-  may_repeat: Bool = false,
-  // Whether the last survey found it under the log's name or a rotated one.
-  is_listed: Bool = false,
-  // Whether it has been found under a dated name.
-  is_dated: Bool = false,
-  // Whether another source has all of its bytes, as while logrotate is copying the log.
-  is_copy: Bool = false,
-  needs_sync: Bool = true,
-  // When it was last listed or read.
-  active_at: MonotonicTime,
-}
 
 pub type LogFiles {
   path: Path,
@@ -128,8 +89,8 @@ pub fn LogFiles.open(
       at = log.add(file)
       log.sources[at].position = bookmark.position
       log.sources[at].modified = bookmark.modified
-      log.sources[at].is_copied = bookmark.is_copied
-      log.sources[at].is_current = bookmark.was_current
+      log.sources[at].is_truncation_copy = bookmark.is_truncation_copy
+      log.sources[at].role = if bookmark.was_current { :log } else { :rotated }
     } else {
       log.strays.push(Bookmark { ..bookmark, inode: none })
     }
@@ -158,8 +119,13 @@ pub fn LogFiles.survey(edit self, local_zone: Zone) {
   for edit source in @sources { source.stat = source.file.stat() }
   @sort_oldest_first()
   is_superseded = @current.is_superseded or @is_log_left_behind()
-  for edit source in @sources { source.may_repeat = source.is_current and not is_superseded }
-  for at in 0..@sources.size { @sources[at].is_copy = is_copy(@sources, at) }
+  for edit source in @sources {
+    if source.is_current() {
+      source.role = if is_superseded { :superseded_log } else { :log }
+    }
+  }
+
+  for at in 0..@sources.size { @sources[at].is_redundant = is_redundant(@sources, at) }
 
   // A copy would look like a file of its own if the log had been truncated since the first check.
   if @release_truncated() { fail io.error(@path, :changed) }
@@ -220,7 +186,11 @@ pub fn LogFiles.read(edit self) -> Batch? {
   if chunk[..known] != source.position.tail { fail source.file.error(:changed) }
 
   source.needs_sync = true
-  origin = Origin { written_at: source.stat.modified.moment(), is_copied: source.is_copied }
+  origin = Origin {
+    written_at: source.stat.modified.moment(),
+    is_truncation_copy: source.is_truncation_copy,
+  }
+
   source.modified = origin.written_at
   source.active_at = Clock.monotonic()
   complete = source.position.advance(chunk[known..])
@@ -273,18 +243,6 @@ pub fn LogFiles.bookmarks(self) -> List<Bookmark> {
   all
 }
 
-fn Source.has_more(self) -> Bool { not @is_copy and @position.offset < @stat.size }
-
-fn Source.bookmark(self, inode: Int?) -> Bookmark {
-  Bookmark {
-    position: @position,
-    inode,
-    was_current: @is_current,
-    modified: @modified,
-    is_copied: @is_copied,
-  }
-}
-
 // Starts again in each file that no longer has what was read from it, and says if there was one.
 fn LogFiles.release_truncated(edit self) -> Bool {
   var was_truncated = false
@@ -311,7 +269,10 @@ fn LogFiles.open_listed(edit self) {
   }
 
   at = @add(take current else return)
-  for index, edit source in @sources { source.is_current = index == at }
+  for index, edit source in @sources {
+    source.role = if index == at { :log } else { :rotated }
+  }
+
   @sources[at].is_listed = true
   @take_over_replaced(at)
 }
@@ -335,19 +296,23 @@ fn LogFiles.take_over_replaced(edit self, current: Size) {
 // A file's time of writing is a last resort, since a late line or a copy changes it.
 fn LogFiles.sort_oldest_first(edit self) {
   for edit source in @sources {
-    is_waiting = not source.is_current and source.position.offset < source.stat.size
-    source.first_time = if is_waiting { source.read_first_time() } else { none }
+    is_waiting = not source.is_current() and source.position.offset < source.stat.size
+    source.first_time = if is_waiting { read_first_time(source) } else { none }
   }
 
   @sources.sort_by(source => {
-    (source.is_current, source.first_time else source.stat.modified.moment(), source.stat.modified)
+    (
+      source.is_current(),
+      source.first_time else source.stat.modified.moment(),
+      source.stat.modified,
+    )
   })
 }
 
 // The times are only compared, so any zone will do, as long as it doesn't put them in the future.
-fn Source.read_first_time(self) -> Moment? {
-  start =
-    @file.read_exact(0, min(@stat.size, position.max_line_bytes)) else fail @file.error(:changed)
+fn read_first_time(source: Source) -> Moment? {
+  start = source.file.read_exact(0, min(source.stat.size, position.max_line_bytes))
+    else fail source.file.error(:changed)
   (any_zone, tomorrow) = (Zone.new_utc(), Clock.now() + 24h)
   for raw in start.split('\n') {
     if lines.parse(raw, any_zone, tomorrow, none).at is some(at) { return at }
@@ -359,29 +324,27 @@ fn Source.read_first_time(self) -> Moment? {
 // Whether the unread log is an earlier version of a rotated file, as a mirror's is until its own
 // turn comes.
 fn LogFiles.is_log_left_behind(self) -> Bool {
-  log = @sources.first_where(source => source.is_current and source.position.offset == 0)
-    else return false
+  log = @sources.first_where(source => source.is_current() and source.is_unread()) else return false
   if log.stat.size == 0 { return false }
 
   @sources.any(other => {
     (other.stat.size > log.stat.size or other.position.offset > 0)
       and other.stat.modified > log.stat.modified
       and holds(other.file, log.end())
-      and not log.is_monotonous()
+      and not is_monotonous(log)
   })
 }
 
 // If the log was truncated, any unread rotated file is a copy of it. Where nothing had been read of
 // the log, that only shows in its being the same file, and having changed since the other did.
 fn LogFiles.mark_truncated_copies(edit self) {
-  log = @sources.first_where(source => source.is_current and source.position.offset == 0)
-    else return
+  log = @sources.first_where(source => source.is_current() and source.is_unread()) else return
   (is_same_file, changed_at) = (@current.inode == log.stat.inode, log.stat.modified)
   was_truncated = @strays.any(stray => stray.was_current and stray.inode is none)
   for edit source in @sources {
-    if source.is_current or not source.has_more() or source.position.offset > 0 { continue }
+    if source.is_current() or not source.has_more() or source.position.offset > 0 { continue }
     if was_truncated or (is_same_file and source.stat.modified <= changed_at) {
-      source.is_copied = true
+      source.is_truncation_copy = true
     }
   }
 }
@@ -389,29 +352,32 @@ fn LogFiles.mark_truncated_copies(edit self) {
 // Starts each unread file after what was read of it before, in itself or in its original.
 fn LogFiles.resume_unread(edit self) {
   // The log has the first claim on its own position.
-  if @sources.find_where(source => source.is_current) is some(at) { @resume(at) }
+  if @sources.find_where(source => source.is_current()) is some(at) { @resume(at) }
   for at in 0..@sources.size {
-    if not @sources[at].is_current { @resume(at) }
+    if not @sources[at].is_current() { @resume(at) }
   }
 
-  log = @sources.first_where(source => source.is_current) else return
-  @current = Current { inode: log.stat.inode, is_superseded: log.is_copy and log.stat.size > 0 }
+  log = @sources.first_where(source => source.is_current()) else return
+  @current = Current {
+    inode: log.stat.inode,
+    is_superseded: log.is_redundant and log.stat.size > 0,
+  }
 }
 
 fn LogFiles.resume(edit self, at: Size) {
   source = @sources[at]
-  if source.position.offset > 0 or source.is_copy { return }
+  if source.position.offset > 0 or source.is_redundant { return }
 
   var reached = Position.start(), modified: Moment? = none, furthest: Size? = none
   for index, stray in reverse @strays {
-    if source.position_from(stray) is some(found) and found.offset > reached.offset {
+    if position_from(source, stray) is some(found) and found.offset > reached.offset {
       (reached, modified, furthest) = (found, stray.modified, index)
     }
   }
 
   var earlier_versions = List<Size>()
   for index, other in @sources {
-    if source.continues(other) {
+    if continues(source, other) {
       earlier_versions.push(index)
       if other.position.offset > reached.offset {
         (reached, modified) = (other.position, other.modified)
@@ -422,7 +388,7 @@ fn LogFiles.resume(edit self, at: Size) {
   // An earlier version may have counted it as the log, and then dropped its stray. Starting at
   // its end gives it a bookmark, so that only what's added is read, whatever happens to its time.
   last_write = source.stat.modified.moment()
-  if source.is_dated and not source.is_current and last_write < @dated_since {
+  if source.is_dated and not source.is_current() and last_write < @dated_since {
     (reached, modified) = (source.end(), last_write)
   }
 
@@ -430,8 +396,8 @@ fn LogFiles.resume(edit self, at: Size) {
   inode = source.stat.inode
   (@sources[at].position, @sources[at].modified) = (reached, modified)
   for index in earlier_versions {
-    (@sources[index].position, @sources[index].is_copy) = (Position.start(), true)
-    if @sources[index].is_current { @current.is_superseded = true }
+    (@sources[index].position, @sources[index].is_redundant) = (Position.start(), true)
+    if @sources[index].is_current() { @current.is_superseded = true }
   }
 
   // The stray is kept if its original may come back, or a fuller copy may need it. An early copy
@@ -444,21 +410,21 @@ fn LogFiles.resume(edit self, at: Size) {
 }
 
 // Whether this is a longer version of a file that has been read from, as a mirror gets.
-fn Source.continues(self, other: Source) -> Bool {
-  not @may_repeat
+fn continues(source: Source, other: Source) -> Bool {
+  source.role is not :log
     and other.position.offset > 0
-    and other.stat.size < @stat.size
-    and holds(@file, other.position)
-    and holds(@file, other.end())
-    and not (other.is_listed and other.is_monotonous())
+    and other.stat.size < source.stat.size
+    and holds(source.file, other.position)
+    and holds(source.file, other.end())
+    and not (other.is_listed and is_monotonous(other))
 }
 
 // Whether it has no time and ends by repeating itself, so that another file may well say the same.
-fn Source.is_monotonous(self) -> Bool {
-  tail = @end().tail
+fn is_monotonous(source: Source) -> Bool {
+  tail = source.end().tail
   tail.size > 1
     and tail[..tail.size - 1].contains(tail[tail.size / 2..])
-    and @read_first_time() is none
+    and read_first_time(source) is none
 }
 
 // Warns if the log's position has found no file, and forgets the oldest of those that haven't.
@@ -473,26 +439,32 @@ fn LogFiles.review_strays(edit self) {
   }
 
   // While the log is missing, its whole folder may be, and every file in it may come back.
-  if @sources.any(source => source.is_current and source.is_listed) {
+  if @sources.any(source => source.is_current() and source.is_listed) {
     @strays.remove_range(0, max(@strays.size - max_strays, 0))
   }
 }
 
-fn Source.position_from(self, stray: Bookmark) -> Position? {
+fn position_from(source: Source, stray: Bookmark) -> Position? {
   // A new log may well begin as some other, older file did.
-  if @may_repeat and not stray.was_current and stray.inode != @stat.inode { return none }
-  if holds(@file, stray.position) { return stray.position }
+  if source.role is :log and not stray.was_current and stray.inode != source.stat.inode {
+    return none
+  }
+
+  if holds(source.file, stray.position) { return stray.position }
 
   // We may have read further after the copy was made, so that it has nothing new. Only its start
   // can be compared, which a later file may share, but that one would have been written later.
   is_earlier = if stray.modified is some(last_write) {
-    @stat.modified.moment() <= last_write + max_copy_delay
+    source.stat.modified.moment() <= last_write + max_copy_delay
   } else {
     stray.was_current
   }
 
-  if @may_repeat or not is_earlier or @stat.size >= stray.position.offset { return none }
-  end = @end()
+  if source.role is :log or not is_earlier or source.stat.size >= stray.position.offset {
+    return none
+  }
+
+  end = source.end()
   if stray.position.head.starts_with(end.head) { end } else { none }
 }
 
@@ -533,14 +505,14 @@ fn LogFiles.sibling(self, name: Str) -> Path { "{@folder}/{name}" }
 
 // Whether an unread rotated file is only the start of another. Of two equal ones, the first is
 // read.
-fn is_copy(sources: [Source], at: Size) -> Bool {
+fn is_redundant(sources: [Source], at: Size) -> Bool {
   source = sources[at]
-  if source.may_repeat or source.position.offset > 0 { return false }
+  if source.role is :log or source.position.offset > 0 { return false }
   if source.stat.size == 0 { return true }
 
   end = source.end()
   for index, other in sources {
-    comes_first = other.may_repeat or other.position.offset > 0 or index < at
+    comes_first = other.role is :log or other.position.offset > 0 or index < at
     if index != at
         and (comes_first or other.stat.size > source.stat.size)
         and holds(other.file, end) {
@@ -549,22 +521,4 @@ fn is_copy(sources: [Source], at: Size) -> Bool {
   }
 
   false
-}
-
-// The position that reading all of it would lead to.
-fn Source.end(self) -> Position {
-  size = min(@stat.size, position.sample_bytes)
-  head = @file.read_exact(0, size) else fail @file.error(:changed)
-  tail = @file.read_exact(@stat.size - size, size) else fail @file.error(:changed)
-  Position.after(@stat.size, head, tail)
-}
-
-// Whether the file has the bytes that were read up to this position, going by both their ends.
-fn holds(file: io.File, reached: Position) -> Bool {
-  has_bytes(file, 0, reached.head)
-    and has_bytes(file, reached.offset - reached.tail.size, reached.tail)
-}
-
-fn has_bytes(file: io.File, at: Size, expected: [u8]) -> Bool {
-  file.read_exact(at, expected.size) is some(found) and found == expected
 }

@@ -5,7 +5,8 @@ import crc
 import error
 import io
 import ./digest { Digest }
-import ./log_files { Bookmark, Current }
+import ./log_files { Current }
+import ./log_source { Bookmark }
 import ./tally { Tally }
 
 pub data State {

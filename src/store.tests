@@ -36,5 +36,5 @@ test "state that was saved after an upgrade and a copytruncate is still read" {
   expect state.tally.listing().starts_with("6 lines, 3 templates\n")
 
   // The first is the old state's own bookmark, whose file may yet come back.
-  expect state.bookmarks.map(bookmark => bookmark.is_copied) == [false, true]
+  expect state.bookmarks.map(bookmark => bookmark.is_truncation_copy) == [false, true]
 }
