@@ -7,11 +7,10 @@ import file_details
 import io
 import system
 import zone { Zone }
-import ./lines
 import ./log_clock { Origin }
 import ./log_source { Bookmark, Source, holds }
 import ./position { Position }
-import ./read_order { Stretch, Unread }
+import ./read_order { Stretch }
 import ./rotated_names
 
 const chunk_bytes = 64 * 1024
@@ -117,7 +116,7 @@ pub fn LogFiles.survey(edit self, local_zone: Zone) {
   _ = @release_truncated()
   @open_listed()
   for edit source in @sources { source.stat = source.file.stat() }
-  @sort_oldest_first()
+  read_order.sort_oldest_first(edit @sources)
   is_superseded = @current.is_superseded or @is_log_left_behind()
   for edit source in @sources {
     if source.is_current() {
@@ -134,23 +133,7 @@ pub fn LogFiles.survey(edit self, local_zone: Zone) {
   @resume_unread()
   @review_strays()
   @close_idle()
-  @stretches = read_order.plan(unread_parts(@sources), local_zone)
-}
-
-fn unread_parts(sources: [Source]) -> List<Unread> {
-  var parts = List<Unread>()
-  for at, source in sources {
-    if source.has_more() {
-      parts.push(Unread {
-        source: at,
-        file: source.file,
-        from: source.position,
-        end: source.stat.size,
-      })
-    }
-  }
-
-  parts
+  @stretches = read_order.plan(@sources, local_zone)
 }
 
 // Returns the next lines, or none once it has read all that the survey found. Count them before
@@ -293,34 +276,6 @@ fn LogFiles.take_over_replaced(edit self, current: Size) {
   }
 }
 
-// A file's time of writing is a last resort, since a late line or a copy changes it.
-fn LogFiles.sort_oldest_first(edit self) {
-  for edit source in @sources {
-    is_waiting = not source.is_current() and source.position.offset < source.stat.size
-    source.first_time = if is_waiting { read_first_time(source) } else { none }
-  }
-
-  @sources.sort_by(source => {
-    (
-      source.is_current(),
-      source.first_time else source.stat.modified.moment(),
-      source.stat.modified,
-    )
-  })
-}
-
-// The times are only compared, so any zone will do, as long as it doesn't put them in the future.
-fn read_first_time(source: Source) -> Moment? {
-  start = source.file.read_exact(0, min(source.stat.size, position.max_line_bytes))
-    else fail source.file.error(:changed)
-  (any_zone, tomorrow) = (Zone.new_utc(), Clock.now() + 24h)
-  for raw in start.split('\n') {
-    if lines.parse(raw, any_zone, tomorrow, none).at is some(at) { return at }
-  }
-
-  none
-}
-
 // Whether the unread log is an earlier version of a rotated file, as a mirror's is until its own
 // turn comes.
 fn LogFiles.is_log_left_behind(self) -> Bool {
@@ -424,7 +379,7 @@ fn is_monotonous(source: Source) -> Bool {
   tail = source.end().tail
   tail.size > 1
     and tail[..tail.size - 1].contains(tail[tail.size / 2..])
-    and read_first_time(source) is none
+    and read_order.first_time(source) is none
 }
 
 // Warns if the log's position has found no file, and forgets the oldest of those that haven't.
