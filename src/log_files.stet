@@ -7,6 +7,7 @@ import file_details
 import io
 import system
 import zone { Zone }
+import ./file_versions
 import ./log_clock { Origin }
 import ./log_source { Bookmark, Source, holds }
 import ./position { Position }
@@ -20,9 +21,6 @@ const linger = 5m
 
 // How many positions to keep for files that have gone, in case one comes back.
 const max_strays = 32
-
-// How long after it has reached the end of its original a copy may seem to have been written.
-const max_copy_delay = 5s
 
 // What the last survey found under the log's own name.
 pub data Current {
@@ -84,7 +82,7 @@ pub fn LogFiles.open(
       continue
     }
 
-    if holds(file, bookmark.position) and not is_outrun(bookmark, bookmarks, file) {
+    if file_versions.is_file_of(file, bookmark, bookmarks) {
       at = log.add(file)
       log.sources[at].position = bookmark.position
       log.sources[at].modified = bookmark.modified
@@ -98,15 +96,6 @@ pub fn LogFiles.open(
   log
 }
 
-// Whether the file was read further than this, as when a mirror's later version of it has been
-// given an earlier one's inode.
-fn is_outrun(bookmark: Bookmark, all: [Bookmark], file: io.File) -> Bool {
-  size = file.size()
-  not bookmark.was_current and bookmark.position.offset < size and all.any(other => {
-    bookmark.position.offset < other.position.offset <= size and holds(file, other.position)
-  })
-}
-
 // Looks at what has been written and rotated, so that `read` can return everything up to now. Both
 // fail with :changed if a file is truncated under them, and then it takes another survey.
 pub fn LogFiles.survey(edit self, local_zone: Zone) {
@@ -117,14 +106,16 @@ pub fn LogFiles.survey(edit self, local_zone: Zone) {
   @open_listed()
   for edit source in @sources { source.stat = source.file.stat() }
   read_order.sort_oldest_first(edit @sources)
-  is_superseded = @current.is_superseded or @is_log_left_behind()
+  is_superseded = @current.is_superseded or file_versions.is_log_left_behind(@sources)
   for edit source in @sources {
     if source.is_current() {
       source.role = if is_superseded { :superseded_log } else { :log }
     }
   }
 
-  for at in 0..@sources.size { @sources[at].is_redundant = is_redundant(@sources, at) }
+  for at in 0..@sources.size {
+    @sources[at].is_redundant = file_versions.is_redundant(@sources, at)
+  }
 
   // A copy would look like a file of its own if the log had been truncated since the first check.
   if @release_truncated() { fail io.error(@path, :changed) }
@@ -260,34 +251,11 @@ fn LogFiles.open_listed(edit self) {
   @take_over_replaced(at)
 }
 
-// An editor or rsync replaces the log with a new file that starts with the same bytes.
 fn LogFiles.take_over_replaced(edit self, current: Size) {
-  if @sources[current].position.offset > 0 { return }
-  for at in 0..@sources.size {
-    replaced = @sources[at].position
-    if not @sources[at].is_listed
-        and replaced.offset > 0
-        and holds(@sources[current].file, replaced) {
-      @sources[current].position = replaced
-      @sources[current].modified = @sources[at].modified
-      _ = @sources.remove(at)
-      return
-    }
-  }
-}
-
-// Whether the unread log is an earlier version of a rotated file, as a mirror's is until its own
-// turn comes.
-fn LogFiles.is_log_left_behind(self) -> Bool {
-  log = @sources.first_where(source => source.is_current() and source.is_unread()) else return false
-  if log.stat.size == 0 { return false }
-
-  @sources.any(other => {
-    (other.stat.size > log.stat.size or other.position.offset > 0)
-      and other.stat.modified > log.stat.modified
-      and holds(other.file, log.end())
-      and not is_monotonous(log)
-  })
+  at = file_versions.replaced_by(@sources[current], @sources) else return
+  @sources[current].position = @sources[at].position
+  @sources[current].modified = @sources[at].modified
+  _ = @sources.remove(at)
 }
 
 // If the log was truncated, any unread rotated file is a copy of it. Where nothing had been read of
@@ -321,65 +289,43 @@ fn LogFiles.resume_unread(edit self) {
 
 fn LogFiles.resume(edit self, at: Size) {
   source = @sources[at]
-  if source.position.offset > 0 or source.is_redundant { return }
+  if not source.is_unread() or source.is_redundant { return }
 
-  var reached = Position.start(), modified: Moment? = none, furthest: Size? = none
-  for index, stray in reverse @strays {
-    if position_from(source, stray) is some(found) and found.offset > reached.offset {
-      (reached, modified, furthest) = (found, stray.modified, index)
-    }
-  }
-
-  var earlier_versions = List<Size>()
-  for index, other in @sources {
-    if continues(source, other) {
-      earlier_versions.push(index)
-      if other.position.offset > reached.offset {
-        (reached, modified) = (other.position, other.modified)
-      }
-    }
-  }
-
-  // An earlier version may have counted it as the log, and then dropped its stray. Starting at
-  // its end gives it a bookmark, so that only what's added is read, whatever happens to its time.
-  last_write = source.stat.modified.moment()
-  if source.is_dated and not source.is_current() and last_write < @dated_since {
-    (reached, modified) = (source.end(), last_write)
+  var start = file_versions.head_start(source, @sources, @strays)
+  if @may_have_been_counted(source) {
+    (start.position, start.modified) = (source.end(), source.stat.modified.moment())
   }
 
   // Nothing fails from here on. The position moves, so no two files are read for the same lines.
-  inode = source.stat.inode
-  (@sources[at].position, @sources[at].modified) = (reached, modified)
-  for index in earlier_versions {
-    (@sources[index].position, @sources[index].is_redundant) = (Position.start(), true)
-    if @sources[index].is_current() { @current.is_superseded = true }
-  }
+  (@sources[at].position, @sources[at].modified) = (start.position, start.modified)
+  for index in start.shorter_versions { @supersede(index) }
+  if start.stray is some(index) { @settle_stray(index, at) }
+}
 
-  // The stray is kept if its original may come back, or a fuller copy may need it. An early copy
-  // only shows that nothing was missed if the original was truncated.
-  index = furthest else return
+// Whether an older release may have counted this file as the log, and then dropped its stray.
+// Starting at its end gives it a bookmark, so that only what's added is read, whatever happens to
+// its time.
+fn LogFiles.may_have_been_counted(self, source: Source) -> Bool {
+  source.is_dated and not source.is_current() and source.stat.modified.moment() < @dated_since
+}
+
+// A longer version has taken this file's position, so it's left unread until it has something else.
+fn LogFiles.supersede(edit self, at: Size) {
+  (@sources[at].position, @sources[at].is_redundant) = (Position.start(), true)
+  if @sources[at].is_current() { @current.is_superseded = true }
+}
+
+// The source at `heir` has gone on from this stray. The stray is kept if its original may come
+// back, or a fuller copy may need it. An early copy only shows that nothing was missed if the
+// original was truncated.
+fn LogFiles.settle_stray(edit self, index: Size, heir: Size) {
+  source = @sources[heir]
   edit stray = @strays[index]
-  is_whole = @sources[at].position.offset >= stray.position.offset
+  is_whole = source.position.offset >= stray.position.offset
   if is_whole or stray.inode is none { stray.was_current = false }
-  if is_whole and (stray.inode is none or stray.inode == inode) { _ = @strays.remove(index) }
-}
-
-// Whether this is a longer version of a file that has been read from, as a mirror gets.
-fn continues(source: Source, other: Source) -> Bool {
-  source.role is not :log
-    and other.position.offset > 0
-    and other.stat.size < source.stat.size
-    and holds(source.file, other.position)
-    and holds(source.file, other.end())
-    and not (other.is_listed and is_monotonous(other))
-}
-
-// Whether it has no time and ends by repeating itself, so that another file may well say the same.
-fn is_monotonous(source: Source) -> Bool {
-  tail = source.end().tail
-  tail.size > 1
-    and tail[..tail.size - 1].contains(tail[tail.size / 2..])
-    and read_order.first_time(source) is none
+  if is_whole and (stray.inode is none or stray.inode == source.stat.inode) {
+    _ = @strays.remove(index)
+  }
 }
 
 // Warns if the log's position has found no file, and forgets the oldest of those that haven't.
@@ -397,30 +343,6 @@ fn LogFiles.review_strays(edit self) {
   if @sources.any(source => source.is_current() and source.is_listed) {
     @strays.remove_range(0, max(@strays.size - max_strays, 0))
   }
-}
-
-fn position_from(source: Source, stray: Bookmark) -> Position? {
-  // A new log may well begin as some other, older file did.
-  if source.role is :log and not stray.was_current and stray.inode != source.stat.inode {
-    return none
-  }
-
-  if holds(source.file, stray.position) { return stray.position }
-
-  // We may have read further after the copy was made, so that it has nothing new. Only its start
-  // can be compared, which a later file may share, but that one would have been written later.
-  is_earlier = if stray.modified is some(last_write) {
-    source.stat.modified.moment() <= last_write + max_copy_delay
-  } else {
-    stray.was_current
-  }
-
-  if source.role is :log or not is_earlier or source.stat.size >= stray.position.offset {
-    return none
-  }
-
-  end = source.end()
-  if stray.position.head.starts_with(end.head) { end } else { none }
 }
 
 fn LogFiles.close_idle(edit self) {
@@ -457,23 +379,3 @@ fn LogFiles.open_rotated(edit self, path: Path) -> io.File? {
 }
 
 fn LogFiles.sibling(self, name: Str) -> Path { "{@folder}/{name}" }
-
-// Whether an unread rotated file is only the start of another. Of two equal ones, the first is
-// read.
-fn is_redundant(sources: [Source], at: Size) -> Bool {
-  source = sources[at]
-  if source.role is :log or source.position.offset > 0 { return false }
-  if source.stat.size == 0 { return true }
-
-  end = source.end()
-  for index, other in sources {
-    comes_first = other.role is :log or other.position.offset > 0 or index < at
-    if index != at
-        and (comes_first or other.stat.size > source.stat.size)
-        and holds(other.file, end) {
-      return true
-    }
-  }
-
-  false
-}

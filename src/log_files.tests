@@ -618,7 +618,7 @@ test "every line of a mirrored log is read once, whenever each version of each f
   expect (found + log.new_numbers()).sorted() == List.filled_by(written, at => at + 1)
 }
 
-test "a log with no times that repeats itself isn't taken for a mirror's earlier version" {
+test "a log with no times that repeats itself isn't taken for a mirror's shorter version" {
   var log = start("a\n".repeat(2))
   write("app.2", "a\n".repeat(3))
   expect log.new_lines().count("a") == 5
