@@ -148,8 +148,7 @@ fn Follower.count_new_lines(edit self) {
     // crash.
     if not @state.tally.clock.is_running() { @has_unsaved_changes = true }
     written_at = min(@log.written_at() else surveyed_at, surveyed_at)
-    @state.tally.hear_slow_writers(written_at, @rules)
-    @state.tally.catch_up(surveyed_at, written_at)
+    @state.tally.catch_up(surveyed_at, written_at, @rules)
   }
 }
 
@@ -161,14 +160,13 @@ fn count_batch(
   rules: Rules,
 ) -> ProofOnly<List<Line>> {
   claim are_read_from(result, batch.lines, local_zone) and has_added(counts, old counts, result)
-  claim before Tally.count(_, line, _, _) { last lines.parse returned parsed and parsed == line }
+  claim before Tally.count(_, line, _, _, _) { last lines.parse returned parsed and parsed == line }
 
   now = Clock.now()
   spec var added = List<Line>()
   for raw in batch.lines {
     line = lines.parse(raw, local_zone, now, counts.clock.now)
-    counts.count(line, read_at, rules)
-    counts.note_origin(line, batch.origin)
+    counts.count(line, batch.origin, read_at, rules)
     spec added = added + [line]
   }
 

@@ -1,10 +1,9 @@
 // What time it is in the log. Lines set this clock, and it only runs by itself while there's
 // nothing left to read. So it's behind ours in a backlog, whether that's the follower's or the
 // writer's.
-import bytes { Bytes }
+part log_lag
 
-// A line that's written as it happens is no further than this behind our clock.
-const max_delay = 1m
+import bytes { Bytes }
 
 // The file that a line was read from.
 pub data Origin {
@@ -19,12 +18,9 @@ pub type LogClock {
   began: Moment? = none,
   // The latest of the lines' own times.
   latest: Moment? = none,
-  // How long after its own time the latest line was written. It's measured at the end of the log.
+  // These three say how far behind ours it runs. Only log_lag.stet changes them.
   lag: Duration? = none,
-  // How far behind ours it was when it last ran.
   earlier_lag: Duration? = none,
-  // A write that can't be taken for the latest line's, as it made a copy or added a line with no
-  // time.
   other_write: Moment? = none,
   // What had elapsed when `now` was last set. A late line sets that back, and the learning period
   // mustn't begin again.
@@ -77,41 +73,29 @@ fn LogClock.elapsed_at(self, time: Moment?) -> Duration {
   max(max(since_began, @reached), 0s)
 }
 
-pub fn LogClock.see_line(edit self, at: Moment) {
-  claim @follows_line(old self, at)
+// `at` is the line's own time.
+pub fn LogClock.see_line(edit self, at: Moment?, origin: Origin) {
+  claim @follows_line(old self, at, origin)
+
+  if at is some(own) { @see_time(own) }
+  @note_write(at, origin)
+}
+
+fn LogClock.see_time(edit self, at: Moment) {
+  claim @follows_time(old self, at)
 
   if @latest is some(latest) and at <= latest { return }
-
-  // An old date in a log that had no times says nothing of how far behind its other lines are.
-  is_old_date = @latest is none and @now is some(now) and now - at > max_delay
-  if @is_running() and not is_old_date { @earlier_lag = @lag else 0s }
+  @unsettle_lag(at)
 
   // Until the first time, it went by our clock, which may be years ahead of the log's.
   @reached = @elapsed()
   if @latest is none { @began = min(@began else at, at - @reached) }
-  (@now, @latest, @lag) = (at, at, none)
-}
-
-// Notes where the line that was just seen came from. `at` is its own time.
-pub fn LogClock.see_origin(edit self, at: Moment?, origin: Origin) {
-  claim identical(self, LogClock { ..old self, other_write: @other_write })
-  claim if at is none or (at == @latest and origin.is_truncation_copy) { @other_write is not none }
-
-  if at is not none and at != @latest { return }
-  if at is none or origin.is_truncation_copy {
-    @other_write = max(@other_write else origin.written_at, origin.written_at)
-  } else if @other_write is some(other) and other <= origin.written_at {
-    @other_write = none
-  }
-}
-
-// If nothing shows when the latest line was written, returns the lag that the clock is to keep.
-pub fn LogClock.kept_lag(self) -> Duration? {
-  if @lag is none and @other_write is not none { @earlier_lag } else { none }
+  (@now, @latest) = (at, at)
 }
 
 // Everything that had been written by `now` has been read, and the last write was at `written_at`.
-pub fn LogClock.catch_up(edit self, now: Moment, written_at: Moment) {
+// Returns the jump that this makes, if the lag had to be kept.
+pub fn LogClock.catch_up(edit self, now: Moment, written_at: Moment) -> Jump? {
   claim @follows_catch_up(old self, now, written_at)
 
   // So no time has passed since a line that was read just now, however long the follower was away.
@@ -126,28 +110,28 @@ pub fn LogClock.catch_up(edit self, now: Moment, written_at: Moment) {
   }
 
   @reached = @elapsed()
-  if @latest is some(latest) {
-    measured = max(min(written_at, now) - latest, 0s)
-    lag = if @kept_lag() is some(kept) {
-      min(kept, max(now - latest, 0s))
-    } else {
-      @lag else measured
-    }
-
-    (@now, @lag) = (max(now - lag, latest), lag)
+  jump = @settle_lag(now, written_at)
+  if @latest is some(latest) and @lag is some(lag) {
+    @now = max(now - lag, latest)
   } else {
     (@now, @began) = (now, @began else now)
   }
 
-  @other_write = none
+  jump
 }
 
 spec fn LogClock.began_before(self, now: Moment) -> Bool {
   @began is none or (@began is some(began) and began <= (@latest else began) <= now)
 }
 
-// What a line with this time does to the clock.
-pub spec fn LogClock.follows_line(self, before: LogClock, at: Moment) -> Bool {
+// What a line does to the clock. Only its own time moves it, and its origin is only noted.
+pub spec fn LogClock.follows_line(self, before: LogClock, at: Moment?, origin: Origin) -> Bool {
+  moved = LogClock { ..self, other_write: before.other_write }
+  (if at is some(own) { moved.follows_time(before, own) } else { identical(moved, before) })
+    and if at is none or (at == @latest and origin.is_truncation_copy) { @other_write is not none }
+}
+
+spec fn LogClock.follows_time(self, before: LogClock, at: Moment) -> Bool {
   began = @began else return false
   keeps_start = if before.latest is not none {
     @began == before.began

@@ -115,6 +115,10 @@ fn Rhythm.is_routine(self, rules: Rules) -> Bool {
   @usual_gap() > 0s and span >= @usual_gap() * routine_gaps and span >= rules.learning_period / 2
 }
 
+pub spec fn Rhythm.is_same_but_for_hearing(self, before: Rhythm) -> Bool {
+  identical(self, Rhythm { ..before, heard_at: @heard_at })
+}
+
 // Whether all that it has noted is true of these lines, which are all of its template's.
 pub spec fn Rhythm.is_true_of(self, seen: [Line]) -> Bool {
   (every line in seen {

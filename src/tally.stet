@@ -102,7 +102,7 @@ pub fn Tally.mask_hex_letters(edit self) {
 
 // `read_at` is our own time. It only matters to whether a line with no time is new, and to how soon
 // a message whose times are behind the log's can be called quiet.
-pub fn Tally.count(edit self, line: Line, read_at: Moment, rules: Rules) {
+pub fn Tally.count(edit self, line: Line, origin: Origin, read_at: Moment, rules: Rules) {
   // The line counts once, toward its own template and no other.
   claim @lines == old @lines + 1
   claim every template: Size {
@@ -145,7 +145,7 @@ pub fn Tally.count(edit self, line: Line, read_at: Moment, rules: Rules) {
   }
 
   // Only a line's own time moves the log's clock.
-  claim if line.at is some(at) { @clock.follows_line(old @clock, at) } else { @clock == old @clock }
+  claim @clock.follows_line(old @clock, line.at, origin)
 
   // A template is heard from whenever one of its lines comes, whatever time that has.
   claim every template in 0..@records.size {
@@ -185,7 +185,8 @@ pub fn Tally.count(edit self, line: Line, read_at: Moment, rules: Rules) {
     }
   }
 
-  if line.at is some(at) { @clock.see_line(at) } else { @untimed_lines += 1 }
+  @clock.see_line(line.at, origin)
+  if line.at is none { @untimed_lines += 1 }
   elapsed = if line.at is none { @clock.elapsed_when_read(read_at) } else { @clock.elapsed() }
   is_learning = elapsed < rules.learning_period
   spec records_before = @records
@@ -271,19 +272,20 @@ fn Record.add(
   @example = line.example
 }
 
-// Notes where the line that was just counted came from.
-pub fn Tally.note_origin(edit self, line: Line, origin: Origin) {
-  claim identical(self, Tally { ..old self, clock: @clock })
+// Everything that had been written by `now` has been counted, and the last write was at
+// `written_at`.
+pub fn Tally.catch_up(edit self, now: Moment, written_at: Moment, rules: Rules) {
+  claim @clock.follows_catch_up(old @clock, now, written_at)
 
-  @clock.see_origin(line.at, origin)
-}
+  // Apart from the clock, it only changes when messages were last heard.
+  claim identical(self, Tally { ..old self, clock: @clock, records: @records })
+  claim every template, record in @records {
+    before = (old @records)[template]
+    identical(record, Record { ..before, rhythm: record.rhythm })
+      and record.rhythm.is_same_but_for_hearing(before.rhythm)
+  }
 
-// If the log's clock is about to keep its lag, it may jump past the lines of a writer that's far
-// behind. Those that came after the latest line may be as recent as the last write.
-pub fn Tally.hear_slow_writers(edit self, written_at: Moment, rules: Rules) {
-  claim @lines == old @lines and identical(@clock, old @clock)
-
-  // It can only put a QUIET off.
+  // That can only put a QUIET off.
   claim every template: Size {
     if (old self).heard_at(template) is some(before) {
       @heard_at(template) is some(after) and before <= after
@@ -294,20 +296,9 @@ pub fn Tally.hear_slow_writers(edit self, written_at: Moment, rules: Rules) {
     if (old self).is_true_of(seen) { @is_true_of(seen) }
   }
 
-  lag = @clock.kept_lag() else return
-  latest = @clock.now else return
-  for edit record in @records {
-    record.rhythm.hear_if_behind(latest, written_at - lag, rules)
-  }
-}
-
-// Everything that had been written by `now` has been counted, and the last write was at
-// `written_at`.
-pub fn Tally.catch_up(edit self, now: Moment, written_at: Moment) {
-  claim @clock.follows_catch_up(old @clock, now, written_at)
-  claim identical(self, Tally { ..old self, clock: @clock })
-
-  @clock.catch_up(now, written_at)
+  // A jump may pass the lines of a writer that's far behind, and is still writing.
+  jump = @clock.catch_up(now, written_at) else return
+  for edit record in @records { record.rhythm.hear_if_behind(jump.from, jump.to, rules) }
 }
 
 // Returns what hasn't been reported yet. Call it just after `catch_up`.

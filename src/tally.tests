@@ -1,6 +1,9 @@
 import ./helpers { line, line_at, monday }
 
-fn Tally.add(edit self, counted: Line, rules: Rules = Rules {}) { @count(counted, monday, rules) }
+// Counts a line that's in the log itself, and was written no later than it's read.
+fn Tally.add(edit self, counted: Line, rules: Rules = Rules {}, read_at: Moment = monday) {
+  @count(counted, Origin { written_at: read_at }, read_at, rules)
+}
 
 fn Tally.new_shapes(edit self) -> List<Text> {
   @take_findings(Rules {}).map(finding => finding.shape)
@@ -58,7 +61,7 @@ test "a shape is new once, and only after the learning period" {
 test "an old time or a missing one doesn't hide a new shape" {
   var tally = Tally.new()
   tally.add(line_at(0s, "started"))
-  tally.catch_up(monday + 30h, written_at: monday)
+  tally.catch_up(monday + 30h, written_at: monday, rules: Rules {})
   tally.add(line("out of memory"))
   tally.add(line_at(-1h, "restored"))
   expect tally.take_findings(Rules {}).map(finding => finding.shape)
@@ -73,9 +76,9 @@ fn Tally.beat(edit self, from: Duration, minutes: Size) {
 test "a message that stops in the learning period isn't reported until that's over" {
   var tally = Tally.new()
   tally.beat(0s, 13 * 60)
-  tally.catch_up(monday + 24h - 1s, written_at: monday + 13h)
+  tally.catch_up(monday + 24h - 1s, written_at: monday + 13h, rules: Rules {})
   expect tally.take_findings(Rules {}).is_empty()
-  tally.catch_up(monday + 24h, written_at: monday + 13h)
+  tally.catch_up(monday + 24h, written_at: monday + 13h, rules: Rules {})
   expect tally.take_findings(Rules {}).map(finding => finding.event)
     == [:quiet(monday + 13h, monday + 24h, false, 1m)]
 }
@@ -84,7 +87,7 @@ test "a silence that ends in the learning period is never reported" {
   var tally = Tally.new()
   tally.beat(0s, 13 * 60)
   tally.beat(15h, 10 * 60)
-  tally.catch_up(monday + 25h, written_at: monday + 25h)
+  tally.catch_up(monday + 25h, written_at: monday + 25h, rules: Rules {})
   expect tally.take_findings(Rules {}).is_empty()
 }
 
@@ -93,39 +96,45 @@ test "if the learning period is made longer, what was waiting is held and nothin
   tally.add(line_at(0s, "retrying"), Rules { learning_period: 0s })
   for _ in 0..100 { tally.add(line_at(1s, "retrying")) }
   expect tally.take_findings(Rules {}).is_empty()
-  tally.catch_up(monday + 25h, written_at: monday + 1s)
+  tally.catch_up(monday + 25h, written_at: monday + 1s, rules: Rules {})
   expect tally.take_findings(Rules {}).map(finding => finding.event) == [:new(monday, 101)]
 }
 
 test "the learning period doesn't begin again when a writer flushes old lines" {
   var tally = Tally.new()
   tally.add(line_at(0s, "started"))
-  tally.catch_up(monday + 30h, written_at: monday)
+  tally.catch_up(monday + 30h, written_at: monday, rules: Rules {})
   tally.add(line_at(1s, "started"))
   tally.add(line("out of memory"))
-  tally.catch_up(monday + 31h, written_at: monday + 31h)
+
+  // If an old line comes last, the clock stays as far back as that.
+  if each(false, true) { tally.add(line_at(2s, "started")) }
+  tally.catch_up(monday + 31h, written_at: monday + 31h, rules: Rules {})
   expect tally.new_shapes() == ["out of memory"]
 }
 
 test "an old date in a log that had no times doesn't make the learning period longer" {
   var tally = Tally.new()
   tally.add(line("started"))
-  for offset in [0s, 20h] { tally.catch_up(monday + offset, written_at: monday) }
+  for offset in [0s, 20h] {
+    tally.catch_up(monday + offset, written_at: monday, rules: Rules {})
+  }
+
   tally.add(line("[2020-01-01 00:00:00] replayed"))
-  tally.catch_up(monday + 20h, written_at: monday + 20h)
-  tally.count(line("still learning"), monday + 24h - 1s, Rules {})
-  tally.count(line("out of memory"), monday + 24h, Rules {})
-  tally.catch_up(monday + 24h, written_at: monday + 24h)
+  tally.catch_up(monday + 20h, written_at: monday + 20h, rules: Rules {})
+  tally.add(line("still learning"), read_at: monday + 24h - 1s)
+  tally.add(line("out of memory"), read_at: monday + 24h)
+  tally.catch_up(monday + 24h, written_at: monday + 24h, rules: Rules {})
   expect tally.new_shapes() == ["out of memory"]
 }
 
 test "a backlog from the learning period is learned, however late it's read" {
   var tally = Tally.new()
   tally.add(line_at(0s, "started"))
-  tally.catch_up(monday, written_at: monday)
+  tally.catch_up(monday, written_at: monday, rules: Rules {})
   backlog = [line("no time yet"), line_at(1h, "it failed"), line("a trace"), line_at(30h, "late")]
-  for each_line in backlog { tally.count(each_line, monday + 30h, Rules {}) }
-  tally.catch_up(monday + 30h, written_at: monday + 30h)
+  for each_line in backlog { tally.add(each_line, read_at: monday + 30h) }
+  tally.catch_up(monday + 30h, written_at: monday + 30h, rules: Rules {})
 
   // Nothing says when the first was written, so it's safer to report it.
   expect tally.new_shapes() == ["no time yet", "<#> late"]
@@ -144,8 +153,22 @@ test "a message whose time can't be believed hasn't stopped" {
   var tally = Tally.new()
   tally.beat(0s, 25 * 60)
   tally.add(line("2999-01-01 00:00:00 heartbeat"))
-  tally.catch_up(monday + 30h, written_at: monday + 25h)
+  tally.catch_up(monday + 30h, written_at: monday + 25h, rules: Rules {})
   expect tally.take_findings(Rules {}).is_empty()
+}
+
+test "when the clock jumps after a copy, only a writer that was on time has gone quiet" {
+  var tally = Tally.new()
+  for minute in 0..20 * 60 { tally.add(line_at(1m * minute, "mailed")) }
+  tally.beat(12h, 13 * 60)
+  tally.catch_up(monday + 25h, written_at: monday + 25h, rules: Rules {})
+  copied_at = monday + 30h
+  origin = Origin { written_at: copied_at, is_truncation_copy: true }
+  tally.count(line_at(25h + 1m, "heartbeat"), origin, copied_at, Rules {})
+  tally.count(line_at(20h, "mailed"), origin, copied_at, Rules {})
+  tally.catch_up(copied_at, written_at: copied_at, rules: Rules {})
+  expect tally.take_findings(Rules {}).map(finding => (finding.shape, finding.event))
+    == [("<#> heartbeat", :quiet(monday + 25h + 1m, copied_at, false, 1m))]
 }
 
 type Writer = web | mail
@@ -177,8 +200,11 @@ test "a message is called quiet once if it stops, and never while it comes, what
       }
 
       if minute < away { continue }
-      for each_line in replace(edit backlog, []) { tally.count(each_line, now, rules) }
-      tally.catch_up(now, written_at)
+      for each_line in replace(edit backlog, []) {
+        tally.count(each_line, Origin { written_at }, now, rules)
+      }
+
+      tally.catch_up(now, written_at, rules)
       for finding in tally.take_findings(rules) {
         expect finding.event is :quiet(_, _, false, _)
         expect stopped[finding.template] is some(last) and now - last > 10m
@@ -188,7 +214,7 @@ test "a message is called quiet once if it stops, and never while it comes, what
   }
 
   // A writer that's behind may have held the log's clock back, but no longer than this.
-  tally.catch_up(now + behind[0] + behind[1], written_at)
+  tally.catch_up(now + behind[0] + behind[1], written_at, rules)
   reported.append(tally.take_findings(rules).map(finding => finding.template))
   for template, last in stopped {
     if last is not none { expect reported.count(other => other == template) == 1 }
@@ -246,7 +272,7 @@ test "a dropped template isn't new when it comes back, and only its later silenc
   if drop_at == "after it has ended" { tally.drop(Set.of([0])) }
   has_last_line = each(false, true)
   if has_last_line { tally.add(line_at(29h, "heartbeat")) }
-  tally.catch_up(monday + 30h, written_at: tally.clock.now else monday)
+  tally.catch_up(monday + 30h, written_at: tally.clock.now else monday, rules: Rules {})
   expect tally.take_findings(Rules {}).map(finding => finding.event)
     == match (drop_at, has_last_line) {
       ("before the silence", false) => [:quiet(monday + 28h, monday + 30h, false, 1m)]
@@ -320,8 +346,8 @@ test "a tally with drops is like one without, less their rows and silences until
         left_at[template] = plain.records[template].rhythm.last
       }
       :digest => {
-        tally.catch_up(monday + now, written_at: monday)
-        plain.catch_up(monday + now, written_at: monday)
+        tally.catch_up(monday + now, written_at: monday, rules: rules)
+        plain.catch_up(monday + now, written_at: monday, rules: rules)
         found = tally.take_findings(rules)
         due = plain.take_findings(rules).filter(finding => not began_by(finding, left_at))
 

@@ -2,6 +2,7 @@ import random
 import ./findings { Rules }
 import ./helpers { monday }
 import ./tally { Tally }
+import ./log_clock { Origin }
 
 // A line as the model keeps it. `is_one_of_many` is whether it made a blank in that way.
 data Kept { line: Line, is_learning: Bool, is_one_of_many: Bool }
@@ -125,7 +126,7 @@ test "through restarts, the findings and the counts are those of the plain model
     at = if number > 0 and rng.below(5) == 0 { none } else { some(monday + 1s * number) }
     status = if rng.below(3) == 0 { none } else { some("{495 + rng.below(11)}") }
     line = Line { words, at, example: "line {number}", status }
-    counted.count(line, monday, rules)
+    counted.count(line, Origin { written_at: monday }, monday, rules)
 
     placed = placer.place(line.words)
     is_learning = counted.clock.elapsed() < rules.learning_period
