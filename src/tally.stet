@@ -3,7 +3,7 @@
 // The lines themselves aren't kept, so the claims speak of any list of them that a tally is true
 // of. A new tally is true of no lines, counting a line adds it to the list, and findings are true
 // of it.
-part tally_rules, proofs/tally
+part tally_rules, proofs/tally, upgrades/tally
 
 import bytes { Bytes }
 import ./findings { Event, Finding, Rules, Source }
@@ -197,16 +197,15 @@ pub fn Tally.count(edit self, line: Line, origin: Origin, read_at: Moment, rules
 
   is_first_line = template == @records.size
   if is_first_line { @records.push(Record {}) }
-  is_learning_statuses = is_learning
-    or (template < @inherited_templates and elapsed - @inherited_at < rules.learning_period)
   log_time = @clock.time_when_read(read_at)
-  @records[template].add(line, widening, log_time, is_learning, is_learning_statuses, rules)
+  @records[template].add(line, widening, log_time, is_learning, rules)
   spec added = @records[template]
   if is_first_line and not is_learning {
     @records[template].novelty = Sighting { at: line.at, example: line.example }
   }
 
   @lines += 1
+  @learn_legacy_status(line, template, elapsed, rules)
 
   prove every other in 0..@records.size {
     other == template or identical(@records[other], records_before[other])
@@ -226,7 +225,6 @@ pub fn Tally.count(edit self, line: Line, origin: Origin, read_at: Moment, rules
         )
     }
   } by {
-    prove is_learning_statuses == is_learning
     stays_true(old self, self, seen, line, Placement { template, widening }, added, is_learning)
   }
 }
@@ -242,7 +240,6 @@ fn Record.add(
   widening: Widening,
   log_time: Moment?,
   is_learning: Bool,
-  is_learning_statuses: Bool,
   rules: Rules,
 ) {
   claim @count == old @count + 1 and @novelty == old @novelty and @rhythm.heard_at == log_time
@@ -254,7 +251,7 @@ fn Record.add(
     not is_learning or @rhythm.ended == old @rhythm.ended
   }
 
-  claim @follows_line(old self, line, widening, is_learning, is_learning_statuses)
+  claim @follows_line(old self, line, widening, is_learning)
 
   if replace(edit @is_dropped, false) { @rhythm.excuse_silences() }
 
@@ -267,7 +264,7 @@ fn Record.add(
   }
 
   @rhythm.hear(log_time)
-  @values.count(line, @count, widening, is_learning, is_learning_statuses)
+  @values.count(line, @count, widening, is_learning)
   @count += 1
   @example = line.example
 }

@@ -163,7 +163,6 @@ spec fn Record.follows_line(
   line: Line,
   widening: Widening,
   is_learning: Bool,
-  is_learning_statuses: Bool,
 ) -> Bool {
   opaque
 
@@ -172,10 +171,7 @@ spec fn Record.follows_line(
   })
     and every own: List<Line> {
       if before.is_true_of(own) and before.values.is_widened_by(widening, line, own) {
-        @is_true_of(own + [line])
-          and if is_learning_statuses == is_learning {
-            @values.follows_line(before.values, line, own, is_learning)
-          }
+        @is_true_of(own + [line]) and @values.follows_line(before.values, line, own, is_learning)
       }
     }
 }

@@ -1,5 +1,5 @@
 // Counts what a template's shape hides: the words in its blanks, and the statuses of its lines.
-part values_rules, proofs/values
+part values_rules, proofs/values, upgrades/values
 
 import bytes { Bytes }
 import ./findings { Change, Event, Source }
@@ -55,7 +55,6 @@ pub fn Values.count(
   earlier_lines: Size,
   widening: Widening,
   is_learning: Bool,
-  is_learning_statuses: Bool,
 ) {
   claim every place: Size {
     @has_blank(place) == ((old self).has_blank(place) or widening.lost_words.has(place))
@@ -65,10 +64,7 @@ pub fn Values.count(
     if (old self).is_true_of(own)
         and own.size == earlier_lines
         and (old self).is_widened_by(widening, line, own) {
-      @is_true_of(own + [line])
-        and if is_learning_statuses == is_learning {
-          @follows_line(old self, line, own, is_learning)
-        }
+      @is_true_of(own + [line]) and @follows_line(old self, line, own, is_learning)
     }
   }
 
@@ -76,17 +72,14 @@ pub fn Values.count(
   spec widened = self
   @count_words(line, earlier_lines, widening, is_learning)
   if line.status is some(status) {
-    count_value(edit @statuses, status, line, earlier_lines, is_learning_statuses)
+    count_value(edit @statuses, status, line, earlier_lines, is_learning)
   }
 
   prove every own: List<Line> {
     if (old self).is_true_of(own)
         and own.size == earlier_lines
         and (old self).is_widened_by(widening, line, own) {
-      @is_true_of(own + [line])
-        and if is_learning_statuses == is_learning {
-          @follows_line(old self, line, own, is_learning)
-        }
+      @is_true_of(own + [line]) and @follows_line(old self, line, own, is_learning)
     }
   } by {
     prove every place: Size { @blank_follows(old self, place, line, own, is_learning) } by {
@@ -97,10 +90,10 @@ pub fn Values.count(
     prove every text: Text {
       is_waiting(@statuses, text)
         == (is_waiting(old @statuses, text)
-          or (not is_learning_statuses and is_news(line, :status, text, own)))
+          or (not is_learning and is_news(line, :status, text, own)))
     }
 
-    all_follow(old self, self, line, own, is_learning, is_learning_statuses)
+    all_follow(old self, self, line, own, is_learning)
   }
 }
 

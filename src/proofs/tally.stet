@@ -43,8 +43,7 @@ proof fn stays_true(
     other == template or identical(after.records[other], before.records[other])
   }
 
-  require added.count > 0
-    and added.follows_line(record, line, placed.widening, is_learning, is_learning)
+  require added.count > 0 and added.follows_line(record, line, placed.widening, is_learning)
   require identical(after.records[template], added)
     or (is_first_line and identical(after.records[template], Record {
       ..added,

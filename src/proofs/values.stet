@@ -48,24 +48,15 @@ proof fn each_blank_follows(
   }
 }
 
-proof fn all_follow(
-  before: Values,
-  after: Values,
-  line: Line,
-  own: [Line],
-  is_learning: Bool,
-  is_learning_statuses: Bool,
-) {
+proof fn all_follow(before: Values, after: Values, line: Line, own: [Line], is_learning: Bool) {
   require every place: Size { after.blank_follows(before, place, line, own, is_learning) }
   require are_counts_of(after.statuses, :status, own + [line])
   require every text: Text {
     is_waiting(after.statuses, text)
       == (is_waiting(before.statuses, text)
-        or (not is_learning_statuses and is_news(line, :status, text, own)))
+        or (not is_learning and is_news(line, :status, text, own)))
   }
 
   claim after.is_true_of(own + [line])
-  claim if is_learning_statuses == is_learning {
-    after.follows_line(before, line, own, is_learning)
-  }
+  claim after.follows_line(before, line, own, is_learning)
 }

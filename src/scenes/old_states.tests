@@ -1,8 +1,11 @@
 // A state that an older release saved still opens, and goes on with no false news.
 import io
-import server/scenarios { CommandResult, main_host, read_file_bytes, run_command, wait }
+import server/scenarios {
+  CommandResult, main_host, read_file_bytes, run_command, start_command, wait,
+}
 import ./machine {
-  append, counts, details, list_values, listing, once, rename, run_drop, spaced, timed, with_log,
+  append, counts, details, following, list_values, listing, once, rename, run_drop, spaced, timed,
+  with_log,
 }
 
 with scenarios
@@ -176,6 +179,22 @@ test "an earlier version's blanks are free, and its templates learn statuses for
           status x1 200
           status x1 409\n
       """
+  })
+}
+
+test "a status that was waiting is still reported if a longer --learn begins the wait again" {
+  with_log(widened_log, () => {
+    restore(widened_state)
+    append(timed([1h + 1m], ["probe status=200"]))
+    process = start_command("{following} --learn 10m --every 1h")
+    wait(1s)
+    append(timed([1h + 20m], ["probe status=500"]))
+    wait(1s)
+    process.signal(:term)
+    expect process.wait_for_exit(1s) == 143
+    append(timed([1h + 21m], ["probe status=500", "probe status=404"]))
+    expect details(run_command("{once} --learn 30m").stdout)
+      == ["2 lines since 2027-01-04 01:20 with status 500, before only 200"]
   })
 }
 

@@ -1,0 +1,14 @@
+// What values need only if an older release saved them.
+part of values
+
+// If the line with this number was the first with its status, that isn't to be reported.
+pub fn Values.learn_legacy_status(edit self, line: Line, number: Int) {
+  claim identical(@blanks, old @blanks)
+  claim every own: List<Line> {
+    if (old self).is_true_of(own) { @is_true_of(own) }
+  }
+
+  status = line.status else return
+  edit value = @statuses.get(status) else return
+  if value.novelty?.number == number { value.novelty = none }
+}
