@@ -123,7 +123,7 @@ fn position_from(source: Source, stray: Bookmark) -> Position? {
   is_earlier = if stray.modified is some(last_write) {
     source.stat.modified.moment() <= last_write + max_copy_delay
   } else {
-    stray.was_current
+    stray.was_current  // Only for an old state, which has no such time.
   }
 
   if source.role is :log or not is_earlier or source.stat.size >= stray.position.offset {

@@ -1,5 +1,7 @@
 // Notices when a template gets far more lines in a minute than it usually does. It only ever sees
 // the lines' own times, so it can't matter when or how fast they're read.
+part upgrades/floods
+
 import bytes { Bytes }
 import ./lines { Line }
 import ./usual { Usual }
@@ -27,6 +29,7 @@ data Spell {
   reported_lines: Size = 0,
 }
 
+// It's saved, as upgrades/floods.stet says.
 pub type Rate {
   // The minutes that may still be added to, oldest first.
   recent: List<Minute> = [],
@@ -37,40 +40,6 @@ pub type Rate {
   previous_spell: Spell? = none,
   pub readonly unreported: Flood? = none,
 }
-
-pub Rate is Bytes {
-  version = 2
-
-  fn upgrade(take old: RateV1) -> Rate {
-    latest = Minute { start: old.minute, lines: old.lines, is_learning: old.is_learning }
-    spell = Spell {
-      first: old.first_flood_minute,
-      last: old.last_flood_minute,
-      reported_lines: old.reported_lines,
-    }
-
-    Rate {
-      recent: if old.lines > 0 { [latest] } else { [] },
-      usual: old.usual,
-      spell: if spell.last > Moment.epoch() { spell } else { none },
-      unreported: old.unreported,
-    }
-  }
-}
-
-// A Rate as earlier versions saved it, with only the latest minute.
-data RateV1 {
-  minute: Moment = Moment.epoch(),
-  lines: Size = 0,
-  is_learning: Bool = true,
-  usual: Usual = Usual.new(),
-  first_flood_minute: Moment = Moment.epoch(),
-  last_flood_minute: Moment = Moment.epoch(),
-  reported_lines: Size = 0,
-  unreported: Flood? = none,
-}
-
-pub RateV1 is Bytes
 
 pub fn Rate.new() -> Rate {
   claim result.remembers([])

@@ -57,7 +57,7 @@ pub fn Follower.open(
   take local_zone: Zone,
   rules: Rules,
 ) -> Follower {
-  state = store.load(folder) else State { dated_since: Moment.epoch(), masks_hex_letters: true }
+  state = store.load(folder) else State.new()
   dated_since = state.dated_since else panic("loading a state sets it")
   log = LogFiles.open(log_path, state.bookmarks, dated_since, state.current)
   loaded: ProofOnly<Tally> = proof_only(state.tally)

@@ -15,8 +15,8 @@ pub data Line {
   example: Text,
   // Three digits, which are masked in the words.
   status: Text? = none,
-  // Its words as versions that didn't mask job-bdaefafe had them, if those may be different.
-  unmasked_words: List<Text>? = none,
+  // Only for an old state: its words as an older release split them, if those may be different.
+  legacy_words: List<Text>? = none,
 }
 
 // `now` and `near` only help to read the line's time. Its words depend on nothing but its bytes.
@@ -38,11 +38,7 @@ pub fn parse(raw: [u8], local_zone: Zone, now: Moment, near: Moment?) -> Line {
     at: found?.stamp.moment(local_zone, now, near),
     example,
     status,
-    unmasked_words: if words.has_hex_letters(message) {
-      words.split_keeping_hex(message)
-    } else {
-      none
-    },
+    legacy_words: words.legacy_split(message),
   }
 }
 
@@ -81,7 +77,7 @@ pub proof fn words_depend_only_on_bytes(
   b: (Zone, Moment, Moment?),
 ) {
   claim if parse(raw, a.0, a.1, a.2) returns first and parse(raw, b.0, b.1, b.2) returns second {
-    first.words == second.words and first.unmasked_words == second.unmasked_words
+    first.words == second.words and first.legacy_words == second.legacy_words
   }
 }
 

@@ -5,7 +5,7 @@
 //
 // Each pass begins with a survey, which is in log_survey.stet. This file reads what that found, and
 // turns positions into bookmarks and back.
-part log_survey
+part log_survey, upgrades/log_files
 
 import bytes { Bytes }
 import file_details
@@ -37,7 +37,8 @@ pub type LogFiles {
   path: Path,
   pub readonly folder: Path,
   pub readonly name: Text,
-  // Dated files that were last written before this are left unread, unless they have a bookmark.
+  // Only for an old state: dated files that were last written before this are left unread, unless
+  // they have a bookmark.
   dated_since: Moment,
   pub readonly current: Current,
   // Oldest first.

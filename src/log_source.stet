@@ -33,7 +33,7 @@ pub data Source {
   needs_sync: Bool = true,
   // When it was last listed or read.
   active_at: MonotonicTime,
-  // Whether it has been found under a dated name.
+  // Only for an old state: whether it has been found under a dated name.
   is_dated: Bool = false,
 }
 

@@ -125,21 +125,12 @@ fn LogFiles.resume(edit self, at: Size) {
   if not source.is_unread() or source.is_redundant { return }
 
   var start = file_versions.head_start(source, @sources, @strays)
-  if @may_have_been_counted(source) {
-    (start.position, start.modified) = (source.end(), source.stat.modified.moment())
-  }
+  @skip_legacy_lines(source, edit start)
 
   // Nothing fails from here on. The position moves, so no two files are read for the same lines.
   (@sources[at].position, @sources[at].modified) = (start.position, start.modified)
   for index in start.shorter_versions { @supersede(index) }
   if start.stray is some(index) { @settle_stray(index, at) }
-}
-
-// Whether an older release may have counted this file as the log, and then dropped its stray.
-// Starting at its end gives it a bookmark, so that only what's added is read, whatever happens to
-// its time.
-fn LogFiles.may_have_been_counted(self, source: Source) -> Bool {
-  source.is_dated and not source.is_current() and source.stat.modified.moment() < @dated_since
 }
 
 // A longer version has taken this file's position, so it's left unread until it has something else.

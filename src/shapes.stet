@@ -3,7 +3,7 @@
 // A template that's widened may come to cover lines that another template has been counting. If
 // those lines moved, one template would seem to stop and the other to flood. So each form that a
 // template has had is kept, in order of age, and a line belongs to the oldest form that it fits.
-part shapes_index
+part shapes_index, upgrades/shapes
 
 import bytes { Bytes }
 import ./words
@@ -26,6 +26,7 @@ pub data Widening {
 
 pub data Placement { template: TemplateId, widening: Widening = Widening {} }
 
+// It's saved, as upgrades/shapes.stet says.
 pub type Shapes {
   // The widest form of each template.
   patterns: List<Pattern> = [],
@@ -35,24 +36,6 @@ pub type Shapes {
   claim every _, forms in @forms {
     every form in forms.all { form.template < @patterns.size }
   }
-
-pub Shapes is Bytes {
-  version = 2
-
-  fn upgrade(take old: ShapesV1) -> Shapes {
-    var forms = Map<Text, Forms>()
-    for key, all in old.forms { forms[key] = Forms.of(all) }
-    Shapes { patterns: old.patterns, forms }
-  }
-}
-
-// Shapes as earlier versions saved them, with no index.
-type ShapesV1 { patterns: List<Pattern> = [], forms: Map<Text, List<Form>> = Map() }
-  claim every _, forms in @forms {
-    every form in forms { form.template < @patterns.size }
-  }
-
-pub ShapesV1 is Bytes
 
 pub fn Shapes.new() -> Shapes {
   claim result.fits_its_lines() and result.size() == 0
@@ -64,49 +47,6 @@ pub fn Shapes.size(self) -> Size { @patterns.size }
 
 pub fn Shapes.template_of(self, line: [Text]) -> TemplateId? {
   oldest_fit((try @forms.get(outline(line))).all, line)
-}
-
-// How many forms each outline had at some time.
-pub type FormCounts = Map<Text, Size>
-
-pub fn Shapes.form_counts(self) -> FormCounts {
-  var counts: FormCounts = Map()
-  for key, forms in @forms { counts[key] = forms.all.size }
-  counts
-}
-
-// Returns the template that the line had when there were just these forms.
-pub fn Shapes.template_as_of(self, counts: FormCounts, line: [Text]) -> TemplateId? {
-  claim if result is some(template) { template < @size() and not counts.is_empty() }
-
-  key = outline(line)
-  count = try counts.get(key)
-  forms = try @forms.get(key)
-  oldest = try forms.oldest_listed_fit(line)
-  if oldest < count { forms.all[oldest].template } else { none }
-}
-
-// Gives an earlier version's templates the masks that they lack. Returns those that this makes no
-// different from another, which get no new form, so that no line moves to them.
-pub fn Shapes.mask_hex_letters(edit self) -> List<TemplateId> {
-  claim @size() == (old self).size()
-
-  var duplicates = List<TemplateId>()
-  for template in 0..@patterns.size {
-    pattern = @patterns[template].map(slot => slot.map(word => words.mask_hex_letters(word)))
-    if pattern == @patterns[template] { continue }
-
-    @patterns[template] = pattern
-    line = pattern.map(slot => copy slot else "")  // Only a blank fits an empty word.
-    edit forms = @forms.get_or_insert(outline(line), Forms {})
-    if forms.oldest_fit(line) is none {
-      forms.add(Form { pattern, template })
-    } else {
-      duplicates.push(template)
-    }
-  }
-
-  duplicates
 }
 
 // Returns the line's template, after widening one or adding one if the line fits none.

@@ -1,5 +1,7 @@
 // The state folder. The counts and the reading position are one file, which is replaced whole, so
 // no crash can leave one ahead of the other.
+part upgrades/store
+
 import bytes { Bytes }
 import crc
 import error
@@ -13,10 +15,8 @@ pub data State {
   tally: Tally = Tally.new(),
   bookmarks: List<Bookmark> = [],
   current: Current = Current {},
-  // Dated files have been read as rotated files since this time. A version that didn't read them
-  // saved none, and `load` gives it the time of that save.
+  // These two are only there to tell an old state, which has the defaults. See upgrades/store.stet.
   dated_since: Moment? = none,
-  // Whether the tally has identifiers such as job-bdaefafe masked. If not, `load` masks them.
   masks_hex_letters: Bool = false,
   digests_made: Size = 0,
   // A digest stays here until it has been written and printed.
@@ -24,6 +24,11 @@ pub data State {
 }
 
 pub State is Bytes { is_saved = true }
+
+// It needs no upgrade.
+pub fn State.new() -> State {
+  State { dated_since: Moment.epoch(), masks_hex_letters: true }
+}
 
 // Creates the folder if it's missing, and keeps other followers out until the lock is dropped.
 pub fn lock(folder: Path) -> io.Lock {
@@ -46,14 +51,9 @@ pub fn lock_if_present(folder: Path) -> io.Lock? {
 pub fn load(folder: Path) -> State? {
   saved = io.read("{folder}/state") catch io.Error { reason: :missing, .. } { return none }
   var state = decode(saved) else fail error.other("the state in {folder.display()} is damaged")
-
-  // It has to be noted now, since any save changes the file's time.
-  state.dated_since = state.dated_since else saved_at(folder)
-  if not replace(edit state.masks_hex_letters, true) { state.tally.mask_hex_letters() }
+  state.upgrade(folder)
   state
 }
-
-fn saved_at(folder: Path) -> Moment { io.open("{folder}/state").stat().modified.moment() }
 
 pub fn save(folder: Path, state: State) {
   // It's written whole and durably, or this fails.

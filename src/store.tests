@@ -1,8 +1,8 @@
-// The first version of the program saved these.
+// The first release of the program saved these.
 const timed_state: [u8] = embed "golden/timed.state"
 const untimed_state: [u8] = embed "golden/untimed.state"
 
-test "state that the first version saved is still read" {
+test "state that the first release saved is still read" {
   expect decode(timed_state) is some(timed)
     and timed.tally.listing().starts_with("3 lines, 2 templates\n1 with no usable time\n#1 x2 ")
     and timed.tally.clock.elapsed() > 48h
@@ -12,7 +12,7 @@ test "state that the first version saved is still read" {
     and untimed.tally.clock.elapsed() == 0s
 }
 
-// The last version that couldn't drop a template saved this.
+// The last release that couldn't drop a template saved this.
 const valued_state: [u8] = embed "golden/valued.state"
 
 test "state from before there were drops has nothing dropped" {

@@ -30,6 +30,7 @@ data Record {
 
 data Sighting { at: Moment?, example: Text }
 
+// It's saved, as upgrades/tally.stet says.
 pub type Tally {
   pub readonly lines: Size = 0,
   untimed_lines: Size = 0,
@@ -37,12 +38,14 @@ pub type Tally {
   shapes: Shapes = Shapes.new(),
   // There's one for each template, in the same order.
   records: List<Record> = [],
-  // How many templates came from a version that didn't count statuses, and what had elapsed on the
+
+  // The rest are only for an old state, and are otherwise zero or empty.
+  // How many templates came from a release that didn't count statuses, and what had elapsed on the
   // log's clock by then.
-  inherited_templates: Size = 0,
-  inherited_at: Duration = 0s,
-  // The forms that came from a version that didn't mask identifiers such as job-bdaefafe.
-  unmasked_forms: FormCounts = Map(),
+  legacy_templates: Size = 0,
+  legacy_elapsed: Duration = 0s,
+  // The forms that came from a release that didn't mask identifiers such as job-bdaefafe.
+  legacy_forms: FormCounts = Map(),
 }
   claim @records.size == @shapes.size()
   claim @lines == @records.sum(record => record.count)
@@ -55,49 +58,10 @@ pub type Tally {
     every template: Size { @is_dropped(template) == (old self).is_dropped(template) }
   }
 
-pub Tally is Bytes {
-  version = 2
-
-  fn upgrade(take old: TallyV1) -> Tally {
-    Tally {
-      inherited_templates: old.records.size,
-      inherited_at: old.clock.elapsed(),
-      lines: old.lines,
-      untimed_lines: old.untimed_lines,
-      clock: old.clock,
-      shapes: old.shapes,
-      records: old.records,
-    }
-  }
-}
-
-// A Tally as earlier versions saved it, whose records have no values.
-type TallyV1 {
-  lines: Size = 0,
-  untimed_lines: Size = 0,
-  clock: LogClock = LogClock.new(),
-  shapes: Shapes = Shapes.new(),
-  records: List<Record> = [],
-}
-  claim @records.size == @shapes.size()
-  claim @lines == @records.sum(record => record.count)
-
-pub TallyV1 is Bytes
-
 pub fn Tally.new() -> Tally {
   claim result.is_true_of([]) and result.clock.now is none
 
   Tally {}
-}
-
-// Brings up to date a tally from a version that didn't mask identifiers such as job-bdaefafe.
-pub fn Tally.mask_hex_letters(edit self) {
-  @unmasked_forms = @shapes.form_counts()
-  duplicates = Set.of(@shapes.mask_hex_letters())
-  for template, edit record in @records {
-    record.values.mask_hex_letters()
-    if duplicates.has(template) { record.novelty = none }
-  }
 }
 
 // `read_at` is our own time. It only matters to whether a line with no time is new, and to how soon
@@ -190,7 +154,7 @@ pub fn Tally.count(edit self, line: Line, origin: Origin, read_at: Moment, rules
   elapsed = if line.at is none { @clock.elapsed_when_read(read_at) } else { @clock.elapsed() }
   is_learning = elapsed < rules.learning_period
   spec records_before = @records
-  Placement { template, widening } = match @unmasked_template(line) {
+  Placement { template, widening } = match @legacy_template(line) {
     some(known) => Placement { template: known }
     none => @shapes.place(line.words)
   }
@@ -227,11 +191,6 @@ pub fn Tally.count(edit self, line: Line, origin: Origin, read_at: Moment, rules
   } by {
     stays_true(old self, self, seen, line, Placement { template, widening }, added, is_learning)
   }
-}
-
-// A line stays with the template that an earlier version gave it, even if it now fits an older one.
-fn Tally.unmasked_template(self, line: Line) -> Size? {
-  @shapes.template_as_of(@unmasked_forms, try line.unmasked_words)
 }
 
 fn Record.add(

@@ -5,7 +5,7 @@ spec fn Tally.count_of(self, template: Size) -> Int { @records.get(template)?.co
 
 // The template that the line was counted toward, if that took the tally here from `before`.
 spec fn Tally.template_for(self, line: Line, before: Tally) -> Size? {
-  before.unmasked_template(line) else @shapes.template_of(line.words)
+  before.legacy_template(line) else @shapes.template_of(line.words)
 }
 
 spec fn Tally.is_new(self, template: Size) -> Bool {
@@ -22,9 +22,9 @@ pub spec fn Tally.is_same_but_for_drops(self, before: Tally) -> Bool {
     and @untimed_lines == before.untimed_lines
     and identical(@clock, before.clock)
     and identical(@shapes, before.shapes)
-    and @inherited_templates == before.inherited_templates
-    and @inherited_at == before.inherited_at
-    and identical(@unmasked_forms, before.unmasked_forms)
+    and @legacy_templates == before.legacy_templates
+    and @legacy_elapsed == before.legacy_elapsed
+    and identical(@legacy_forms, before.legacy_forms)
     and every template, record in before.records {
       identical(@records[template], Record { ..record, is_dropped: @is_dropped(template) })
     }
@@ -81,8 +81,8 @@ spec fn has_flood(found: [Finding], template: Int, waiting: floods.Flood?) -> Bo
 pub spec fn Tally.is_true_of(self, seen: [Line]) -> Bool {
   opaque
 
-  @inherited_templates == 0
-    and @unmasked_forms.is_empty()
+  @legacy_templates == 0
+    and @legacy_forms.is_empty()
     and are_true_of(@shapes, @records, seen)
     and have_same_blanks(@shapes, @records)
 }

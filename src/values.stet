@@ -34,7 +34,7 @@ data Blank {
 }
 
 pub type Values {
-  // Each is under its place among a line's words. One that an earlier version made is missing, and
+  // Each is under its place among a line's words. One that an older release made is missing, and
   // so is free.
   blanks: Map<Size, Blank> = Map(),
   statuses: Counts = Map(),
@@ -175,19 +175,6 @@ fn count_value(edit counts: Counts, text: Str, line: Line, number: Size, is_lear
   counts[text] = Value {
     count: 1,
     novelty: if is_change { Arrival.new(line, number) } else { none },
-  }
-}
-
-// Gives an earlier version's words the masks that they lack. Those that this makes the same become
-// one value, which is only news if the first of them was.
-pub fn Values.mask_hex_letters(edit self) {
-  for _, edit blank in @blanks {
-    var masked: Counts = Map()
-    for word, value in blank.words else continue {
-      masked.get_or_insert(mask_hex_letters(word), Value { ..value, count: 0 }).count += value.count
-    }
-
-    blank.words = masked
   }
 }
 

@@ -1,4 +1,6 @@
 // Splits a line into words, and masks the numbers and identifiers in them.
+part upgrades/words
+
 import unicode
 
 // What stands for a number or an identifier.
@@ -50,8 +52,8 @@ pub fn split(line: Str) -> List<Text> {
   if has_hex_letters(line) { found.map(word => mask_hex_letters(word)) } else { found }
 }
 
-// These are the words that earlier versions saved, without the masks that `mask_hex_letters` adds.
-pub fn split_keeping_hex(line: Str) -> List<Text> {
+// The words have every mask but those that `mask_hex_letters` adds.
+fn split_keeping_hex(line: Str) -> List<Text> {
   var found = List<Text>(), at = line.bytes.skip(0, spaces)
   while at < line.size and found.size < max_words {
     var end = at + 1
@@ -141,7 +143,7 @@ pub fn mask_hex_letters(word: Str) -> Text {
   out + word[at..]
 }
 
-pub fn has_hex_letters(text: Str) -> Bool { find_hex_letters(text, 0) is not none }
+fn has_hex_letters(text: Str) -> Bool { find_hex_letters(text, 0) is not none }
 
 const min_hex_letters = 8
 

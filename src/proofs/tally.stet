@@ -30,8 +30,8 @@ proof fn stays_true(
   spec is_first_line = template == before.records.size
   spec record = before.records.get(template) else Record {}
 
-  require before.is_true_of(seen) and after.inherited_templates == before.inherited_templates
-  require identical(after.unmasked_forms, before.unmasked_forms)
+  require before.is_true_of(seen) and after.legacy_templates == before.legacy_templates
+  require identical(after.legacy_forms, before.legacy_forms)
   require template < after.records.size == before.records.size + Int(is_first_line)
   require after.shapes.template_of(line.words) == template
   require after.shapes.is_widened_as(placed, before.shapes, line.words)

@@ -17,11 +17,11 @@ fn restore(state: [u8]) {
   })
 }
 
-// A version that didn't read dated files saved this. It had counted "job 10" to "job 50", each of
+// A release that didn't read dated files saved this. It had counted "job 10" to "job 50", each of
 // which was the whole log in its turn, and it only remembers the last 33.
 const rotated_state: [u8] = embed "../golden/rotated.state"
 
-test "no dated file that an earlier version counted is counted again, and later ones are read" {
+test "no dated file that an older release counted is counted again, and later ones are read" {
   with_log("job 50\n", () => {
     // Each file makes many more faults to try, so that run only has one of each kind.
     trouble = each("nothing", "faults", "out of reach")
@@ -62,7 +62,7 @@ test "no dated file that an earlier version counted is counted again, and later 
   })
 }
 
-test "a drop in an earlier version's state doesn't hide a dated file that was written since" {
+test "a drop in an older release's state doesn't hide a dated file that was written since" {
   with_log("job 50\n", () => {
     wait(1s)
     append("job 10\n", to: "app.2027-01-04.10.log")
@@ -77,11 +77,11 @@ test "a drop in an earlier version's state doesn't hide a dated file that was wr
   })
 }
 
-// A version that only kept each template's latest minute saved this. It had read one line at 00:00,
+// A release that only kept each template's latest minute saved this. It had read one line at 00:00,
 // reported a flood of 6 at 00:30, and read 4 lines at 00:45.
 const flooded_state: [u8] = embed "../golden/flooded.state"
 
-test "an earlier version's latest minute, usual rate and reported flood are kept" {
+test "an older release's latest minute, usual rate and reported flood are kept" {
   (at, lines, flood) = each(
     (45m, 1, ""),
     (45m, 2, "6 lines in the minute from 2027-01-04 00:45, usually up to 1"),
@@ -98,10 +98,10 @@ test "an earlier version's latest minute, usual rate and reported flood are kept
   })
 }
 
-// A version with no index saved this, once it had read and reported these searches.
+// A release with no index saved this, once it had read and reported these searches.
 const searched_state: [u8] = embed "../golden/searched.state"
 
-test "an earlier version's templates are all found and widened, and none is new" {
+test "an older release's templates are all found and widened, and none is new" {
   letters = "a b c d e f g h i j k l m n o p q r s t".words().list()
   searches =
     letters.map(letter => "search for {letter} {letter} {letter}\n").join("") + "search for s s z\n"
@@ -121,7 +121,7 @@ test "an earlier version's templates are all found and widened, and none is new"
   })
 }
 
-// A version that didn't count values saved this, once it had read these lines.
+// A release that didn't count values saved this, once it had read these lines.
 const widened_state: [u8] = embed "../golden/widened.state"
 
 const widened_log = """
@@ -132,7 +132,7 @@ const widened_log = """
   2027-01-04 01:00:00Z the night shift belongs to ann\n
   """
 
-test "an earlier version's blanks are free, and its templates learn statuses for one more period" {
+test "an older release's blanks are free, and its templates learn statuses for one more period" {
   later = """
     2027-01-04 01:01:00Z replica database link is slow
     2027-01-04 01:02:00Z probe status=404
@@ -198,7 +198,7 @@ test "a status that was waiting is still reported if a longer --learn begins the
   })
 }
 
-// A version that didn't mask job-bdaefafe saved this, once it had read `unmasked_log()`. The last
+// A release that didn't mask job-bdaefafe saved this, once it had read `unmasked_log()`. The last
 // line's NEW was waiting for a digest.
 const unmasked_state: [u8] = embed "../golden/unmasked.state"
 
@@ -219,7 +219,7 @@ fn unmasked_log() -> Text {
     + timed([20m], ["trace:bdaefafe closed"])
 }
 
-test "what an earlier version saw unmasked keeps its template, and is no news with any identifier" {
+test "what an older release saw unmasked keeps its template, and is no news with any identifier" {
   with_log(unmasked_log(), () => {
     restore(unmasked_state)
     append(timed([21m], nodes_alive))

@@ -12,3 +12,16 @@ pub fn Values.learn_legacy_status(edit self, line: Line, number: Int) {
   edit value = @statuses.get(status) else return
   if value.novelty?.number == number { value.novelty = none }
 }
+
+// Gives an older release's words the masks that they lack. Those that this makes the same become
+// one value, which is only news if the first of them was.
+pub fn Values.upgrade_words(edit self) {
+  for _, edit blank in @blanks {
+    var masked: Counts = Map()
+    for word, value in blank.words else continue {
+      masked.get_or_insert(mask_hex_letters(word), Value { ..value, count: 0 }).count += value.count
+    }
+
+    blank.words = masked
+  }
+}
