@@ -1,33 +1,71 @@
 # unseen
 
-Follows a log, learns the usual shapes of its lines, and then reports only new shapes, known messages
-that say something new, sudden floods and routine messages that have stopped. It runs on Linux.
-`stet build -o unseen` builds it.
+unseen reads an application's log for a team that has no time to. It learns what the log usually says, and
+then reports only four things: a message that it has never seen, a known message that says something new, a
+sudden flood of one message, and a routine message that has stopped. It runs on Linux.
 
-    ./unseen follow app.log --state seen           # until it's stopped by a signal
-    ./unseen follow app.log --state seen --once    # to the end of the log, as from cron
-    ./unseen templates --state seen                # every template, its count and its last line
-    ./unseen values --state seen                   # the words in their blanks, and their statuses
-    ./unseen drop --state seen 4 7                 # stop listing #4 and #7, and calling them quiet
+It does that by grouping similar lines into *templates*, such as `<#> INFO user <*> logged in`. Each `<#>` is a
+number, a time or an identifier that has been *masked*. Each `<*>` is a *blank*, where the lines have different
+words. It reports nothing during a *learning period*, and after that it writes its findings in short *digests*.
 
-A digest is printed, and saved in seen/digests, whenever there's something to say:
+## Try it
+Build it with `stet build -o unseen`. Then run this in the same folder. It moves to an empty one, makes a
+small log, and has unseen learn from that, which prints nothing.
 
-    Digest 1, 2027-01-06 09:26 +0000: 1 new, 1 changed, 1 flooding, 1 quiet
-    NEW   #9 <#> ERROR payment <#> declined
-          1 line since 2027-01-05 19:46
-          > 2027-01-05 19:46:09 ERROR payment 7 declined
-    VALUE #2 <#> GET /orders status=<#>
-          9 lines since 2027-01-06 09:14 with status 500, before only 200 404
-          > 2027-01-06 09:14:02 GET /orders status=500
-    FLOOD #3 <#> WARN retrying query <#>
-          1,806 lines in the minute from 2027-01-05 17:00, usually up to 6
-          > 2027-01-05 17:00:59 WARN retrying query 200090
-    QUIET #4 <#> INFO snapshot <#> uploaded by <*>
-          none for 2h14m from 2027-01-06 07:11 so far, usually at least every 5m
-          > 2027-01-06 07:11:09 INFO snapshot 251100 uploaded by ann
+```sh
+PATH=$PWD:$PATH
+cd "$(mktemp -d)"
+for minute in $(seq 10 59); do
+  echo "2026-03-01 10:$minute:00 INFO heartbeat ok"
+  echo "2026-03-01 10:$minute:30 GET /orders/$minute status=200"
+done > app.log
+unseen follow app.log --state seen --once --learn 30m
+```
 
-`<#>` is a masked number, time or identifier, and `<*>` is a blank. Don't let the printed digests end
-up in the log that's being followed, or they'll be new shapes too.
+Now let some things go wrong, and run it again. It goes on from where it stopped.
+
+```sh
+echo "2026-03-01 11:00:00 ERROR payment 7 declined" >> app.log
+for order in $(seq 100); do
+  echo "2026-03-01 11:01:00 GET /orders/$order status=500"
+done >> app.log
+for minute in $(seq 10 20); do
+  echo "2026-03-01 11:$minute:00 GET /orders/$minute status=200"
+done >> app.log
+unseen follow app.log --state seen --once --learn 30m
+```
+
+It prints this digest, and saves it in seen/digests. The first line will have your own date and time.
+
+```text
+Digest 1, 2027-01-07 14:30 +0000: 1 new, 1 changed, 1 flooding, 1 quiet
+NEW   #3 <#> ERROR payment <#> declined
+      1 line since 2026-03-01 11:00
+      > 2026-03-01 11:00:00 ERROR payment 7 declined
+VALUE #2 <#> GET /orders/<#> status=<#>
+      100 lines since 2026-03-01 11:01 with status 500, before only 200
+      > 2026-03-01 11:01:00 GET /orders/1 status=500
+FLOOD #2 <#> GET /orders/<#> status=<#>
+      100 lines in the minute from 2026-03-01 11:01, usually up to 1
+      > 2026-03-01 11:01:00 GET /orders/100 status=500
+QUIET #1 <#> INFO heartbeat ok
+      none for 21m from 2026-03-01 10:59 so far, usually at least every 1m
+      > 2026-03-01 10:59:00 INFO heartbeat ok
+```
+
+Each finding gives its template's number and shape, what happened, and a real line as an example.
+
+## Running it
+    unseen follow app.log --state seen           # until it's stopped by a signal
+    unseen follow app.log --state seen --once    # to the end of the log, as from cron
+    unseen templates --state seen                # every template, its count and its last line
+    unseen values --state seen                   # the words in their blanks, and their statuses
+    unseen drop --state seen 4 7                 # stop listing #4 and #7, and calling them quiet
+
+`follow` is the main job, and a run of it is called a *follower*. It keeps its counts and its place in the log in the
+`--state` folder, so it can be stopped at any time. Run one for each log, with its own folder. It prints and saves a
+digest whenever there's something to say. Don't let the printed digests end up in the log that's being followed,
+or they'll be new shapes too. Every command exits with 1 for a failure, and with 2 for a wrong option.
 
 | Option | Default | What it sets |
 |-|-|-|
@@ -37,9 +75,14 @@ up in the log that's being followed, or they'll be new shapes too.
 | `--quiet` | 10m | The shortest silence to report. It also takes over 3 times the longest usual gap |
 
 It reads times in ISO 8601, syslog and web server formats, and Unix times under a key such as `ts`.
-Set TZ if they have no offset and aren't in the machine's zone. It follows rotation by renaming and by
-copytruncate, to names such as app.log.1 and app.2027-01-06.log, and in a folder that's mirrored as by rsync.
-It exits with 1 for a failure and 2 for a wrong option. NOTES.md has the finer rules.
+Set TZ if they have no offset and aren't in the machine's zone.
+
+The learning period and silences go by the *log's clock*. That's the latest line's own time, plus how long ago
+that line was written. So a backlog is judged as it happened, and a fresh copy of an old log hasn't gone quiet.
+A log with no times goes by the machine's clock.
+
+It follows rotation by renaming and by copytruncate, to names such as app.log.1 and app.2027-01-06.log, and in a
+folder that's mirrored as by rsync. NOTES.md has the finer rules.
 
 A backlog goes by at about 400,000 lines a second, in a few MB. Templates are never forgotten, but
 they're indexed by their rarer words: 100,000 unrelated lines take a second, 200 MB of memory and 26 MB of
@@ -70,7 +113,7 @@ values are in the order that they were first seen:
 ## Dropping templates
 When the application no longer writes a message, stop the follower and give `unseen drop` the template's
 number. `templates` and `values` then leave it out, and it gets no QUIET. The others keep their numbers, and
-its number is never given to another. Its lines stay in the total:
+its number is never given to another. Its lines stay in the total, and in the count of those with no usable time:
 
     1,204 lines, 3 templates
     12 in dropped templates
@@ -83,7 +126,6 @@ listed again under its number, with all its lines and values, and it isn't NEW. 
 QUIET, but later ones can. A NEW, a VALUE or a FLOOD that was waiting at a drop is still reported.
 
 ## Limits
-- A follower reads one log and its rotated files. Run one for each log, with its own state folder.
 - It doesn't read compressed files, so use logrotate's `delaycompress`.
 - A log with no times gets no floods or silences. A line with no time goes with the timed line before it
   in a backlog, so it's learned, and not reported, if that one was in the learning period.
