@@ -84,13 +84,6 @@ A log with no times goes by the machine's clock.
 It follows rotation by renaming and by copytruncate, to names such as app.log.1 and app.2027-01-06.log, and in a
 folder that's mirrored as by rsync. NOTES.md has the finer rules.
 
-A backlog goes by at about 400,000 lines a second, in a few MB. Templates are never forgotten, but
-they're indexed by their rarer words: 100,000 unrelated lines take a second, 200 MB of memory and 26 MB of
-state, and later lines stay fast. Lines that have no rare words still get ever slower: 100,000 that are each
-six words out of the same hundred take over a minute. Every rotated file is kept open, so `ulimit -Hn` has
-to allow for them all. Files that overlap in time are read at about half speed, and take about 50 bytes for each
-second of the overlap in which each has a line.
-
 ## Values
 A blank or a mask could hide that "link is up" has turned to "link is down", or 200 to 500. So each template
 counts the words in each of its blanks, and its lines' statuses. A status is three digits from 100 to 599
@@ -126,46 +119,89 @@ listed again under its number, with all its lines and values, and it isn't NEW. 
 QUIET, but later ones can. A NEW, a VALUE or a FLOOD that was waiting at a drop is still reported.
 
 ## Limits
-- It doesn't read compressed files, so use logrotate's `delaycompress`.
-- A log with no times gets no floods or silences. A line with no time goes with the timed line before it
-  in a backlog, so it's learned, and not reported, if that one was in the learning period.
-- Lines that are put back in the log count again, as when it's cut partway or starts with a rotated file's.
+**Files that aren't read**
+- It doesn't read compressed files, so use logrotate's `delaycompress`. If the log was empty at one run, and is
+  written, rotated and compressed before the next, its lines are missed with no warning.
+- Files that are rotated to names such as app.1.log aren't read, and there's no warning.
+- A log that's written through `mmap` isn't followed. Its later lines are missed with no warning until the writer
+  cuts the file to its real length, and then the earlier ones count again.
+- A rotated file that the follower has no permission to read is skipped with a warning, so its lines are
+  missed. One that can't be opened for any other reason is a failure.
 - With no times, a rotated file that only repeats the start of another may go unread. So lines can be lost from
   a log whose lines are all the same.
-- A mirror of such a log can count lines twice, if a rotated file arrives while its earlier version is still there.
+
+**Lines that count twice**
+- Lines that are put back in the log count again, as when it's cut partway, has a line deleted or starts with a
+  rotated file's. So do those of a log that's moved away during one run, and comes back as a copy.
+- A rotated file that comes back gradually, as from `gunzip`, counts again if a follower looks before it's whole.
+- A mirror of a log with no times whose lines are all the same can count them twice, if a rotated file arrives while
+  a shorter version of it is still there.
+
+**Times, floods and silences**
+- A log with no times gets no floods or silences. A line with no time goes with the timed line before it
+  in a backlog, so it's learned, and not reported, if that one was in the learning period.
+- Some time formats aren't read: 20270107T100000Z, 2027-01-07T10:00Z, Unix times in microseconds or nanoseconds, and
+  those of glog and `date`. `follow` doesn't warn of that, but `templates` counts the lines with no usable time.
+- Syslog's times have no year, so over a year of them misplaces floods and silences.
 - One odd time in the past is believed. An old first line ends the learning period at once. A line that's
   far ahead of its neighbors in a backlog makes a false silence, and hides its message's floods until then.
 - A line that's over 10 minutes behind its message's latest minute is counted, but not toward a flood.
+- A routine message can stop unreported if it shares its template with one that goes on, as "scheduled job backup
+  finished" does with "scheduled job cleanup finished".
+- Outages can become usual. After a stop of 2 hours on two days with a day between them, one of 5 hours gets no QUIET.
+- In a backlog, a writer whose times are behind can be called quiet though it never stopped. Say that in 30 hours
+  of backlog "mail sent" comes every minute, stamped an hour behind. Another message comes hourly, on time, and is
+  the last line. A first run calls "mail sent" quiet.
 - Files that overlap in time are read in order of time, but only as far as they're there when the follower looks.
   A mirror's new log doesn't wait for its rotated file, so if it arrives first, the lines between can seem a silence.
   In the hour that repeats when summer time ends, times with no offset can't be compared, so the older file goes first.
 - Nothing shows when the latest timed line was written if it's in a copytruncate copy, or has untimed lines after it.
   Then the log's clock stays as far behind ours as it was before, but never behind that line. So a writer that has
   fallen behind meanwhile can be called quiet. A first run goes by the file's time, and can miss a silence at the end.
-- In a backlog, a writer whose times are behind can be called quiet though it never stopped. Say that in 30 hours
-  of backlog "mail sent" comes every minute, stamped an hour behind. Another message comes hourly, on time, and is
-  the last line. A first run calls "mail sent" quiet.
+
+**Shapes and values**
 - A value is only reported the first time. A link that has been down before can go down again unreported.
-- A free blank hides any word but one such as "error". Words that are masked, such as "ci7" and "ci8", are
-  one value.
-- No command undoes a drop, and it frees no memory or disk space.
+- A free blank hides any word but one such as "error". So a JSON log of one-word events can be all one template,
+  in which a new kind of event isn't reported.
+- Words that are masked, such as "ci7" and "ci8", are one value. A mask can even hide "error", as in "worker-1-ERROR".
+- The statuses in Docker's JSON logs aren't read, since the quote before them is escaped.
+- A URL can hide a status: `"GET /orders?status=200 HTTP/1.1" 500` counts as 200.
 - 1,000 is two numbers, so "sent 1,000 bytes" is new after "sent 999 bytes".
-- A rotated file that the follower has no permission to read is skipped with a warning, so its lines are
-  missed. One that can't be opened for any other reason is a failure.
-- After an upgrade from a version that didn't read dated files, those that were last written before its
+- A byte order mark at the start of a file can make a known message NEW or a VALUE.
+- If copytruncate comes between two writes of one line, the rest of that line can be NEW.
+
+**The state folder**
+- Don't remove it under a running follower. If it's made again, that follower shares it with any other run, and can
+  undo a drop.
+- No command undoes a drop, and a drop frees no memory or disk space.
+
+**Speed and size**
+- A backlog goes by at about 400,000 lines a second, in a few MB.
+- Templates are never forgotten, but they're indexed by their rarer words. So 100,000 unrelated lines take a second,
+  200 MB of memory and 26 MB of state, and later lines stay fast. Lines that have no rare words still get ever slower:
+  100,000 that are each six words out of the same hundred take over a minute.
+- A first run on 8,760 rotated files takes nearly a minute, or more on a slow machine. Later runs take about a second.
+  Every rotated file is kept open, so `ulimit -Hn` has to allow for them all.
+- Files that overlap in time are read at about half speed, and take about 50 bytes for each second of the overlap in
+  which each has a line.
+
+## Limits after an upgrade
+These only matter if an older release of unseen has used the state folder.
+
+- After an upgrade from a release that didn't read dated files, those that were last written before its
   last save may be left unread. That goes by the state file's own time, so keep it if you copy the folder.
-- Such a version only remembered the last 32 files that it had lost. If an older dated one is written or
+- Such a release only remembered the last 32 files that it had lost. If an older dated one is written or
   touched between its last save and the upgrade, that file is counted again.
-- In a state from a version that didn't count values, the existing blanks are free, with no finding. Its
+- In a state from a release that didn't count values, the existing blanks are free, with no finding. The existing
   templates learn statuses silently for one more `--learn` of the log's clock, from where that state had it.
   So a status that's new in that time isn't reported, and one that only came before the upgrade can be.
-- A version that didn't mask job-bdaefafe made a template for each such identifier. Those keep their lines, and can
+- A release that didn't mask job-bdaefafe made a template for each such identifier. Those keep their lines, and can
   now be listed with the same shape as another.
-- An earlier version can't read the state once this one has saved it.
+- None of the releases above can read the state once this one has saved it.
 
 ## What's proved
 These rules are about the lines as they're read. That each line of the log is read just once is only tested, and
-REVIEWS.md has cases where a file is read twice. Its lines then count twice in all that follows.
+the limits above have cases where a file is read twice. Its lines then count twice in all that follows.
 
 **Counting**
 - However a file's bytes are cut into reads, its complete lines come out once each, in order and byte
