@@ -200,7 +200,12 @@ These only matter if an older release of unseen has used the state folder.
 - None of the releases above can read the state once this one has saved it.
 
 ## What's proved
-These rules are about the lines as they're read. That each line of the log is read just once is only tested, and
+`stet prove` shows that the rules below hold for every input, and `stet test --scripts` tries the rest on examples,
+on generated inputs and through simulated crashes. In short, it's proved that a line that has been read counts once,
+that a known message is never new, and that a flood goes by its lines' own times. Choosing which bytes to read,
+judging what's similar, usual or routine, and most of what follows an upgrade are only tested.
+
+So these rules are about the lines as they're read. That each line of the log is read just once is only tested, and
 the limits above have cases where a file is read twice. Its lines then count twice in all that follows.
 
 **Counting**
@@ -212,11 +217,11 @@ the limits above have cases where a file is read twice. Its lines then count twi
 - Counting a line adds one to its template and to no other, and the counts add up to the total.
 
 Choosing which file a position belongs to after a rotation or a restart is only tested. So are skipping
-a file as a copy or an earlier version, and the order in which lines of different files are read.
+a file as a copy or a shorter version, and the order in which lines of different files are read.
 
 **New shapes and the learning period**
 - A line that has been seen before is never new, whenever it's read. It keeps its template, however any
-  template is widened. In a state that an earlier version saved, that's only tested.
+  template is widened. In a state that an older release saved, that's only tested.
 - If a line fits a template, the index gives the same one as trying them all would. That it finds the
   right one to widen for a line that fits none is only tested.
 - Nothing is found while the log's clock is in the learning period, and a line that's counted as part of
@@ -238,7 +243,7 @@ a file as a copy or an earlier version, and the order in which lines of differen
   no other, with the count of its lines and the time and text of the first. It leaves none waiting.
 - A blank that isn't free as soon as it's made goes free exactly at its ninth word. It never stops being free.
 
-These aren't proved for a state that an earlier version saved. Finding a line's status, which blanks
+These aren't proved for a state that an older release saved. Finding a line's status, which blanks
 are free as soon as they're made, that a blank's going free is reported, and that a digest has no value twice
 are only tested. So are a VALUE's earlier values, the order of findings and of values, even across a restart,
 and what `unseen values` prints.
@@ -257,7 +262,7 @@ and what `unseen values` prints.
 - A finding's example is one of its own template's lines: the first for a new shape, and one from that
   minute for a flood. It's the line's text, without colors or trailing spaces, or the start of it.
 
-These aren't proved for a state that an earlier version saved, either.
+These aren't proved for a state that an older release saved, either.
 Finding a timestamp, telling it from a time that the message mentions, and removing colors are only tested.
 
 **Dropping**
@@ -284,14 +289,15 @@ the log first, are only tested.
 The proofs say nothing of a call that panics or never ends.
 
 ## What's only tested
-- That each byte is read once through rotations, restarts, kills, power cuts and full disks, and that
-  a digest which was left in the state is sent by the next run. The tests use a simulated disk, and
-  test/rotations.py uses a real one.
-- Masking, reading times, which lines are similar, what counts as usual or routine, that real floods
-  and silences are found, that a flood is reported once, the length of a silence that has ended, and the
-  text of a digest.
-- That state which an earlier version saved can still be read, that no dated file which it counted is
-  counted again, and what becomes of its blanks and statuses.
+Besides the jobs that are named above, these are tested and not proved.
+
+- Each byte is read once through rotations, restarts, kills, power cuts and full disks, and a digest that was
+  left in the state is sent by the next run. The tests use a simulated disk, and test/rotations.py uses a real one.
+- Words are masked, times are read, and similar lines are grouped, by the rules in NOTES.md.
+- Real floods and silences are found, going by what's usual and routine, and a flood is reported once.
+- A silence that has ended has the right length, and a digest has the right text.
+- A state that an older release saved can still be read. No dated file that it counted is counted again, and its
+  blanks and statuses fare as the limits after an upgrade say.
 
 ## What's checked in other ways
 The compiler checks that only src/store.stet changes files. That it can only write inside the state
