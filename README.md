@@ -105,14 +105,15 @@ values are in the order that they were first seen:
 
 ## Dropping templates
 When the application no longer writes a message, stop the follower and give `unseen drop` the template's
-number. `templates` and `values` then leave it out, and it gets no QUIET. The others keep their numbers, and
-its number is never given to another. Its lines stay in the total, and in the count of those with no usable time:
+number. `templates` and `values` then leave it out, and it gets no QUIET, even for a silence that has already ended.
+The others keep their numbers, and its number is never given to another.
+Its lines stay in the total, and in the count of those with no usable time:
 
     1,204 lines, 3 templates
     12 in dropped templates
 
 If any number isn't one that `templates` lists, nothing is dropped. The command doesn't read the log, or make
-or change a digest.
+or change a digest, even one that a crash kept from being sent.
 
 Any line that's counted toward a dropped template ends the drop, even a similar one that widens it. The template is
 listed again under its number, with all its lines and values, and it isn't NEW. The gap before that line gets no
