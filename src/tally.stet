@@ -176,8 +176,6 @@ pub fn Tally.count(edit self, line: Line, origin: Origin, read_at: Moment, rules
   }
 
   prove is_learning == (@age_of(line, read_at) < rules.learning_period)
-  prove @records[template].rhythm.heard_at == @clock.time_when_read(read_at)
-  prove if is_learning { @has_news(template) == (old self).has_news(template) }
   prove every seen: List<Line> {
     if (old self).is_true_of(seen) {
       @is_true_of(seen + [line])
@@ -313,12 +311,15 @@ pub fn Tally.take_findings(edit self, rules: Rules) -> List<Finding> {
     // The findings so far are those of the templates before this one.
     invariant every finding in found { finding.template < template }
 
-    // They have all that was waiting in those: new shapes, floods and values.
+    // They have every new shape that was waiting in those.
     invariant every done in 0..template { (old self).is_new(done) == calls_new(found, done) }
+
+    // And every flood.
     invariant every done in 0..template {
       has_flood(found, done, (old self).rate_of(done).unreported)
     }
 
+    // And every value.
     invariant every done in 0..template {
       reports_values(found, done, (old self).values_of(done), @values_of(done))
     }

@@ -86,13 +86,6 @@ pub fn Values.count(
       each_blank_follows(old self, widened, self, place, line, own, widening, is_learning)
     }
 
-    prove are_counts_of(@statuses, :status, own + [line])
-    prove every text: Text {
-      is_waiting(@statuses, text)
-        == (is_waiting(old @statuses, text)
-          or (not is_learning and is_news(line, :status, text, own)))
-    }
-
     all_follow(old self, self, line, own, is_learning)
   }
 }
@@ -210,13 +203,7 @@ fn Values.take_blank_news(edit self, shapes: Shapes, template: Size) -> List<New
   claim every news in result { (old self).accounts_for(news) }
 
   var found = List<News>()
-  for place, edit blank in @blanks {
-    invariant every done, before in old @blanks {
-      _rest.has(done) or before.is_told_in(found, done)
-    }
-
-    found.append(blank.take_news(place, shapes, template))
-  }
+  for place, edit blank in @blanks { found.append(blank.take_news(place, shapes, template)) }
 
   found
 }
