@@ -2,15 +2,15 @@
 // the end. Nothing here changes a position. LogFiles asks, and acts on the answers.
 //
 // When the follower starts, `is_file_of` matches each bookmark with the file that has its inode.
-// After that, a file that has a position keeps it for as long as it has those bytes. So the other
-// questions are only about an unread file, and each survey asks them in this order:
+// After that, a file that has a position needs no matching. So the other questions are only about
+// an unread file, and each survey asks them in this order:
 //
 // 1. `replaced_by`: Is the log a new version of a file that has lost its name? Then it takes that
 //    file's position.
 // 2. `is_log_left_behind`: Is the log a shorter version of a file that was written later? Then it's
 //    superseded, and from here on it counts as a rotated file.
 // 3. `is_redundant`: Is a rotated file no more than the start of another file? Then it isn't read.
-// 4. `head_start`: Was the start of any other file read already, up to a stray (`position_from`) or
+// 4. `head_start`: Otherwise, was the file's start read already, up to a stray (`position_from`) or
 //    in a shorter file that's still open (`continues`)? Then it goes on from the furthest of those.
 import io
 import ./log_source { Bookmark, Source, holds }
